@@ -1,0 +1,125 @@
+// The input file, which every pass reads through.
+import csv
+import io
+import ./block { Block }
+import ./syntax { Layout, Lexer, Malformed }
+
+pub const byte_order_mark: [u8] = "\u{feff}".bytes
+
+// How much to read at a time while following a single record.
+const piece_size = 4096
+
+// The file is treated as ending with a line feed, whether or not it does, so that its last record
+// is like any other.
+pub type Source { file: io.File, opened_as: io.Stat, pub readonly size: Size }
+
+pub data Header {
+  layout: Layout,
+  names: List<List<u8>>,
+  text: List<u8>,  // as the file has it, without the line ending
+  line_ending: Text,
+  has_byte_order_mark: Bool,
+  end: Size,  // where the records begin
+}
+
+pub data NoHeader {}
+
+// Refuses a pipe, which can't be read twice.
+pub fn Source.open(path: Path) -> Source {
+  file = io.open(path)
+  opened_as = file.stat()
+  if opened_as.kind is :folder { fail file.error(:is_folder) }
+  if opened_as.kind is not :file { fail file.error(:not_file) }
+  stored = opened_as.size
+  is_ended = stored == 0 or file.read_exact(stored - 1, 1) == copy "\n".bytes
+  Source { file, opened_as, size: stored + Int(not is_ended) }
+}
+
+pub fn Source.changed(self) -> io.Error { @file.error(:changed) }
+
+// Fails if the file's size or time of modification isn't what it was when it was opened.
+pub fn Source.check_unchanged(self) {
+  if @file.stat() != @opened_as { fail @changed() }
+}
+
+// Fills `into` with the bytes at an offset.
+pub fn Source.read(self, offset: Size, edit into: [u8]) {
+  require offset + into.size <= @size
+
+  if into.is_empty() { return }
+  stored = min(into.size, @opened_as.size - offset)
+  if @file.read_at(offset, edit into[..stored]) < stored { fail @changed() }
+  if stored < into.size { into[stored] = '\n' }
+}
+
+// Returns the bytes at an offset, and fewer than `size` only at the end of the file.
+pub fn Source.read_up_to(self, offset: Size, size: Size) -> List<u8> {
+  var bytes = List.filled(min(size, @size - offset), u8(0))
+  @read(offset, edit bytes)
+  bytes
+}
+
+// Reads bytes that begin with a record, and finds their cells.
+pub fn Source.load(self, offset: Size, size: Size, edit into: Block) {
+  into.load(offset, size, (edit bytes) => @read(offset, edit bytes))
+}
+
+// Returns the offset just after the record or blank line that begins at `start`.
+pub fn Source.end_of_record(self, start: Size, edit lexer: Lexer) -> Size {
+  for at in start..@size by piece_size {
+    if lexer.feed(@read_up_to(at, piece_size)) is some(used) { return at + used }
+  }
+
+  fail Malformed { offset: start, problem: :unclosed_quote }
+}
+
+// Reads the first record that isn't blank.
+pub fn Source.header(self, separator: csv.Separator) -> Header {
+  has_byte_order_mark = @read_up_to(0, byte_order_mark.size) == byte_order_mark
+  var start: Size = if has_byte_order_mark { byte_order_mark.size } else { 0 }
+  while start < @size {
+    var lexer = Lexer.for_header(separator, start)
+    end = @end_of_record(start, edit lexer)
+    if not lexer.is_blank {
+      return @header_at(start, end, Layout { separator, columns: lexer.cells }, has_byte_order_mark)
+    }
+
+    start = end
+  }
+
+  fail NoHeader {}
+}
+
+fn Source.header_at(
+  self,
+  start: Size,
+  end: Size,
+  layout: Layout,
+  has_byte_order_mark: Bool,
+) -> Header {
+  var row = Block(layout)
+  @load(start, end - start, edit row)
+  if row.records != 1 { fail @changed() }
+  whole = row.record(0)
+  names = List.filled_by(layout.columns, column => {
+    cell = row.cell(0, column)
+    row.bytes[cell.start..cell.end].replace("\"\"", "\"")
+  })
+
+  Header {
+    layout,
+    names,
+    text: row.bytes[whole.start..whole.end],
+    line_ending: if row.bytes[whole.end] == '\r' { "\r\n" } else { "\n" },
+    has_byte_order_mark,
+    end,
+  }
+}
+
+// Returns the number of the line that has this offset. Only an error needs it, so no pass counts
+// lines.
+pub fn Source.line_at(self, offset: Size) -> Int {
+  var line = 1
+  @file.read_with(max_bytes: offset, piece => { line += piece.count(byte => byte == '\n') })
+  line
+}
