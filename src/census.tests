@@ -1,0 +1,67 @@
+import io
+import system { FakeDisk }
+import ./examples { Row }
+
+with Fs, Disk, FileInfo, FileControl = FakeDisk.new()
+
+fn census_of(text: [u8], columns: [Size], tuning: Tuning) -> Census {
+  io.save("in", text)
+  input = Source.open("in")
+  take_census(input, input.header(','), columns, tuning)
+}
+
+fn Census.by_name(self) -> Map<List<Text>, Int> {
+  var counts = Map<List<Text>, Int>()
+  for id, size in @sizes {
+    if size > 0 {
+      counts[@groups.name(id).map(cell => cell.utf8_lossy().replace("\"\"", "\""))] = size
+    }
+  }
+
+  counts
+}
+
+type SmallSize = Size where 1 <= it <= 100
+
+test "the counts don't depend on where the file is cut" (
+  rows: List<Row>,
+  ends_last_line: Bool,
+  stretch_size: SmallSize,
+  block_size: SmallSize,
+) {
+  var expected = Map<List<Text>, Int>()
+  for row in rows { expected.increment([row.kind.value, row.region.value]) }
+
+  text = examples.file_of(rows, ends_last_line)
+  census = census_of(text, [2, 0], Tuning { stretch_size, block_size })
+  expect census.by_name() == expected
+  expect census.records == rows.size
+
+  var offset = census.start, records = 0
+  for extent in census.extents {
+    expect extent.offset == offset and extent.records_before == records
+    offset += extent.size
+    records += extent.records
+  }
+
+  expect offset >= text.size and records == rows.size
+}
+
+test "a wrong guess is corrected, even if what follows it is well formed" {
+  // From inside the first quotes, this reads as different records with nothing wrong.
+  text = "a,b\n" + "k,\"\nx,y\nx,\"\n".repeat(4)
+  census = census_of(text, [0], Tuning { stretch_size: each(1..30), block_size: each(5, 64) })
+  expect census.by_name() == Map.of_pairs([(["k"], 4)])
+}
+
+test "the first mistake is the one that's reported" {
+  text = "a,b\n1,2\n\"3\n\",4\n5\n6,7\"\n"
+  tuning = Tuning { stretch_size: each(1..20), block_size: each(3, 64) }
+  expect census_of(text, [0], tuning) fails Malformed { offset: 15, problem: :too_few_cells }
+}
+
+test "a quote that's never closed is a mistake" {
+  text = "a,b\n1,2\n3,\"4\n5,6\n"
+  tuning = Tuning { stretch_size: each(1..20), block_size: each(3, 64) }
+  expect census_of(text, [0], tuning) fails Malformed { offset: 8, problem: :unclosed_quote }
+}
