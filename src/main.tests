@@ -1,0 +1,79 @@
+// These tests run the real main on a simulated machine.
+import server/scenarios { CommandResult, read_file, run_command }
+
+const payments = """
+  id,region,grant,amount
+  1,north,arts,100
+  2,south,arts,250
+  3,north,"arts",75
+  4,north,sport,900
+  5,south,arts,40
+  6,north,arts,"1,200"
+  7,north,sport,15
+  8,south,arts,60
+  9,north,arts,310
+  10,north,arts,85
+
+  """
+
+// Runs a test's commands on a machine whose file "in" has this text.
+fn with_input(text: [u8], scene: fn()) {
+  scenarios.run(main, autostart: false, files: [("in", text)], scene)
+}
+
+fn refusal(exit_code: Int, message: Str) -> CommandResult {
+  CommandResult { exit_code, stderr: "evensample: {message}\n" }
+}
+
+test "the plan gives each group's size and share" with scenarios {
+  with_input(payments, () => {
+    expected = """
+      region,grant,records,sample,reserves
+      north,arts,5,2,3
+      north,sport,2,1,1
+      south,arts,3,1,2
+
+      """
+    expect run_command("in -n 4 -s 1 -b region -b grant") == CommandResult { stdout: expected }
+    expect run_command("in -n 4 -s 1").stdout == "records,sample,reserves\n10,4,3\n"
+  })
+}
+
+test "the plan keeps the input's style, and quotes what needs it" with scenarios {
+  with_input("\u{feff}\"a\"\"\";b\r\n\"x;y\";1\r\n\"p,q\";2", () => {
+    expect run_command(`in -n 2 -s 1 -b 'a"' --separator semicolon`).stdout
+      == "\u{feff}\"a\"\"\";records;sample;reserves\r\np,q;1;1;0\r\n\"x;y\";1;1;0\r\n"
+  })
+}
+
+test "a group that's left out gets a warning" with scenarios {
+  with_input(payments, () => {
+    expect run_command("in -n 2 -s 1 -b region -b grant -o out")
+      == refusal(0, "warning: the sample leaves out 1 of the 3 groups")
+    expect scenarios.holds(read_file("out"), "north,sport,2,0,0\n")
+  })
+}
+
+test "a request that can't be met is refused" with scenarios {
+  with_input("a,b,b\n1,2,3\n", () => {
+    expect run_command("in -n 2 -s 1") == refusal(1, "can't draw 2 from a file of 1 record")
+    expect run_command("in -n 1 -s 1 -b c")
+      == refusal(2, `no column is called "c": the header has "a", "b", "b"`)
+    expect run_command("in -n 1 -s 1 -b b") == refusal(2, `more than one column is called "b"`)
+    expect run_command("in -n 1 -s 1 -o ./in") == refusal(2, "--out is the input file")
+    expect run_command("x -n 1 -s 1") == refusal(3, `"x": no such file or folder`)
+    expect run_command("in -n 1").exit_code == 2
+    expect run_command("in -n -1 -s 1").exit_code == 2
+  })
+}
+
+test "a malformed file is refused, with the line of the record" with scenarios {
+  (text, message) = each(
+    ("", "the file has no header row"),
+    ("a,b\n\"1\n\",2\n\n3\n", "line 5: the record has fewer cells than the header"),
+    ("a,b\n1,\"2\n3,4\n", "line 2: a quote is never closed"),
+    ("a,b\r1,2\r", "line 1: a carriage return isn't followed by a line feed"),
+  )
+
+  with_input(text, () => { expect run_command("in -n 1 -s 1") == refusal(1, message) })
+}
