@@ -20,6 +20,8 @@ pub data Extent { offset: Size, size: Size, records_before: Size, records: Size 
 
 // The count of a run of records, which is a stretch at first and the whole file in the end.
 pub data Census {
+  layout: Layout,
+  columns: List<Size>,  // the ones that make the groups
   start: Size,
   end: Size,
   records: Size = 0,
@@ -38,7 +40,7 @@ pub fn take_census(input: Source, header: Header, columns: [Size], tuning: Tunin
   cores.fold(
     List.filled_by(stretch_count, k => header.end + k * tuning.stretch_size),
     :in_order,
-    Census { start: header.end, end: header.end, groups: Groups(counter.salt) },
+    counter.empty_census(header.end),
     from => {
       limit = min(from + tuning.stretch_size, input.size)
       (limit, counter.count_from_guess(input, from, limit))
@@ -52,6 +54,10 @@ pub fn take_census(input: Source, header: Header, columns: [Size], tuning: Tunin
       }
     },
   )
+}
+
+fn Counter.empty_census(self, start: Size) -> Census {
+  Census { layout: @layout, columns: @columns, start, end: start, groups: Groups(@salt) }
 }
 
 // Returns none for a stretch that seems malformed, as it may after a wrong guess. If it really is,
@@ -77,7 +83,7 @@ fn likely_record_start(window: [u8], layout: Layout) -> Size? {
 
 // Counts the records that begin from `start` up to `limit`. The last may end after it.
 fn Counter.count(self, input: Source, start: Size, limit: Size) -> Census {
-  var census = Census { start, end: start, groups: Groups(@salt) }, rows = Block(@layout)
+  var census = @empty_census(start), rows = Block(@layout)
   while census.end < limit {
     at = census.end
     input.load(at, min(@tuning.block_size, limit - at), edit rows)
@@ -87,15 +93,15 @@ fn Counter.count(self, input: Source, start: Size, limit: Size) -> Census {
       if rows.size == 0 { fail input.changed() }
     }
 
-    census.add_block(rows, @columns)
+    census.add_block(rows)
   }
 
   census
 }
 
-fn Census.add_block(edit self, rows: Block, columns: [Size]) {
+fn Census.add_block(edit self, rows: Block) {
   for record in 0..rows.records {
-    id = @groups.add(rows, record, columns)
+    id = @groups.add(rows, record, @columns)
     if id >= @sizes.size { @sizes.grow_to(id + 1, 0) }
     @sizes[id] += 1
   }
