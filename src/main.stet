@@ -4,20 +4,25 @@ import csv
 import io
 import system
 import ./census { Tuning }
+import ./draw
 import ./output
 import ./plan { Request, TooFewRecords }
+import ./sieve
 import ./source { Header, NoHeader, Source }
 import ./syntax { Malformed }
 
 // Draws a repeatable, stratified sample of an exact size from a CSV file with a header row.
 data Options {
   file: cli.File,
-  size: Size,                     // how many records the sample has
-  seed: u64,                      // the same seed gives the same sample
-  by: List<Text>,                 // a column to group by, which can be repeated
-  reserves: Size = 3,             // how many reserves to rank in each group
+  size: Size,  // how many records the sample has
+  seed: u64,  // the same seed gives the same sample
+  by: List<Text>,  // a column to group by
+  reserves: Size = 3,  // how many reserves to rank in each group
   separator: Separator = :comma,  // what's between the cells
-  out: cli.File?,                 // where to save the result, instead of printing it
+  out: cli.File?,  // where to save the result, instead of printing it
+  plan: Bool,  // write each group's size and share, instead of the sample
+  margin: sieve.Margin = 5,  // standard deviations to keep waiting, which changes only the effort
+  verbose: Bool,  // say how much work the sieve did
 }
 
 Options is cli.Cli {
@@ -27,7 +32,9 @@ Options is cli.Cli {
   by as "-b --by COLUMN",
   reserves as "-r --reserves N",
   separator as "--separator",
-  out as "-o --out FILE"
+  out as "-o --out FILE",
+  margin as "--margin N",
+  verbose as "-v --verbose"
 }
 
 table Separator | byte: csv.Separator {
@@ -89,7 +96,26 @@ fn write_result(input: Source, options: Options) {
   request = Request { sample_size: options.size, reserves: options.reserves, seed: options.seed }
   strata = plan.strata(counted, request)
   warn_of_uncovered(strata)
-  io.save_or_print(options.out?.path(), add => output.write_plan(header, columns, strata, add))
+  out = options.out?.path()
+  if options.plan {
+    io.save_or_print(out, add => output.write_plan(header, columns, strata, add))
+    return
+  }
+
+  drawn = draw.draw(input, counted, strata, options.seed, options.margin)
+  input.check_unchanged()
+  if options.verbose { log_effort(counted.records, drawn.effort) }
+  io.save_or_print(out, add => {
+    output.write_sample(input, header, drawn, options.seed, add)
+    input.check_unchanged()  // This is inside the save, so that a failure keeps the old file.
+  })
+}
+
+fn log_effort(records: Size, effort: draw.Effort) {
+  skipped = records - effort.accepted - effort.waiting
+  Log.line(
+    "evensample: pass {effort.passes} of the sieve accepted {effort.accepted}, kept {effort.waiting} waiting and skipped {skipped}"
+  )
 }
 
 fn column_named(name: Str, header: Header) -> Size {

@@ -25,6 +25,49 @@ fn refusal(exit_code: Int, message: Str) -> CommandResult {
   CommandResult { exit_code, stderr: "evensample: {message}\n" }
 }
 
+// This was worked out separately, by sorting each group's numbers.
+const payments_sample = """
+  pick,reserve_rank,record_number,random_number,id,region,grant,amount
+  sample,,3,4155810409083174737,3,north,"arts",75
+  sample,,6,3314690955962000765,6,north,arts,"1,200"
+  sample,,7,13122263677089504245,7,north,sport,15
+  sample,,8,10253933861629282056,8,south,arts,60
+  reserve,1,1,6423385959715476896,1,north,arts,100
+  reserve,2,10,10648862374320039061,10,north,arts,85
+  reserve,1,4,17139832275046864706,4,north,sport,900
+  reserve,1,5,13422393797461775885,5,south,arts,40
+  reserve,2,2,16238661600416281737,2,south,arts,250
+
+  """
+
+test "the sample is in file order, and then come each group's ranked reserves" with scenarios {
+  with_input(payments, () => {
+    command = "in -n 4 -s 2027 -b region -b grant -r 2"
+    expect run_command(command) == CommandResult { stdout: payments_sample }
+    expect run_command("{command} --margin 0") == CommandResult { stdout: payments_sample }
+    expect run_command("{command} -o out") == CommandResult {}
+    expect read_file("out") == payments_sample
+    expect run_command("{command} -v").stderr
+      == "evensample: pass 1 of the sieve accepted 0, kept 10 waiting and skipped 0\n"
+  })
+}
+
+test "records are copied as they are, with the header's line ending" with scenarios {
+  with_input("\u{feff}a\tb\r\n\"x\n\"\t\"\"\"\"\n\n\t", () => {
+    expect run_command("in -n 2 -s 1234567 --separator tab").stdout
+      == "\u{feff}pick\treserve_rank\trecord_number\trandom_number\ta\tb\r\n"
+        + "sample\t\t1\t6457827717110365317\t\"x\n\"\t\"\"\"\"\r\n"
+        + "sample\t\t2\t3203168211198807973\t\t\r\n"
+  })
+}
+
+test "a sample of nothing is just the header" with scenarios {
+  with_input("a", () => {
+    expect run_command("in -n 0 -s 18446744073709551615 {each("", "-b a")}")
+      == CommandResult { stdout: "pick,reserve_rank,record_number,random_number,a\n" }
+  })
+}
+
 test "the plan gives each group's size and share" with scenarios {
   with_input(payments, () => {
     expected = """
@@ -34,21 +77,22 @@ test "the plan gives each group's size and share" with scenarios {
       south,arts,3,1,2
 
       """
-    expect run_command("in -n 4 -s 1 -b region -b grant") == CommandResult { stdout: expected }
-    expect run_command("in -n 4 -s 1").stdout == "records,sample,reserves\n10,4,3\n"
+    expect run_command("in -n 4 -s 1 -b region -b grant --plan")
+      == CommandResult { stdout: expected }
+    expect run_command("in -n 4 -s 1 --plan").stdout == "records,sample,reserves\n10,4,3\n"
   })
 }
 
 test "the plan keeps the input's style, and quotes what needs it" with scenarios {
   with_input("\u{feff}\"a\"\"\";b\r\n\"x;y\";1\r\n\"p,q\";2", () => {
-    expect run_command(`in -n 2 -s 1 -b 'a"' --separator semicolon`).stdout
+    expect run_command(`in -n 2 -s 1 -b 'a"' --separator semicolon --plan`).stdout
       == "\u{feff}\"a\"\"\";records;sample;reserves\r\np,q;1;1;0\r\n\"x;y\";1;1;0\r\n"
   })
 }
 
 test "a group that's left out gets a warning" with scenarios {
   with_input(payments, () => {
-    expect run_command("in -n 2 -s 1 -b region -b grant -o out")
+    expect run_command("in -n 2 -s 1 -b region -b grant --plan -o out")
       == refusal(0, "warning: the sample leaves out 1 of the 3 groups")
     expect scenarios.holds(read_file("out"), "north,sport,2,0,0\n")
   })
