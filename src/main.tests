@@ -1,5 +1,6 @@
 // These tests run the real main on a simulated machine.
-import server/scenarios { CommandResult, read_file, run_command }
+import sim
+import server/scenarios { CommandResult, check_all_or_nothing, read_file, run_command, write_file }
 
 const payments = """
   id,region,grant,amount
@@ -120,4 +121,33 @@ test "a malformed file is refused, with the line of the record" with scenarios {
   )
 
   with_input(text, () => { expect run_command("in -n 1 -s 1") == refusal(1, message) })
+}
+
+test "whatever fails, the saved sample is the old one or the whole new one" with scenarios {
+  with_input(payments, () => {
+    write_file("out", "an earlier sample\n")
+    check_all_or_nothing("in -n 4 -s 2027 -b region -b grant -o out")
+  })
+}
+
+test "a file that's written to meanwhile gives an error, or one version's sample" with scenarios {
+  operation = each(1..=40)
+  later = payments.replace("north", "west") + "11,south,arts,5\n"
+  command = "in -n 4 -s 2027 -b region -b grant -r 2"
+  with_input(payments, () => {
+    (result, rewrite) = sim.pause_at_file_operation(
+      operation,
+      1m,
+      () => run_command("{command} -o out"),
+      _ => write_file("in", later),
+    )
+
+    if operation == 40 { expect rewrite is none }  // So no operation was left out.
+    if result.exit_code == 0 {
+      expect read_file("out") == payments_sample or read_file("out") == run_command(command).stdout
+    } else {
+      expect result == refusal(3, `"in": it has changed since it was read`)
+      expect read_file("out") is none
+    }
+  })
 }
