@@ -14,6 +14,11 @@ pub data TooFewRecords { records: Size }
 
 // Returns the groups in order of name.
 pub fn strata(counted: Census, request: Request) -> List<Stratum> {
+  claim fails == (request.sample_size > counted.records)
+  claim if succeeds {
+    result.sum(stratum => stratum.demand.quota) == request.sample_size
+  }
+
   if request.sample_size > counted.records { fail TooFewRecords { records: counted.records } }
 
   var found = List<Group>()
@@ -28,9 +33,12 @@ pub fn strata(counted: Census, request: Request) -> List<Stratum> {
     Claimant { size: found[at].size, lot: numbers.of_group(request.seed, at) }
   })
 
+  // allow(slow-guard): it's checked once in a run.
   quotas = apportion.quotas(claimants, request.sample_size)
   var planned = List<Stratum>()
   for at, group in take found {
+    invariant planned.sum(stratum => stratum.demand.quota) == quotas[..at].sum()
+
     demand = Demand(group.size, quotas[at], request.reserves)
     planned.push(Stratum { id: group.id, name: take group.name, demand })
   }

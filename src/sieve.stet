@@ -3,6 +3,7 @@
 //
 //     0          accept_below        skip_above                                  2^64
 //     | accepted      |   waiting list   |                  skipped                 |
+part proofs/sieve
 
 // What's wanted from one group.
 pub data Demand { size: Size, quota: Size, reserves: Size } where quota + reserves <= size
@@ -10,6 +11,7 @@ pub data Demand { size: Size, quota: Size, reserves: Size } where quota + reserv
 // A group with nothing in the sample has nothing to replace, so it gets no reserves.
 pub fn Demand.new(size: Size, quota: Size, reserves: Size) -> Demand {
   require quota <= size
+  claim result.size == size and result.quota == quota
 
   Demand { size, quota, reserves: if quota == 0 { 0 } else { min(reserves, size - quota) } }
 }
@@ -30,6 +32,9 @@ pub type Margin = u32
 
 // By Chernoff's bound, each cutoff misses with a chance of at most exp(-margin^2 / 2).
 pub fn Demand.cutoffs(self, margin: Margin) -> Cutoffs {
+  claim never panics
+  claim if @quota > 0 and margin >= 1 << 28 { result == widest }
+
   if @quota == 0 { return Cutoffs { accept_below: 0, skip_above: 0 } }
   wanted = @quota + @reserves
   Cutoffs {
@@ -68,8 +73,73 @@ pub data Selection { promoted: List<Candidate>, reserves: List<Candidate> }
 // Fills the rest of a group's quota from its waiting list, and then its reserves. Returns none if a
 // cutoff missed: too many records were accepted, or too many were skipped.
 pub fn Demand.select(self, accepted: Size, take waiting: List<Candidate>) -> Selection? {
+  claim (result is none) == (accepted > @quota or accepted + old waiting.size < @quota + @reserves)
+  claim if result is some(chosen) {
+    accepted + chosen.promoted.size == @quota and chosen.reserves.size == @reserves
+  }
+
+  claim if result is some(chosen) and has_distinct_numbers(old waiting) {
+    are_ranked_from(0, chosen.promoted, old waiting)
+      and are_ranked_from(@quota - accepted, chosen.reserves, old waiting)
+  }
+
   if accepted > @quota or accepted + waiting.size < @quota + @reserves { return none }
+  spec unsorted = waiting
   waiting.sort_by(candidate => candidate.number)
+  proof sorting_ranks(waiting, unsorted)
   places = @quota - accepted
   Selection { promoted: waiting[..places], reserves: waiting[places..places + @reserves] }
+}
+
+// How many of the records have a number below this one.
+spec fn rank(number: u64, records: [Candidate]) -> Int {
+  records.count(record => record.number < number)
+}
+
+spec fn has_distinct_numbers(records: [Candidate]) -> Bool {
+  records.all_distinct(record => record.number)
+}
+
+// Whether `some_of` are the records with the ranks `first`, `first + 1` and so on.
+spec fn are_ranked_from(first: Int, some_of: [Candidate], records: [Candidate]) -> Bool {
+  every at in 0..some_of.size {
+    records.has(some_of[at]) and rank(some_of[at].number, records) == first + at
+  }
+}
+
+spec fn given(verdict: Verdict, group: [Candidate], cutoffs: Cutoffs) -> [Candidate] {
+  group.filter(record => cutoffs.verdict(record.number) == verdict)
+}
+
+// Whatever the cutoffs are, a selection is never biased: the records that are accepted or promoted
+// are as many as the quota and are all among the group's lowest, and the reserves come next.
+pub proof fn takes_the_lowest(group: [Candidate], cutoffs: Cutoffs, demand: Demand) {
+  require group.size == demand.size, has_distinct_numbers(group)
+
+  spec accepted = given(:accept, group, cutoffs)
+  spec waiting = given(:wait, group, cutoffs)
+  claim if demand.select(accepted.size, waiting) is some(chosen) {
+    accepted.size + chosen.promoted.size == demand.quota
+      and every record in accepted { rank(record.number, group) < accepted.size }
+      and are_ranked_from(accepted.size, chosen.promoted, group)
+      and chosen.reserves.size == demand.reserves
+      and are_ranked_from(demand.quota, chosen.reserves, group)
+  }
+
+  prove has_distinct_numbers(waiting)
+  prove every record in accepted { rank(record.number, group) < accepted.size } by {
+    accepted_rank(group, cutoffs, record)
+  }
+
+  prove every record in waiting {
+    group.has(record) and rank(record.number, group) == accepted.size + rank(record.number, waiting)
+  } by {
+    waiting_rank(group, cutoffs, record.number)
+  }
+}
+
+// The widest cutoffs never miss, so the passes come to an end.
+pub proof fn widest_never_miss(group: [Candidate], demand: Demand) {
+  require group.size == demand.size
+  claim demand.select(given(:accept, group, widest).size, given(:wait, group, widest)) is not none
 }
