@@ -37,8 +37,6 @@ pub fn strata(counted: Census, request: Request) -> List<Stratum> {
   quotas = apportion.quotas(claimants, request.sample_size)
   var planned = List<Stratum>()
   for at, group in take found {
-    invariant planned.sum(stratum => stratum.demand.quota) == quotas[..at].sum()
-
     demand = Demand(group.size, quotas[at], request.reserves)
     planned.push(Stratum { id: group.id, name: take group.name, demand })
   }

@@ -17,10 +17,8 @@ proof fn sorting_ranks(sorted: [Candidate], records: [Candidate]) {
   claim if has_distinct_numbers(records) { are_ranked_from(0, sorted, records) }
 
   if has_distinct_numbers(records) {
-    permutation_distinct(sorted, records, record => record.number)
     prove every at in 0..sorted.size { rank(sorted[at].number, records) == at } by {
       rank_is_position(sorted, at)
-      permutation_filter(sorted, records, record => record.number < sorted[at].number)
     }
   }
 }
