@@ -23,6 +23,10 @@ pub data Drawn {
 pub data Effort { passes: Size, accepted: Size, waiting: Size }
 
 pub fn draw(input: Source, counted: Census, strata: [Stratum], seed: u64, margin: Margin) -> Drawn {
+  claim if succeeds {
+    result.sample.size == strata.sum(stratum => stratum.demand.quota)
+  }
+
   var margins = List.filled(strata.size, margin), passes: Size = 0
   loop {
     passes += 1
@@ -52,7 +56,12 @@ pub fn draw(input: Source, counted: Census, strata: [Stratum], seed: u64, margin
 
     if not has_missed {
       promoted.sort_by_int(pick => pick.record)
-      return Drawn { sample: merged(take sifted.accepted, promoted), reserves, effort }
+      sample = merged(take sifted.accepted, promoted)
+      if sample.size != strata.sum(stratum => stratum.demand.quota) {
+        panic("every accepted record belongs to one of the strata")
+      }
+
+      return Drawn { sample, reserves, effort }
     }
   }
 }
