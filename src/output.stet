@@ -8,6 +8,7 @@ import ./sieve { Pick }
 import ./source { Header, Source }
 
 const added_columns = ["pick", "reserve_rank", "record_number", "random_number"]
+const added_size = 40  // about how many bytes they add to a row
 
 // A job is the rows that one core puts together, and a batch is the jobs that are held at once.
 const job_size = 256 << 10
@@ -51,7 +52,7 @@ fn write_rows(input: Source, header: Header, seed: u64, rows: Rows, add: fn([u8]
 fn jobs_for(picks: [Pick]) -> List<Job> {
   var jobs = List<Job>(), start: Size = 0, size = 0
   for at, pick in picks {
-    size += pick.size
+    size += added_size + pick.size
     if size >= job_size or at + 1 == picks.size {
       jobs.push(Job { start, end: at + 1 })
       (start, size) = (at + 1, 0)
