@@ -1,0 +1,93 @@
+#!/usr/bin/env python3
+"""Compares the built program with a plain version, on a file of several stretches.
+
+The plain version holds every record and sorts every group. It's written from README.md, and shares
+no code with the program.
+"""
+import csv
+import io
+import os
+import random
+import subprocess
+from fractions import Fraction
+
+RECORDS = 250_000
+HEADER = ["id", "region", "note", "grant"]
+
+
+def splitmix(seed, position):
+    z = (seed + position * 0x9E3779B97F4A7C15) % 2**64
+    z = (z ^ z >> 30) * 0xBF58476D1CE4E5B9 % 2**64
+    z = (z ^ z >> 27) * 0x94D049BB133111EB % 2**64
+    return z ^ z >> 31
+
+
+def plain_sample(records, by, size, reserves, seed):
+    groups = {}
+    for record, cells in enumerate(records, 1):
+        name = tuple(cells[HEADER.index(column)].encode() for column in by)
+        groups.setdefault(name, []).append((splitmix(seed, record), record))
+
+    members = [sorted(groups[name]) for name in sorted(groups)]
+    shares = [Fraction(len(group) * size, len(records)) for group in members]
+    quotas = [int(share) for share in shares]
+    order = sorted(range(len(shares)), key=lambda i: (-(shares[i] % 1), splitmix(seed, -1 - i)))
+    for i in order[: size - sum(quotas)]:
+        quotas[i] += 1
+
+    def row(pick, rank, number, record):
+        return [pick, str(rank), str(record), str(number)] + records[record - 1]
+
+    sample, spare = [], []
+    for group, quota in zip(members, quotas):
+        sample += [row("sample", "", *member) for member in group[:quota]]
+        if quota > 0:
+            following = group[quota : quota + reserves]
+            spare += [row("reserve", rank, *member) for rank, member in enumerate(following, 1)]
+
+    sample.sort(key=lambda cells: int(cells[2]))
+    return [["pick", "reserve_rank", "record_number", "random_number"] + HEADER] + sample + spare
+
+
+def make_records():
+    rng = random.Random(1)
+    regions = ["north", "", "Ynys Môn", 'the "far" west', "a region whose name is over 32 bytes long"]
+    notes = ["", "paid, in full", "x" * 90, "first\r\n\r\nsecond", "\n1,north,a,b" * 9 + "\n"]
+    records = [
+        [str(i), rng.choice(regions), rng.choice(notes), f"g{int(rng.paretovariate(1))}"]
+        for i in range(RECORDS)
+    ]
+
+    # One record is longer than a block, and one than a stretch.
+    records[1000][2] = "long " * 40_000
+    records[150_000][2] = "1,north,a,b\n" * 1_500_000
+    return records
+
+
+def run(by, size, reserves, seed, *more, cores=4):
+    command = [os.environ["PROGRAM"], "in.csv", f"-n{size}", f"-r{reserves}", f"-s{seed}", "-v"]
+    command += [f"--by={column}" for column in by] + list(more)
+    environment = dict(os.environ, STET_CORES=str(cores))
+    return subprocess.run(command, capture_output=True, check=True, env=environment)
+
+
+csv.field_size_limit(1 << 30)
+records = make_records()
+with open("in.csv", "w", newline="", encoding="utf-8") as file:
+    csv.writer(file).writerows([HEADER] + records)
+
+for request in [
+    (["region", "grant"], 500, 3, 2027),
+    (["grant", "region"], 100_000, 2, 2**64 - 1),
+    (["region"], RECORDS, 1, 0),
+    (["id"], 1000, 1, 5),  # Every group has one record, so lots decide everything.
+    ([], 1, 0, 9),
+]:
+    output = run(*request).stdout
+    rows = list(csv.reader(io.StringIO(output.decode(), newline="")))
+    assert rows == plain_sample(records, *request), request
+    assert run(*request, cores=1).stdout == output, request
+    assert run(*request, "--margin=0").stdout == output, request
+
+assert b"pass 1 " in run(["region"], 100_000, 2, 1).stderr
+assert b"pass 1 " not in run(["region"], 100_000, 2, 1, "--margin=0").stderr
