@@ -13,3 +13,16 @@
 5. The same file, options and seed give the same output, on any machine and any number of cores.
 6. The sample is in file order, and each record in it is exactly as the file has it.
 7. A file that's malformed, or that changes while it's read, gives an error and not a sample.
+
+## Other rules
+- Groups are told apart by their cells' exact values. Case and spaces matter, quotes around a cell don't, and an empty cell is a value like any other.
+- With no `--by`, the whole file is one group.
+- A group gets 3 reserves unless `--reserves` says otherwise, and fewer if it runs out of records. Groups' reserves, and the plan's rows, are in the order of the groups' names.
+- A sample that's larger than the file is refused, and never shortened. A sample of 0 is just the header.
+- A `--by` column has to match exactly one name in the header.
+- Every record has as many cells as the header. A stray quote, or a carriage return outside quotes with no line feed after it, is an error. The message gives the line on which the first bad record begins.
+- Blank lines are skipped, even in a file with one column. The last line needs no ending.
+- The text needn't be UTF-8, as long as its separators, quotes and line endings are ASCII.
+- The output has the input's separator and byte-order mark, and every row ends as the header does.
+- A change to the file is noticed by its size or time of modification. If it comes while the sample is being printed, some rows may already be out, and only the message and the exit code say so. `--out` keeps its old contents.
+- `--out` can't be the input file.
