@@ -1,7 +1,5 @@
 // Gives each group a small number. The table is a tree with a level for each grouping column: a
 // node is found by its parent and one cell, so a record's cells are never copied or joined.
-import arrays
-import hint
 import ./block { Block, Span }
 
 // A node of the tree. The leaves are the groups.
@@ -27,7 +25,9 @@ pub data Salt { words: [u64; 6] }
 
 pub fn Salt.random() -> Salt {
   bytes = Random.bytes(48)
-  Salt { words: arrays.map([0, 8, 16, 24, 32, 40], at => bytes.load_le64(at)) }
+  var words = [u64(0); 6]
+  for k in 0..6 { words[k] = bytes.load_le64(8 * k) }
+  Salt { words }
 }
 
 pub type Groups {
@@ -122,7 +122,6 @@ inline fn Groups.add_child(edit self, key: Key, tail: [u8]) -> Id {
 }
 
 fn Groups.insert(edit self, slot: Size, key: Key, tail: [u8]) -> Id {
-  hint.no_inline()
   id = @nodes.size
   @nodes.push(Node { key, tail_at: @tails.size })
   @tails.extend(tail)
