@@ -54,7 +54,7 @@ Each group also takes about 300 bytes, and the longest record has to fit in memo
 ## What's proved
 - Given the groups' sizes, the quotas add up to exactly the requested size, and no group is asked for more than it holds. Each quota is the group's exact share rounded down or up, and those that are rounded up have the largest remainders.
 - Whatever a group's cutoffs are, the sieve either reports a miss or chooses precisely the group's lowest-numbered records, with the next lowest as its reserves, in order. That takes it as given that no two records share a number, which is a known property of SplitMix64.
-- A wide enough margin puts a whole group on the waiting list, and then the sieve can't miss.
+- For any group that has a place in the sample, a wide enough margin puts all of it on the waiting list, and then the sieve can't miss.
 
 **Checked on every run:** the list of chosen records has exactly the requested size, and the file's size and time of modification haven't changed.
 
