@@ -5,7 +5,8 @@ import ./census { Census, Extent }
 import ./groups
 import ./numbers
 import ./plan { Stratum }
-import ./sieve { Candidate, Cutoffs, Margin, Pick }
+import ./shortlist { Pick, Shortlist }
+import ./sieve { Candidate, Cutoffs, Margin }
 import ./source { Source }
 
 // How many extents a core takes at a time.
@@ -14,7 +15,7 @@ const extents_per_job = 64
 pub data Reserve { pick: Pick, rank: Size }
 
 pub data Drawn {
-  sample: List<Pick>,       // in file order
+  sample: Shortlist,        // in file order
   reserves: List<Reserve>,  // by group, and then by rank
   effort: Effort,
 }
@@ -23,21 +24,23 @@ pub data Drawn {
 pub data Effort { passes: Size, accepted: Size, waiting: Size }
 
 pub fn draw(input: Source, counted: Census, strata: [Stratum], seed: u64, margin: Margin) -> Drawn {
-  claim if succeeds {
-    result.sample.size == strata.sum(stratum => stratum.demand.quota)
+  tested claim if succeeds {
+    result.sample.size() == strata.sum(stratum => stratum.demand.quota)
   }
 
   var margins = List.filled(strata.size, margin), passes: Size = 0
   loop {
     passes += 1
-    var sifted = Sieves(counted, strata, margins, seed).sift_file(input, counted)
+    sieves = Sieves(counted, strata, margins, seed)
+    var kept = sieves.read_shortlist(input, counted)
+    var sifted = sieves.sift(edit kept)
     effort = Effort {
       passes,
-      accepted: sifted.accepted.size,
+      accepted: sifted.accepted_counts.sum(),
       waiting: sifted.waiting.sum(list => list.size),
     }
 
-    var promoted = List<Pick>(), reserves = List<Reserve>(), has_missed = false
+    var reserves = List<Reserve>(), has_missed = false
     for at, stratum in strata {
       accepted = sifted.accepted_counts[stratum.id]
       selection = stratum.demand.select(accepted, sifted.waiting[stratum.id].take()) else {
@@ -48,16 +51,15 @@ pub fn draw(input: Source, counted: Census, strata: [Stratum], seed: u64, margin
         continue
       }
 
-      for candidate in selection.promoted { promoted.push(candidate.pick) }
+      for candidate in selection.promoted { sifted.is_chosen[candidate.place] = true }
       for place, candidate in selection.reserves {
-        reserves.push(Reserve { pick: candidate.pick, rank: place + 1 })
+        reserves.push(Reserve { pick: kept.pick(candidate.place), rank: place + 1 })
       }
     }
 
     if not has_missed {
-      promoted.sort_by_int(pick => pick.record)
-      sample = merged(take sifted.accepted, promoted)
-      if sample.size != strata.sum(stratum => stratum.demand.quota) {
+      sample = only_chosen(kept, sifted.is_chosen)
+      if sample.size() != strata.sum(stratum => stratum.demand.quota) {
         panic("every accepted record belongs to one of the strata")
       }
 
@@ -66,20 +68,15 @@ pub fn draw(input: Source, counted: Census, strata: [Stratum], seed: u64, margin
   }
 }
 
-// Merges two lists that are in file order, in the first one's memory.
-fn merged(take picks: List<Pick>, others: [Pick]) -> List<Pick> {
-  var unmoved = picks.size
-  picks.extend(others)
-  for at, other in reverse others {
-    while unmoved > 0 and picks[unmoved - 1].record > other.record {
-      picks[unmoved + at] = picks[unmoved - 1]
-      unmoved -= 1
-    }
+fn only_chosen(take kept: Shortlist, is_chosen: [Bool]) -> Shortlist {
+  var place: Size = 0
+  kept.retain((_, _) => {
+    place += 1
+    is_chosen[place - 1]
+  })
 
-    picks[unmoved + at] = other
-  }
-
-  picks
+  kept.shrink()
+  kept
 }
 
 // The cutoffs for one pass.
@@ -99,36 +96,57 @@ fn Sieves.new(counted: Census, strata: [Stratum], margins: [Margin], seed: u64) 
   Sieves { seed, cutoffs, skip_above }
 }
 
-// What a pass keeps.
+// The verdicts on the records that weren't skipped.
 data Sifted {
-  accepted: List<Pick>,            // in file order
+  is_chosen: List<Bool>,           // by place on the shortlist
   accepted_counts: List<Size>,     // by Id
   waiting: List<List<Candidate>>,  // by Id
 }
 
-// What one job keeps, with each record's group.
-data Kept { accepted: List<(groups.Id, Pick)> = [], waiting: List<(groups.Id, Candidate)> = [] }
-
-fn Sieves.sift_file(self, input: Source, counted: Census) -> Sifted {
+// Drops the records that are skipped, and sorts the rest into the accepted and the waiting.
+fn Sieves.sift(self, edit kept: Shortlist) -> Sifted {
   ids = @cutoffs.size
+  var sifted = Sifted {
+    is_chosen: [],
+    accepted_counts: List.filled(ids, 0),
+    waiting: List.filled(ids, []),
+  }
+
+  kept.retain((id, record) => {
+    number = numbers.of_record(@seed, record)
+    verdict = @cutoffs[id].verdict(number)
+    match verdict {
+      :accept => sifted.accepted_counts[id] += 1
+      :wait => sifted.waiting[id].push(Candidate { number, place: sifted.is_chosen.size })
+      :skip => return false
+    }
+
+    sifted.is_chosen.push(verdict is :accept)
+    true
+  })
+
+  sifted
+}
+
+fn Sieves.read_shortlist(self, input: Source, counted: Census) -> Shortlist {
   cores.fold(
     counted.extents.chunks(extents_per_job).list(),
     :in_order,
-    Sifted { accepted: [], accepted_counts: List.filled(ids, 0), waiting: List.filled(ids, []) },
-    extents => @sift_extents(input, counted, extents),
-    (edit sifted, take kept) => {
-      for (id, pick) in kept.accepted {
-        sifted.accepted.push(pick)
-        sifted.accepted_counts[id] += 1
-      }
-
-      for (id, candidate) in kept.waiting { sifted.waiting[id].push(candidate) }
+    Shortlist(),
+    extents => @read_extents(input, counted, extents),
+    (edit all, take kept) => {
+      for (id, pick) in kept { all.push(id, pick) }
     },
   )
 }
 
-fn Sieves.sift_extents(self, input: Source, counted: Census, extents: [Extent]) -> Kept {
-  var kept = Kept {}, rows = Block(counted.layout), low = List<Size>()
+fn Sieves.read_extents(
+  self,
+  input: Source,
+  counted: Census,
+  extents: [Extent],
+) -> List<(groups.Id, Pick)> {
+  var kept = List<(groups.Id, Pick)>(), rows = Block(counted.layout), low = List<Size>()
   for extent in extents {
     // A number doesn't depend on its record's text, so most records are skipped before their groups
     // are known, and an extent that has no others isn't read.
@@ -151,11 +169,7 @@ fn Sieves.sift_extents(self, input: Source, counted: Census, extents: [Extent]) 
       }
 
       number = numbers.of_record(@seed, pick.record)
-      match @cutoffs[id].verdict(number) {
-        :accept => kept.accepted.push((id, pick))
-        :wait => kept.waiting.push((id, Candidate { number, pick }))
-        :skip => {}
-      }
+      if @cutoffs[id].verdict(number) is not :skip { kept.push((id, pick)) }
     }
   }
 

@@ -47,10 +47,11 @@ fn check_against_plain(rows: [Row], request: Request, margin: Margin, tuning: Tu
   drawn = draw(input, counted, strata, request.seed, margin)
 
   (sample, reserves) = plain_draw(rows, strata, request)
-  expect drawn.sample.size == request.sample_size
-  expect drawn.sample.map(pick => Int(pick.record)) == sample
+  picks = drawn.sample.picks(0, drawn.sample.size())
+  expect picks.size == request.sample_size
+  expect picks.map(pick => Int(pick.record)) == sample
   expect drawn.reserves.map(each => (Int(each.pick.record), Int(each.rank))) == reserves
-  for pick in drawn.sample + drawn.reserves.map(each => each.pick) {
+  for pick in picks + drawn.reserves.map(each => each.pick) {
     expect text.bytes[pick.offset..pick.offset + pick.size] == rows[pick.record - 1].text().bytes
   }
 

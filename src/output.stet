@@ -4,7 +4,7 @@ import io
 import ./draw { Drawn }
 import ./numbers
 import ./plan { Stratum }
-import ./sieve { Pick }
+import ./shortlist { Pick }
 import ./source { Header, Source }
 
 const added_columns = ["pick", "reserve_rank", "record_number", "random_number"]
@@ -13,6 +13,9 @@ const added_size = 40  // about how many bytes they add to a row
 // A job is the rows that one core puts together, and a batch is the jobs that are held at once.
 const job_size = 256 << 10
 const jobs_per_batch = 64
+
+// How many of the sample's picks are unpacked at a time.
+const picks_at_once = 1 << 16
 
 // Copying this many unwanted bytes costs about as much as another read.
 const max_gap = 4096
@@ -31,7 +34,11 @@ pub fn write_sample(
   first_row.extend(header.line_ending)
   add(first_row)
 
-  write_rows(input, header, seed, Rows { picks: drawn.sample, ranks: none }, add)
+  for start in 0..drawn.sample.size() by picks_at_once {
+    some_picks = drawn.sample.picks(start, min(start + picks_at_once, drawn.sample.size()))
+    write_rows(input, header, seed, Rows { picks: some_picks, ranks: none }, add)
+  }
+
   picks = drawn.reserves.map(reserve => reserve.pick)
   ranks: List<Size> = drawn.reserves.map(reserve => reserve.rank)
   write_rows(input, header, seed, Rows { picks, ranks: ranks[..] }, add)

@@ -62,10 +62,8 @@ pub fn wider(margin: Margin) -> Margin {
   2 * margin + 1
 }
 
-// A record, and where the file has it.
-pub data Pick { record: Size, offset: Size, size: Size }
-
-pub data Candidate { number: u64, pick: Pick }
+// A waiting record, and its place on the shortlist.
+pub data Candidate { number: u64, place: Size }
 
 // Both lists are in order of number.
 pub data Selection { promoted: List<Candidate>, reserves: List<Candidate> }

@@ -1,10 +1,7 @@
 import ./numbers
 
 fn candidates_of(seed: u64, size: Size) -> List<Candidate> {
-  List.filled_by(size, at => Candidate {
-    number: numbers.of_record(seed, at + 1),
-    pick: Pick { record: at + 1, offset: at, size: 1 },
-  })
+  List.filled_by(size, at => Candidate { number: numbers.of_record(seed, at + 1), place: at })
 }
 
 data Sifted { accepted: List<Candidate>, waiting: List<Candidate> }
