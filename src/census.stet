@@ -1,4 +1,4 @@
-// The first pass, which checks every record and counts each group.
+// The pass over the file, which checks every record, counts each group and makes the shortlist.
 //
 // The file is cut into stretches, which are counted on all cores. A line feed may be inside quotes,
 // so a core can only guess where its stretch's first record begins. The results are added up in
@@ -6,63 +6,96 @@
 import cores
 import ./block { Block }
 import ./groups { Groups, Salt }
+import ./shortlist { Shortlist }
+import ./sieve { Cutoffs }
 import ./source { Header, Source }
 import ./syntax { Layout, Lexer, Malformed }
+import ./tally { Forecast, Stretch, Tally }
 
 // No result depends on these. Tests use small ones.
 pub data Tuning {
-  stretch_size: Size where it >= 1 = 8 << 20,
+  stretch_size: Size where 1 <= it <= 1 << 31 = 4 << 20,
   block_size: Size where it >= 1 = 64 << 10,
+  first_prune: Size = 16 << 10,  // how long the shortlist is when it's first pruned
 }
 
-// Some whole records, which a later pass can read without those before them.
-pub data Extent { offset: Size, size: Size, records_before: Size, records: Size }
+// All of a group's records whose numbers are at or below its ceiling are on the shortlist.
+pub data Group { name: List<List<u8>>, size: Size, ceiling: u64 }
 
-// The count of a run of records, which is a stretch at first and the whole file in the end.
 pub data Census {
-  layout: Layout,
-  columns: List<Size>,  // the ones that make the groups
-  start: Size,
-  end: Size,
-  records: Size = 0,
-  groups: Groups,
-  sizes: List<Size> = [],  // by Id
-  extents: List<Extent> = [],
+  records: Size,
+  groups: List<Group>,   // in order of name
+  shortlist: Shortlist,  // It knows each group by its place in that order.
+}
+
+// Whether the shortlist has every record that these cutoffs wouldn't skip.
+pub fn Census.covers(self, cutoffs: [Cutoffs]) -> Bool {
+  for at, group in @groups {
+    if group.ceiling < cutoffs[at].skip_above { return false }
+  }
+
+  true
+}
+
+// How to read the file. The columns are the ones that make the groups.
+pub data Survey { header: Header, columns: List<Size>, tuning: Tuning = Tuning {} }
+
+pub fn Survey.take_census(self, input: Source, forecast: Forecast) -> Census {
+  (start, tuning) = (@header.end, @tuning)
+  counter = Counter { layout: @header.layout, columns: @columns, salt: Salt.random(), tuning }
+  stretch_count = (input.size - start).ceil_div(tuning.stretch_size)
+  empty = Tally { forecast, start, end: start, file_size: input.size, prune_at: tuning.first_prune }
+  (known, whole) = cores.fold(
+    List.filled_by(stretch_count, k => start + k * tuning.stretch_size),
+    :in_order,
+    (Groups(counter.salt), empty),
+    from => {
+      limit = min(from + tuning.stretch_size, input.size)
+      (limit, counter.count_from_guess(input, from, limit))
+    },
+    (edit total, take result) => {
+      (limit, guessed) = take result
+      var counted = if take guessed is some(found) and found.stretch.start == total.1.end {
+        found
+      } else {
+        counter.count(input, total.1.end, limit)
+      }
+
+      ids = total.0.absorb(counted.groups)
+      for edit id in counted.stretch.ids { id = u32(ids[id]) }
+      total.1.add(counted.stretch, total.0.id_limit())
+    },
+  )
+
+  by_name(known, whole)
+}
+
+fn by_name(known: Groups, take whole: Tally) -> Census {
+  var named = List<(List<List<u8>>, groups.Id)>()
+  for id, count in whole.counts {
+    if count.size > 0 { named.push((known.name(id), id)) }
+  }
+
+  named.sort_with((a, b) => a.0 < b.0)
+  var found = List<Group>(), places = List.filled(whole.counts.size, u32(0))
+  for (name, id) in take named {
+    places[id] = u32(found.size)
+    found.push(Group { name, size: whole.counts[id].size, ceiling: whole.counts[id].ceiling })
+  }
+
+  whole.shortlist.renumber_groups(places)
+  Census { records: whole.records, groups: found, shortlist: take whole.shortlist }
 }
 
 // What every stretch is counted by.
 data Counter { layout: Layout, columns: List<Size>, salt: Salt, tuning: Tuning }
 
-// Counts the groups that these columns make.
-pub fn take_census(input: Source, header: Header, columns: [Size], tuning: Tuning) -> Census {
-  counter = Counter { layout: header.layout, columns, salt: Salt.random(), tuning }
-  stretch_count = (input.size - header.end).ceil_div(tuning.stretch_size)
-  cores.fold(
-    List.filled_by(stretch_count, k => header.end + k * tuning.stretch_size),
-    :in_order,
-    counter.empty_census(header.end),
-    from => {
-      limit = min(from + tuning.stretch_size, input.size)
-      (limit, counter.count_from_guess(input, from, limit))
-    },
-    (edit census, take result) => {
-      (limit, guessed) = result
-      if guessed is some(stretch) and stretch.start == census.end {
-        census.append(stretch)
-      } else {
-        census.append(counter.count(input, census.end, limit))
-      }
-    },
-  )
-}
-
-fn Counter.empty_census(self, start: Size) -> Census {
-  Census { layout: @layout, columns: @columns, start, end: start, groups: Groups(@salt) }
-}
+// A stretch, and the table that its Ids are from.
+data Counted { stretch: Stretch, groups: Groups }
 
 // Returns none for a stretch that seems malformed, as it may after a wrong guess. If it really is,
 // counting it again will say so.
-fn Counter.count_from_guess(self, input: Source, from: Size, limit: Size) -> Census? {
+fn Counter.count_from_guess(self, input: Source, from: Size, limit: Size) -> Counted? {
   // The window begins a byte early, since a record may begin exactly at `from`.
   start = try likely_record_start(input.read_up_to(from - 1, @tuning.block_size), @layout)
   @count(input, from - 1 + start, limit) catch Malformed(_) { return none }
@@ -82,10 +115,10 @@ fn likely_record_start(window: [u8], layout: Layout) -> Size? {
 }
 
 // Counts the records that begin from `start` up to `limit`. The last may end after it.
-fn Counter.count(self, input: Source, start: Size, limit: Size) -> Census {
-  var census = @empty_census(start), rows = Block(@layout)
-  while census.end < limit {
-    at = census.end
+fn Counter.count(self, input: Source, start: Size, limit: Size) -> Counted {
+  var stretch = Stretch { start, end: start }, found = Groups(@salt), rows = Block(@layout)
+  while stretch.end < limit {
+    at = stretch.end
     input.load(at, min(@tuning.block_size, limit - at), edit rows)
     if rows.size == 0 {
       var lexer = Lexer.for_record(@layout, at)
@@ -93,40 +126,13 @@ fn Counter.count(self, input: Source, start: Size, limit: Size) -> Census {
       if rows.size == 0 { fail input.changed() }
     }
 
-    census.add_block(rows)
+    for record in 0..rows.records {
+      stretch.ids.push(u32(found.add(rows, record, @columns)))
+      stretch.starts.push(u32(at - start + rows.record(record).start))
+    }
+
+    stretch.end += rows.size
   }
 
-  census
-}
-
-fn Census.add_block(edit self, rows: Block) {
-  for record in 0..rows.records {
-    id = @groups.add(rows, record, @columns)
-    if id >= @sizes.size { @sizes.grow_to(id + 1, 0) }
-    @sizes[id] += 1
-  }
-
-  @extents.push(Extent {
-    offset: @end,
-    size: rows.size,
-    records_before: @records,
-    records: rows.records,
-  })
-
-  @records += rows.records
-  @end += rows.size
-}
-
-fn Census.append(edit self, next: Census) {
-  require next.start == @end
-
-  ids = @groups.absorb(next.groups)
-  @sizes.grow_to(@groups.id_limit(), 0)
-  for id, size in next.sizes { @sizes[ids[id]] += size }
-  for extent in next.extents {
-    @extents.push(Extent { ..extent, records_before: @records + extent.records_before })
-  }
-
-  @records += next.records
-  @end = next.end
+  Counted { stretch, groups: found }
 }

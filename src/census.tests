@@ -1,24 +1,23 @@
 import io
 import system { FakeDisk }
 import ./examples { Row }
+import ./plan { Request }
 
 with Fs, Disk, FileInfo, FileControl = FakeDisk.new()
 
 fn census_of(text: [u8], columns: [Size], tuning: Tuning) -> Census {
   io.save("in", text)
   input = Source.open("in")
-  take_census(input, input.header(','), columns, tuning)
+
+  // A margin this wide puts every record on the shortlist.
+  forecast = Forecast { request: Request { sample_size: 1, reserves: 0, seed: 1 }, margin: 1 << 28 }
+  Survey { header: input.header(','), columns, tuning }.take_census(input, forecast)
 }
 
 fn Census.by_name(self) -> Map<List<Text>, Int> {
-  var counts = Map<List<Text>, Int>()
-  for id, size in @sizes {
-    if size > 0 {
-      counts[@groups.name(id).map(cell => cell.utf8_lossy().replace("\"\"", "\""))] = size
-    }
-  }
-
-  counts
+  Map.of(@groups, group => {
+    (group.name.map(cell => cell.utf8_lossy().replace("\"\"", "\"")), Int(group.size))
+  })
 }
 
 type SmallSize = Size where 1 <= it <= 100
@@ -36,15 +35,11 @@ test "the counts don't depend on where the file is cut" (
   census = census_of(text, [2, 0], Tuning { stretch_size, block_size })
   expect census.by_name() == expected
   expect census.records == rows.size
-
-  var offset = census.start, records = 0
-  for extent in census.extents {
-    expect extent.offset == offset and extent.records_before == records
-    offset += extent.size
-    records += extent.records
+  expect census.groups.size == expected.size and census.shortlist.size() == rows.size
+  for at, row in rows {
+    pick = census.shortlist.pick(at)
+    expect pick.record == at + 1 and examples.text_of(pick, text) == row.text()
   }
-
-  expect offset >= text.size and records == rows.size
 }
 
 test "a wrong guess is corrected, even if what follows it is well formed" {

@@ -1,16 +1,10 @@
-// The second pass, which sieves each group's records, and is repeated if a cutoff misses.
-import cores
-import ./block { Block }
-import ./census { Census, Extent }
-import ./groups
+// Sieves each group's shortlisted records, and passes over the file again if a cutoff misses.
+import ./census { Census, Survey }
 import ./numbers
-import ./plan { Stratum }
 import ./shortlist { Pick, Shortlist }
-import ./sieve { Candidate, Cutoffs, Margin }
+import ./sieve { Candidate, Cutoffs, Demand, Margin }
 import ./source { Source }
-
-// How many extents a core takes at a time.
-const extents_per_job = 64
+import ./tally { Forecast }
 
 pub data Reserve { pick: Pick, rank: Size }
 
@@ -23,17 +17,26 @@ pub data Drawn {
 // How many passes the sieve made, and how many records the last one accepted and kept waiting.
 pub data Effort { passes: Size, accepted: Size, waiting: Size }
 
-pub fn draw(input: Source, counted: Census, strata: [Stratum], seed: u64, margin: Margin) -> Drawn {
-  tested claim if succeeds {
-    result.sample.size() == strata.sum(stratum => stratum.demand.quota)
-  }
+pub fn draw(
+  input: Source,
+  survey: Survey,
+  forecast: Forecast,
+  take counted: Census,
+  demands: [Demand],
+) -> Drawn {
+  tested claim if succeeds { result.sample.size() == demands.sum(demand => demand.quota) }
 
-  var margins = List.filled(strata.size, margin), passes: Size = 0
+  var margins = List.filled(demands.size, forecast.margin), passes: Size = 0
   loop {
     passes += 1
-    sieves = Sieves(counted, strata, margins, seed)
-    var kept = sieves.read_shortlist(input, counted)
-    var sifted = sieves.sift(edit kept)
+    cutoffs = List.filled_by(demands.size, at => demands[at].cutoffs(margins[at]))
+    if passes > 1 or not counted.covers(cutoffs) {
+      margin = margins.max() else forecast.margin
+      counted = count_again(input, survey, Forecast { ..forecast, margin }, counted)
+      if not counted.covers(cutoffs) { panic("no ceiling is too low once the count is known") }
+    }
+
+    var sifted = sift(edit counted.shortlist, cutoffs, forecast.request.seed)
     effort = Effort {
       passes,
       accepted: sifted.accepted_counts.sum(),
@@ -41,11 +44,8 @@ pub fn draw(input: Source, counted: Census, strata: [Stratum], seed: u64, margin
     }
 
     var reserves = List<Reserve>(), has_missed = false
-    for at, stratum in strata {
-      accepted = sifted.accepted_counts[stratum.id]
-      selection = stratum.demand.select(accepted, sifted.waiting[stratum.id].take()) else {
-        // Every record was on the waiting list, so the group has shrunk since it was counted.
-        if stratum.demand.cutoffs(margins[at]) == sieve.widest { fail input.changed() }
+    for at, demand in demands {
+      selection = demand.select(sifted.accepted_counts[at], sifted.waiting[at].take()) else {
         margins[at] = sieve.wider(margins[at])
         has_missed = true
         continue
@@ -53,19 +53,32 @@ pub fn draw(input: Source, counted: Census, strata: [Stratum], seed: u64, margin
 
       for candidate in selection.promoted { sifted.is_chosen[candidate.place] = true }
       for place, candidate in selection.reserves {
-        reserves.push(Reserve { pick: kept.pick(candidate.place), rank: place + 1 })
+        reserves.push(Reserve { pick: counted.shortlist.pick(candidate.place), rank: place + 1 })
       }
     }
 
     if not has_missed {
-      sample = only_chosen(kept, sifted.is_chosen)
-      if sample.size() != strata.sum(stratum => stratum.demand.quota) {
-        panic("every accepted record belongs to one of the strata")
+      sample = only_chosen(take counted.shortlist, sifted.is_chosen)
+      if sample.size() != demands.sum(demand => demand.quota) {
+        panic("every group has filled its quota")
       }
 
       return Drawn { sample, reserves, effort }
     }
   }
+}
+
+// Makes a new shortlist, and fails if the groups aren't what they were.
+fn count_again(input: Source, survey: Survey, forecast: Forecast, take before: Census) -> Census {
+  before.shortlist = Shortlist()  // This frees its memory for the new one.
+  again = survey.take_census(input, Forecast { ..forecast, records: before.records })
+  if again.groups.size != before.groups.size { fail input.changed() }
+  for at, group in again.groups {
+    earlier = before.groups[at]
+    if group.name != earlier.name or group.size != earlier.size { fail input.changed() }
+  }
+
+  again
 }
 
 fn only_chosen(take kept: Shortlist, is_chosen: [Bool]) -> Shortlist {
@@ -79,45 +92,27 @@ fn only_chosen(take kept: Shortlist, is_chosen: [Bool]) -> Shortlist {
   kept
 }
 
-// The cutoffs for one pass.
-data Sieves {
-  seed: u64,
-  cutoffs: List<Cutoffs>,  // by Id
-  skip_above: u64,         // the highest of any group
-}
-
-fn Sieves.new(counted: Census, strata: [Stratum], margins: [Margin], seed: u64) -> Sieves {
-  var cutoffs = List.filled(counted.groups.id_limit(), sieve.widest), skip_above = u64(0)
-  for at, stratum in strata {
-    cutoffs[stratum.id] = stratum.demand.cutoffs(margins[at])
-    skip_above = max(skip_above, cutoffs[stratum.id].skip_above)
-  }
-
-  Sieves { seed, cutoffs, skip_above }
-}
-
 // The verdicts on the records that weren't skipped.
 data Sifted {
   is_chosen: List<Bool>,           // by place on the shortlist
-  accepted_counts: List<Size>,     // by Id
-  waiting: List<List<Candidate>>,  // by Id
+  accepted_counts: List<Size>,     // by group
+  waiting: List<List<Candidate>>,  // by group
 }
 
 // Drops the records that are skipped, and sorts the rest into the accepted and the waiting.
-fn Sieves.sift(self, edit kept: Shortlist) -> Sifted {
-  ids = @cutoffs.size
+fn sift(edit kept: Shortlist, cutoffs: [Cutoffs], seed: u64) -> Sifted {
   var sifted = Sifted {
     is_chosen: [],
-    accepted_counts: List.filled(ids, 0),
-    waiting: List.filled(ids, []),
+    accepted_counts: List.filled(cutoffs.size, 0),
+    waiting: List.filled(cutoffs.size, []),
   }
 
-  kept.retain((id, record) => {
-    number = numbers.of_record(@seed, record)
-    verdict = @cutoffs[id].verdict(number)
+  kept.retain((group, record) => {
+    number = numbers.of_record(seed, record)
+    verdict = cutoffs[group].verdict(number)
     match verdict {
-      :accept => sifted.accepted_counts[id] += 1
-      :wait => sifted.waiting[id].push(Candidate { number, place: sifted.is_chosen.size })
+      :accept => sifted.accepted_counts[group] += 1
+      :wait => sifted.waiting[group].push(Candidate { number, place: sifted.is_chosen.size })
       :skip => return false
     }
 
@@ -126,52 +121,4 @@ fn Sieves.sift(self, edit kept: Shortlist) -> Sifted {
   })
 
   sifted
-}
-
-fn Sieves.read_shortlist(self, input: Source, counted: Census) -> Shortlist {
-  cores.fold(
-    counted.extents.chunks(extents_per_job).list(),
-    :in_order,
-    Shortlist(),
-    extents => @read_extents(input, counted, extents),
-    (edit all, take kept) => {
-      for (id, pick) in kept { all.push(id, pick) }
-    },
-  )
-}
-
-fn Sieves.read_extents(
-  self,
-  input: Source,
-  counted: Census,
-  extents: [Extent],
-) -> List<(groups.Id, Pick)> {
-  var kept = List<(groups.Id, Pick)>(), rows = Block(counted.layout), low = List<Size>()
-  for extent in extents {
-    // A number doesn't depend on its record's text, so most records are skipped before their groups
-    // are known, and an extent that has no others isn't read.
-    low.clear()
-    for at in 0..extent.records {
-      if numbers.of_record(@seed, extent.records_before + at + 1) <= @skip_above { low.push(at) }
-    }
-
-    if low.is_empty() { continue }
-    input.load(extent.offset, extent.size, edit rows)
-    if rows.records != extent.records { fail input.changed() }
-
-    for at in low {
-      id = counted.groups.find(rows, at, counted.columns) else fail input.changed()
-      span = rows.record(at)
-      pick = Pick {
-        record: extent.records_before + at + 1,
-        offset: extent.offset + span.start,
-        size: span.end - span.start,
-      }
-
-      number = numbers.of_record(@seed, pick.record)
-      if @cutoffs[id].verdict(number) is not :skip { kept.push((id, pick)) }
-    }
-  }
-
-  kept
 }

@@ -12,21 +12,21 @@ fn open_with(text: [u8]) -> Source {
   Source.open("in")
 }
 
-fn count_by_region(input: Source, tuning: Tuning) -> Census {
-  census.take_census(input, input.header(','), [0], tuning)
+fn by_region(input: Source, tuning: Tuning) -> Survey {
+  Survey { header: input.header(','), columns: [0], tuning }
 }
 
 // The plain version numbers every record and sorts each group. It returns the sample's records, and
 // the reserves' with their ranks.
-fn plain_draw(rows: [Row], strata: [Stratum], request: Request) -> (List<Int>, List<(Int, Int)>) {
+fn plain_draw(rows: [Row], counted: Census, request: Request) -> (List<Int>, List<(Int, Int)>) {
   var state = request.seed
   numbered = List.filled_by(rows.size, at => (splitmix.next(edit state), at + 1))
 
   var sample = List<Int>(), reserves = List<(Int, Int)>()
-  for stratum in strata {
-    region = stratum.name[0].replace("\"\"", "\"")
+  for at, demand in plan.demands(counted, request) {
+    region = counted.groups[at].name[0].replace("\"\"", "\"")
     members = numbered.filter(((_, record)) => rows[record - 1].region.value.bytes == region)
-    quota = stratum.demand.quota
+    quota = demand.quota
     for place, (_, record) in members.sorted() {
       if place < quota {
         sample.push(record)
@@ -42,17 +42,17 @@ fn plain_draw(rows: [Row], strata: [Stratum], request: Request) -> (List<Int>, L
 fn check_against_plain(rows: [Row], request: Request, margin: Margin, tuning: Tuning) -> Effort {
   text = examples.file_of(rows, request.seed % 2 == 0)
   input = open_with(text)
-  counted = count_by_region(input, tuning)
-  strata = plan.strata(counted, request)
-  drawn = draw(input, counted, strata, request.seed, margin)
+  (survey, forecast) = (by_region(input, tuning), Forecast { request, margin })
+  counted = survey.take_census(input, forecast)
+  drawn = draw(input, survey, forecast, counted, plan.demands(counted, request))
 
-  (sample, reserves) = plain_draw(rows, strata, request)
+  (sample, reserves) = plain_draw(rows, counted, request)
   picks = drawn.sample.picks(0, drawn.sample.size())
   expect picks.size == request.sample_size
   expect picks.map(pick => Int(pick.record)) == sample
   expect drawn.reserves.map(each => (Int(each.pick.record), Int(each.rank))) == reserves
   for pick in picks + drawn.reserves.map(each => each.pick) {
-    expect text.bytes[pick.offset..pick.offset + pick.size] == rows[pick.record - 1].text().bytes
+    expect examples.text_of(pick, text) == rows[pick.record - 1].text()
   }
 
   drawn.effort
@@ -71,7 +71,8 @@ test "it matches a full sort, whatever the margin and wherever the file is cut" 
   block_size: SmallSize,
 ) {
   request = Request { sample_size: Int(share) % (rows.size + 1), reserves, seed }
-  _ = check_against_plain(rows, request, u32(margin), Tuning { stretch_size, block_size })
+  tuning = Tuning { stretch_size, block_size, first_prune: 0 }
+  _ = check_against_plain(rows, request, u32(margin), tuning)
 }
 
 fn many_rows(count: Size) -> List<Row> {
@@ -92,17 +93,40 @@ test "a cutoff that misses costs another pass, and nothing else" {
   expect effort.passes == 1 and effort.accepted > 0
 }
 
-test "a small sample, for which most extents aren't read, matches too" {
+test "a small sample, for which most records aren't shortlisted, matches too" {
   request = Request { sample_size: 3, reserves: 1, seed: u64(each(0..3)) }
   _ = check_against_plain(many_rows(3000), request, 2, Tuning { block_size: 200 })
 }
 
-test "a file that's rewritten after it was counted is refused" {
+test "a file whose first records mislead the ceilings is read again" {
+  short = Row { region: :empty, note: :empty, kind: :empty, ending: :feed }
+  long = Row { region: :empty, note: :decoy, kind: :decoy, ending: :feed }
+  rows = List.filled(500, short) + List.filled(1500, long)
+  request = Request { sample_size: 400, reserves: 2, seed: 2 }
+  tuning = Tuning { stretch_size: 1000, first_prune: 0 }
+
+  input = open_with(examples.file_of(rows, true))
+  counted = by_region(input, tuning).take_census(input, Forecast { request, margin: 3 })
+  expect not counted.covers(plan.demands(counted, request).map(demand => demand.cutoffs(3)))
+  expect check_against_plain(rows, request, 3, tuning).passes == 1
+}
+
+test "a file that's rewritten between passes is refused" {
   input = open_with("g\na\na\nb\nb\n")
-  counted = count_by_region(input, Tuning {})
-  strata = plan.strata(counted, Request { sample_size: 4, reserves: 0, seed: 1 })
+  survey = by_region(input, Tuning {})
+  request = Request { sample_size: 4, reserves: 0, seed: 1 }
+
+  // This shortlists nothing, so drawing takes a second pass.
+  counted = survey.take_census(input, Forecast {
+    request: Request { ..request, sample_size: 0 },
+    margin: 0,
+  })
 
   // In turn: a new group, a group that has shrunk, and fewer records.
   io.open_to_write("in").write_at(2, each("c", "b", "\n"))
-  expect draw(input, counted, strata, 1, 0) fails io.Error { reason: :changed, .. }
+  demands = plan.demands(counted, request)
+  expect draw(input, survey, Forecast { request, margin: 0 }, counted, demands) fails io.Error {
+    reason: :changed,
+    ..,
+  }
 }

@@ -60,18 +60,6 @@ pub inline fn Groups.add(edit self, from: Block, record: Size, columns: [Size]) 
   id
 }
 
-// Returns the group of one of a block's records, or none if it was never added.
-pub inline fn Groups.find(self, from: Block, record: Size, columns: [Size]) -> Id? {
-  var id = root
-  for column in columns {
-    cell = from.cell(record, column)
-    id = @slots[@slot_for(key_of(id, from.bytes, cell), tail_of(from.bytes, cell))]
-    if id == root { return none }
-  }
-
-  id
-}
-
 // Adds all of another table's groups, and returns what each of its Ids is here.
 pub fn Groups.absorb(edit self, other: Groups) -> List<Id> {
   var ids: List<Id> = [root]

@@ -33,11 +33,11 @@ test "records share a group exactly when their cells have the same values" {
   ids = groups.add_all(records)
   for at, id in ids {
     expect groups.name(id) == values[at]
-    expect groups.find(records, at, [0, 1]) == id
+    expect groups.add(records, at, [0, 1]) == id
     expect ids.find(id) == values.find(values[at])
   }
 
-  expect groups.find(block_of("a,b\n"), 0, [0, 1]) is none
+  expect not ids.has(groups.add(block_of("a,b\n"), 0, [0, 1]))
 }
 
 test "a table keeps its groups as it grows, and as it absorbs another" {
@@ -48,7 +48,7 @@ test "a table keeps its groups as it grows, and as it absorbs another" {
   renamed = first.absorb(second)
   expect Set.of(second_ids).size == 3000
   expect renamed[second_ids[1234]] == known
-  for record, id in second_ids { expect first.find(records, record, [0, 1]) == renamed[id] }
+  for record, id in second_ids { expect first.add(records, record, [0, 1]) == renamed[id] }
 }
 
 test "with no columns, every record is in one group" {

@@ -3,13 +3,14 @@ import cli
 import csv
 import io
 import system
-import ./census { Tuning }
+import ./census { Survey }
 import ./draw
 import ./output
 import ./plan { Request, TooFewRecords }
 import ./sieve
 import ./source { Header, NoHeader, Source }
 import ./syntax { Malformed }
+import ./tally { Forecast }
 
 // Draws a repeatable, stratified sample of an exact size from a CSV file with a header row.
 data Options {
@@ -90,21 +91,27 @@ fn run(options: Options) {
 fn write_result(input: Source, options: Options) {
   header = input.header(options.separator.byte)
   columns = options.by.map(name => column_named(name, header))
-  counted = census.take_census(input, header, columns, Tuning {})
+  survey = Survey { header, columns }
+  request = Request { sample_size: options.size, reserves: options.reserves, seed: options.seed }
+
+  // A plan needs no records on the shortlist.
+  wanted = if options.plan { Request { ..request, sample_size: 0 } } else { request }
+  forecast = Forecast { request: wanted, margin: options.margin }
+  counted = survey.take_census(input, forecast)
   input.check_unchanged()
 
-  request = Request { sample_size: options.size, reserves: options.reserves, seed: options.seed }
-  strata = plan.strata(counted, request)
-  warn_of_uncovered(strata)
+  demands = plan.demands(counted, request)
+  warn_of_uncovered(demands)
   out = options.out?.path()
   if options.plan {
-    io.save_or_print(out, add => output.write_plan(header, columns, strata, add))
+    io.save_or_print(out, add => output.write_plan(header, columns, counted.groups, demands, add))
     return
   }
 
-  drawn = draw.draw(input, counted, strata, options.seed, options.margin)
+  records = counted.records
+  drawn = draw.draw(input, survey, forecast, counted, demands)
   input.check_unchanged()
-  if options.verbose { log_effort(counted.records, drawn.effort) }
+  if options.verbose { log_effort(records, drawn.effort) }
   io.save_or_print(out, add => {
     output.write_sample(input, header, drawn, options.seed, add)
     input.check_unchanged()  // This is inside the save, so that a failure keeps the old file.
@@ -132,9 +139,9 @@ fn column_named(name: Str, header: Header) -> Size {
   column
 }
 
-fn warn_of_uncovered(strata: [plan.Stratum]) {
-  uncovered = strata.count(stratum => stratum.demand.quota == 0)
+fn warn_of_uncovered(demands: [sieve.Demand]) {
+  uncovered = demands.count(demand => demand.quota == 0)
   if uncovered > 0 {
-    Log.line("evensample: warning: the sample leaves out {uncovered} of the {strata.size} groups")
+    Log.line("evensample: warning: the sample leaves out {uncovered} of the {demands.size} groups")
   }
 }

@@ -1,14 +1,16 @@
 // Writes CSV with the input's separator, line ending and byte-order mark.
 import cores
 import io
+import ./census { Group }
 import ./draw { Drawn }
 import ./numbers
-import ./plan { Stratum }
 import ./shortlist { Pick }
+import ./sieve { Demand }
 import ./source { Header, Source }
 
 const added_columns = ["pick", "reserve_rank", "record_number", "random_number"]
 const added_size = 40  // about how many bytes they add to a row
+const line_breaks = ascii_set("\r\n")
 
 // A job is the rows that one core puts together, and a batch is the jobs that are held at once.
 const job_size = 256 << 10
@@ -87,7 +89,7 @@ fn Rows.text(self, job: Job, input: Source, header: Header, seed: u64) -> List<u
     text.push(separator)
     text.extend("{numbers.of_record(seed, pick.record)}")
     text.push(separator)
-    text.extend(window[pick.offset - window_at..][..pick.size])
+    text.extend(window[pick.offset - window_at..][..pick.size].trim_chars(line_breaks))
     text.extend(header.line_ending)
   }
 
@@ -111,7 +113,8 @@ fn end_of_run(picks: [Pick]) -> Size {
 pub fn write_plan(
   header: Header,
   columns: [Size],
-  strata: [Stratum],
+  groups: [Group],
+  demands: [Demand],
   add: fn([u8]) fails io.Error,
 ) {
   separator = header.layout.separator
@@ -124,10 +127,10 @@ pub fn write_plan(
   row.extend(header.line_ending)
   add(row)
 
-  for stratum in strata {
+  for at, demand in demands {
     row.clear()
-    for cell in stratum.name { add_cell(edit row, cell, separator) }
-    counts = [stratum.demand.size, stratum.demand.quota, stratum.demand.reserves]
+    for cell in groups[at].name { add_cell(edit row, cell, separator) }
+    counts = [demand.size, demand.quota, demand.reserves]
     row.extend(counts.map(count => "{count}").join("{Char(separator)}"))
     row.extend(header.line_ending)
     add(row)

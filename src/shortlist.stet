@@ -2,7 +2,7 @@
 // in the end the sample itself.
 import ./groups
 
-// A record, and where the file has it.
+// A record, and where the file has it, along with its line ending and perhaps some blank lines.
 pub data Pick { record: Size, offset: Size, size: Size }
 
 // A pick is its section's `base` plus its own entry.
@@ -95,6 +95,11 @@ pub inline fn Shortlist.retain(edit self, keep: fn(groups.Id, Size) -> Bool) {
   }
 
   @entries.truncate(kept)
+}
+
+// Gives each group the number that's at its old one.
+pub fn Shortlist.renumber_groups(edit self, new_numbers: [u32]) {
+  for edit entry in @entries { entry.group = new_numbers[entry.group] }
 }
 
 // Gives back the memory of the records that have been dropped.

@@ -1,0 +1,40 @@
+import ./sieve { Demand }
+
+type Bits = Int where 0 <= it <= 55
+
+test "a ceiling is never below the cutoff, once the number of records is known" (
+  draws: [u64; 4],
+  scale: Bits,
+  reserves: u8,
+  margin: u8,
+) {
+  records = 1 + Int(draws[0] % (u64(1) << scale))
+  sample_size = Int(draws[1] % u64(records + 1)) >> (scale % 8 * 4)
+  size = 1 + (Int(draws[2] % u64(records)) >> (scale % 5 * 8))
+  size_so_far = if each(true, false) { size } else { 1 + Int(draws[3] % u64(size)) }
+
+  rounded_up = Size((i128(size) * sample_size + records - 1) / records)
+  forecast = Forecast { request: Request { sample_size, reserves, seed: 0 }, margin }
+  expect forecast.ceiling(size_so_far, F64(sample_size) / F64(records))
+    >= Demand(size, rounded_up, reserves).cutoffs(margin).skip_above
+}
+
+test "the shortlist has every record that's under its ceiling, and few others" {
+  forecast = Forecast { request: Request { sample_size: 200, reserves: 3, seed: 7 }, margin: 2 }
+  ids = List.filled_by(20_000, at => u32(at * at % 1000 / 300))
+  var tally = Tally { forecast, start: 0, end: 0, file_size: 10 * ids.size, prune_at: 0 }
+  for some_ids in ids.chunks(each(63, 64, 1000)) {
+    starts = List.filled_by(some_ids.size, at => u32(10 * at))
+    end = tally.end + 10 * some_ids.size
+    tally.add(Stretch { start: tally.end, end, ids: some_ids, starts }, 4)
+  }
+
+  for id, count in tally.counts { expect count.size == ids.count(other => other == id) }
+  picks = tally.shortlist.picks(0, tally.shortlist.size())
+  expect picks.size < 500
+  for at, id in ids {
+    if numbers.of_record(7, at + 1) <= tally.counts[id].ceiling {
+      expect picks.has(Pick { record: at + 1, offset: 10 * at, size: 10 })
+    }
+  }
+}
