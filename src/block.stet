@@ -17,7 +17,7 @@ pub type Block {
 
   // Cell i, counting through all the records, ends just before `bounds[i + 1]`, where its separator
   // or line feed is. Blank lines have no bounds, so they lie at the front of the next cell.
-  bounds: List<Size> = [0],
+  pub readonly bounds: List<Size> = [0],
 }
 
 pub fn Block.new(layout: Layout) -> Block { Block { layout } }
@@ -50,6 +50,15 @@ fn Block.has_even_records(self, found: Found) -> Bool {
   }
 
   true
+}
+
+// Returns a record's cells from one column up to another, as `syntax.cells` would, but with any
+// blank lines that come before the first column.
+pub fn Block.cells(self, record: Size, start: Size, end: Size) -> [u8] {
+  require record < @records, start <= end <= @layout.columns
+
+  first = record * @layout.columns
+  @bytes[@bounds[first + start]..@bounds[first + end]]
 }
 
 // A range of a block's bytes.

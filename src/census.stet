@@ -5,7 +5,8 @@
 // order, and a stretch that didn't begin where the one before it ended is counted again.
 import cores
 import ./block { Block }
-import ./groups { Groups, Salt }
+import ./grouping { Grouping, Name }
+import ./groups { Groups, Id, Salt }
 import ./shortlist { Shortlist }
 import ./sieve { Cutoffs }
 import ./source { Header, Source }
@@ -20,7 +21,7 @@ pub data Tuning {
 }
 
 // All of a group's records whose numbers are at or below its ceiling are on the shortlist.
-pub data Group { name: List<List<u8>>, size: Size, ceiling: u64 }
+pub data Group { name: Name, size: Size, ceiling: u64 }
 
 pub data Census {
   records: Size,
@@ -40,65 +41,70 @@ pub fn Census.covers(self, cutoffs: [Cutoffs]) -> Bool {
 // How to read the file. The columns are the ones that make the groups.
 pub data Survey { header: Header, columns: List<Size>, tuning: Tuning = Tuning {} }
 
+// The cores share one table. Nearly every block only reads it, and those can do so side by side.
+locked port Known = Groups { find_all, add_unknown, id_limit, names }
+
 pub fn Survey.take_census(self, input: Source, forecast: Forecast) -> Census {
-  (start, tuning) = (@header.end, @tuning)
-  counter = Counter { layout: @header.layout, columns: @columns, salt: Salt.random(), tuning }
-  stretch_count = (input.size - start).ceil_div(tuning.stretch_size)
-  empty = Tally { forecast, start, end: start, file_size: input.size, prune_at: tuning.first_prune }
-  (known, whole) = cores.fold(
-    List.filled_by(stretch_count, k => start + k * tuning.stretch_size),
-    :in_order,
-    (Groups(counter.salt), empty),
-    from => {
-      limit = min(from + tuning.stretch_size, input.size)
-      (limit, counter.count_from_guess(input, from, limit))
-    },
-    (edit total, take result) => {
-      (limit, guessed) = take result
-      var counted = if take guessed is some(found) and found.stretch.start == total.1.end {
-        found
-      } else {
-        counter.count(input, total.1.end, limit)
-      }
-
-      ids = total.0.absorb(counted.groups)
-      for edit id in counted.stretch.ids { id = u32(ids[id]) }
-      total.1.add(counted.stretch, total.0.id_limit())
-    },
-  )
-
-  by_name(known, whole)
-}
-
-fn by_name(known: Groups, take whole: Tally) -> Census {
-  var named = List<(List<List<u8>>, groups.Id)>()
-  for id, count in whole.counts {
-    if count.size > 0 { named.push((known.name(id), id)) }
+  by = Grouping(@columns, @header.layout.separator)
+  (whole, names) = with Known = Groups(by, Salt.random()) {
+    (@count_file(input, forecast), Known.names())
   }
 
-  named.sort_with((a, b) => a.0 < b.0)
-  var found = List<Group>(), places = List.filled(whole.counts.size, u32(0))
-  for (name, id) in take named {
-    places[id] = u32(found.size)
-    found.push(Group { name, size: whole.counts[id].size, ceiling: whole.counts[id].ceiling })
+  merge_by_name(whole, names)
+}
+
+fn Survey.count_file(self, input: Source, forecast: Forecast) -> Tally {
+  (start, stretch_size) = (@header.end, @tuning.stretch_size)
+  cores.fold(
+    List.filled_by((input.size - start).ceil_div(stretch_size), k => start + k * stretch_size),
+    :in_order,
+    Tally { forecast, start, end: start, file_size: input.size, prune_at: @tuning.first_prune },
+    from => {
+      limit = min(from + stretch_size, input.size)
+      (limit, @read_from_guess(input, from, limit))
+    },
+    (edit whole, take result) => {
+      (limit, guessed) = take result
+      if guessed is some(stretch) and stretch.start == whole.end {
+        whole.add(stretch, Known.id_limit())
+      } else {
+        stretch = @read_stretch(input, whole.end, limit)
+        whole.add(stretch, Known.id_limit())
+      }
+    },
+  )
+}
+
+fn merge_by_name(take whole: Tally, take names: List<Name>) -> Census {
+  var ids = List<Id>()
+  for id, count in whole.counts {
+    if count.size > 0 { ids.push(Id(id)) }  // A wrong guess may have added one that's never seen.
+  }
+
+  ids.sort_by(id => names[id][..])
+  var merged = List<Group>(), places = List.filled(whole.counts.size, u32(0))
+  for id in ids {
+    count = whole.counts[id]
+    if edit merged.last() is some(group) and group.name == names[id] {
+      group.size += count.size
+      group.ceiling = min(group.ceiling, count.ceiling)
+    } else {
+      merged.push(Group { name: names[id].take(), size: count.size, ceiling: count.ceiling })
+    }
+
+    places[id] = u32(merged.size - 1)
   }
 
   whole.shortlist.renumber_groups(places)
-  Census { records: whole.records, groups: found, shortlist: take whole.shortlist }
+  Census { records: whole.records, groups: merged, shortlist: take whole.shortlist }
 }
 
-// What every stretch is counted by.
-data Counter { layout: Layout, columns: List<Size>, salt: Salt, tuning: Tuning }
-
-// A stretch, and the table that its Ids are from.
-data Counted { stretch: Stretch, groups: Groups }
-
 // Returns none for a stretch that seems malformed, as it may after a wrong guess. If it really is,
-// counting it again will say so.
-fn Counter.count_from_guess(self, input: Source, from: Size, limit: Size) -> Counted? {
+// reading it again will say so.
+fn Survey.read_from_guess(self, input: Source, from: Size, limit: Size) -> Stretch? {
   // The window begins a byte early, since a record may begin exactly at `from`.
-  start = try likely_record_start(input.read_up_to(from - 1, @tuning.block_size), @layout)
-  @count(input, from - 1 + start, limit) catch Malformed(_) { return none }
+  start = try likely_record_start(input.read_up_to(from - 1, @tuning.block_size), @header.layout)
+  @read_stretch(input, from - 1 + start, limit) catch Malformed(_) { return none }
 }
 
 // How many bytes have to be well formed for a guess to be believed.
@@ -114,25 +120,36 @@ fn likely_record_start(window: [u8], layout: Layout) -> Size? {
   none
 }
 
-// Counts the records that begin from `start` up to `limit`. The last may end after it.
-fn Counter.count(self, input: Source, start: Size, limit: Size) -> Counted {
-  var stretch = Stretch { start, end: start }, found = Groups(@salt), rows = Block(@layout)
+// Reads the records that begin from `start` up to `limit`. The last may end after it.
+fn Survey.read_stretch(self, input: Source, start: Size, limit: Size) -> Stretch {
+  var stretch = Stretch { start, end: start }, rows = Block(@header.layout)
   while stretch.end < limit {
     at = stretch.end
     input.load(at, min(@tuning.block_size, limit - at), edit rows)
     if rows.size == 0 {
-      var lexer = Lexer.for_record(@layout, at)
+      var lexer = Lexer.for_record(@header.layout, at)
       input.load(at, input.end_of_record(at, edit lexer) - at, edit rows)
       if rows.size == 0 { fail input.changed() }
     }
 
-    for record in 0..rows.records {
-      stretch.ids.push(u32(found.add(rows, record, @columns)))
-      stretch.starts.push(u32(at - start + rows.record(record).start))
-    }
-
-    stretch.end += rows.size
+    add_block(edit stretch, rows)
   }
 
-  Counted { stretch, groups: found }
+  stretch
+}
+
+fn add_block(edit stretch: Stretch, rows: Block) {
+  first = stretch.ids.size
+  stretch.ids.grow_by(rows.records, groups.unknown)
+  if not Known.find_all(rows, edit stretch.ids[first..]) {
+    Known.add_unknown(rows, edit stretch.ids[first..])
+  }
+
+  for record in 0..rows.records {
+    stretch.starts.push(
+      u32(stretch.end - stretch.start + rows.bounds[record * rows.layout.columns])
+    )
+  }
+
+  stretch.end += rows.size
 }

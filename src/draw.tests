@@ -3,6 +3,7 @@ import splitmix
 import system { FakeDisk }
 import ./census { Tuning }
 import ./examples { Row }
+import ./grouping
 import ./plan { Request }
 
 with Fs, Disk, FileInfo, FileControl = FakeDisk.new()
@@ -24,7 +25,7 @@ fn plain_draw(rows: [Row], counted: Census, request: Request) -> (List<Int>, Lis
 
   var sample = List<Int>(), reserves = List<(Int, Int)>()
   for at, demand in plan.demands(counted, request) {
-    region = counted.groups[at].name[0].replace("\"\"", "\"")
+    region = grouping.cells_of(counted.groups[at].name)[0].replace("\"\"", "\"")
     members = numbered.filter(((_, record)) => rows[record - 1].region.value.bytes == region)
     quota = demand.quota
     for place, (_, record) in members.sorted() {

@@ -1,156 +1,212 @@
-// Gives each group a small number. The table is a tree with a level for each grouping column: a
-// node is found by its parent and one cell, so a record's cells are never copied or joined.
-import ./block { Block, Span }
+// Gives each spelling of a group a small number. Nearly any real spelling fits in one vector, so a
+// block's records are gathered, hashed and compared a vector at a time.
+import masks
+import ./block { Block }
+import ./grouping { Grouping, Name, Run }
+import ./lanes { Lanes, lanes }
 
-// A node of the tree. The leaves are the groups.
-pub type Id = Size
+pub type Id = u32
 
-// With no grouping columns, this is the only group.
-pub const root: Id = 0
+// No spelling has this Id.
+pub const unknown: Id = 0
 
-// A cell's first bytes are kept as four words, which is all of nearly any real name.
-const head_size = 32
-const head_masks: List<u8> = List.filled(head_size, u8(255)) + List.filled(head_size, u8(0))
+// A spelling, followed by zeros. A longer one is cut short, and then it equals no whole spelling.
+const key_size = 64
+type Key = [u8; key_size]
 
 // A search that ends at its first slot is a predictable branch, so most slots are kept empty.
-const slots_per_node = 4
-const first_slot_count = 4096
-
-data Key { parent: Id, size: Size, head: [u64; 4] }
-data Node { key: Key, tail_at: Size }
+const slots_per_id = 4
+const first_slot_bits = 12
+type SlotBits = Int where 1 <= it <= 56
 
 // The hash's secret, so that nobody can write a file whose groups all collide. No result depends on
 // it.
-pub data Salt { words: [u64; 6] }
+pub data Salt { words: [u32; 16], multiplier: u64 }
 
 pub fn Salt.random() -> Salt {
-  bytes = Random.bytes(48)
-  var words = [u64(0); 6]
-  for k in 0..6 { words[k] = bytes.load_le64(8 * k) }
-  Salt { words }
+  bytes = Random.bytes(72)
+  var words = [u32(0); 16]
+  for k in 0..16 { words[k] = bytes.load_le32(4 * k) }
+  Salt { words, multiplier: bytes.load_le64(64) | 1 }
 }
 
 pub type Groups {
+  by: Grouping,
   salt: Salt,
-  nodes: List<Node>,  // A parent comes before its children.
-  tails: List<u8>,    // the bytes of long cells that don't fit in a head
-  slots: List<Id>,    // An empty slot holds the root, which is never looked up.
+  keys: List<Key> = [no_key],  // by Id
+  slot_bits: SlotBits = first_slot_bits,
+  slots: List<Id> = List.filled(1 << first_slot_bits, unknown),
+  long: Map<List<u8>, Id> = Map(),  // the spellings that don't fit in a key
 }
 
-pub fn Groups.new(salt: Salt) -> Groups {
-  Groups {
-    salt,
-    nodes: [Node { key: Key { parent: root, size: 0, head: [0; 4] }, tail_at: 0 }],
-    tails: [],
-    slots: List.filled(first_slot_count, root),
-  }
-}
+// This stands in for `unknown` and for long spellings. No spelling begins like it.
+const no_key: Key = ['\r'; key_size]
+
+pub fn Groups.new(take by: Grouping, salt: Salt) -> Groups { Groups { by, salt } }
 
 // Every Id is less than this.
-pub fn Groups.id_limit(self) -> Size { @nodes.size }
+pub fn Groups.id_limit(self) -> Size { @keys.size }
 
-// Returns the group of one of a block's records, and adds it if it's new.
-pub inline fn Groups.add(edit self, from: Block, record: Size, columns: [Size]) -> Id {
-  var id = root
-  for column in columns {
-    cell = from.cell(record, column)
-    id = @add_child(key_of(id, from.bytes, cell), tail_of(from.bytes, cell))
+// Returns each Id's name. That of `unknown` means nothing.
+pub fn Groups.names(self) -> List<Name> {
+  var names = @keys.map(key => {
+    if key == no_key { Name() } else { @by.name(key[..].trim_end_chars("\u{0}")) }
+  })
+
+  for spelling, id in @long { names[id] = @by.name(spelling) }
+  names
+}
+
+// Gives an Id to each of a block's records that `find_all` left unknown.
+pub fn Groups.add_unknown(edit self, from: Block, edit ids: [Id]) {
+  var spelling = List<u8>()
+  for record in 0..ids.size {
+    if ids[record] == unknown {
+      @by.spell(from, record, edit spelling)
+      ids[record] = @add(spelling)
+    }
+  }
+}
+
+// Returns a spelling's Id, and adds it if it's new.
+pub fn Groups.add(edit self, spelling: [u8]) -> Id {
+  new_id = Id(@keys.size)
+  if spelling.size > key_size {
+    id = @long.get_or_insert(spelling, new_id)
+    if id == new_id { @keys.push(no_key) }
+    return id
   }
 
-  id
-}
-
-// Adds all of another table's groups, and returns what each of its Ids is here.
-pub fn Groups.absorb(edit self, other: Groups) -> List<Id> {
-  var ids: List<Id> = [root]
-  for node in other.nodes[1..] {
-    ids.push(@add_child(Key { ..node.key, parent: ids[node.key.parent] }, other.tail(node)))
-  }
-
-  ids
-}
-
-// Returns a group's cells, as `Block.cell` gives them.
-pub fn Groups.name(self, group: Id) -> List<List<u8>> {
-  var cells = List<List<u8>>(), id = group
-  while id != root {
-    node = @nodes[id]
-    var cell = List<u8>()
-    for word in node.key.head { cell.put_le64(word) }
-    cell.truncate(node.key.size)
-    cell.extend(@tail(node))
-    cells.push(cell)
-    id = node.key.parent
-  }
-
-  cells.reverse()
-  cells
-}
-
-inline fn key_of(parent: Id, bytes: [u8], cell: Span) -> Key {
-  size: Size = cell.end - cell.start
-  text = bytes[cell.start..cell.start + head_size]  // A block's padding makes room for this.
-  mask = head_masks[head_size - min(size, head_size)..][..head_size]
-  var head = [u64(0); 4]
-  for k in 0..4 { head[k] = text.load_le64(8 * k) & mask.load_le64(8 * k) }
-  Key { parent, size, head }
-}
-
-inline fn tail_of(bytes: [u8], cell: Span) -> [u8] {
-  bytes[min(cell.start + head_size, cell.end)..cell.end]
-}
-
-fn Groups.tail(self, node: Node) -> [u8] {
-  @tails[node.tail_at..node.tail_at + max(node.key.size - head_size, 0)]
-}
-
-inline fn Groups.add_child(edit self, key: Key, tail: [u8]) -> Id {
-  slot = @slot_for(key, tail)
-  if @slots[slot] != root { @slots[slot] } else { @insert(slot, key, tail) }
-}
-
-fn Groups.insert(edit self, slot: Size, key: Key, tail: [u8]) -> Id {
-  id = @nodes.size
-  @nodes.push(Node { key, tail_at: @tails.size })
-  @tails.extend(tail)
-  @slots[slot] = id
-  if @nodes.size * slots_per_node > @slots.size { @grow() }
-  id
+  var key: Key = [0; key_size]
+  key[..spelling.size].copy_from(spelling)
+  slot = @slot_for(key, @first_slot(key))
+  if @slots[slot] != unknown { return @slots[slot] }
+  @slots[slot] = new_id
+  @keys.push(key)
+  if @keys.size * slots_per_id > @slots.size { @grow() }
+  new_id
 }
 
 fn Groups.grow(edit self) {
-  @slots = List.filled(2 * @slots.size, root)
-  for id in 1..@nodes.size {
-    slot = @slot_for(@nodes[id].key, @tail(@nodes[id]))
-    @slots[slot] = id
+  @slot_bits += 1
+  @slots = List.filled(1 << @slot_bits, unknown)
+  for id, key in @keys {
+    if key != no_key {
+      slot = @slot_for(key, @first_slot(key))
+      @slots[slot] = Id(id)
+    }
   }
 }
 
-// Returns the slot that holds this node, or else the empty one where it belongs.
-inline fn Groups.slot_for(self, key: Key, tail: [u8]) -> Size {
-  last = @slots.size - 1
-  var slot: Size = Size(@salt.hash(key, tail) & u64(last))
-  while @slots[slot] != root and not @holds(@nodes[@slots[slot]], key, tail) {
-    slot = (slot + 1) & last
+// Returns the slot that holds this key, or else the empty one where it belongs.
+inline fn Groups.slot_for(self, key: Key, first_slot: Size) -> Size {
+  var slot = first_slot
+  while @slots[slot] != unknown and not are_equal(@keys[@slots[slot]], key) {
+    slot = (slot + 1) & (@slots.size - 1)
   }
 
   slot
 }
 
-inline fn Groups.holds(self, node: Node, key: Key, tail: [u8]) -> Bool {
-  var difference = u64(node.key.parent ^ key.parent) | u64(node.key.size ^ key.size)
-  for k in 0..4 { difference |= node.key.head[k] ^ key.head[k] }
-  difference == 0 and (tail.is_empty() or @tail(node) == tail)
+inline fn are_equal(a: Key, b: Key) -> Bool { masks.bitmask_x64(k => a[k] != b[k]) == 0 }
+
+// The hash is NH, from UMAC, and then a scramble.
+inline fn Groups.first_slot(self, key: Key) -> Size {
+  products = @salt.products(key)
+  var sum = u64(0)
+  for k in 0..8 { sum = sum +% products[k] }
+  Size(@slot_of_sum(sum))
 }
 
-inline fn Salt.hash(self, key: Key, tail: [u8]) -> u64 {
-  var hash = folded_product(key.head[0] ^ @words[0], key.head[1] ^ @words[1])
-    ^ folded_product(key.head[2] ^ @words[2], key.head[3] ^ @words[3])
-  for at in 0..tail.size by 8 {
-    hash = folded_product(hash ^ tail[at..].load_le64_padded(), @words[4])
+inline fn Salt.products(self, key: Key) -> Lanes {
+  var salted: Key = [0; key_size]
+  for k in 0..16 { salted.store_le32(4 * k, key.load_le32(4 * k) +% @words[k]) }
+  pairs = lanes(k => salted.load_le64(8 * k))
+  lanes(k => (pairs[k] >> 32) * (pairs[k] & 0xffff_ffff))
+}
+
+inline fn Groups.slot_of_sum(self, sum: u64) -> u64 {
+  ((sum ^ (sum >> 32)) *% @salt.multiplier) >> (64 - @slot_bits)
+}
+
+// How many records go through each step together. That keeps the steps' loops simple, and lets
+// their cache misses overlap.
+const batch_size = 64
+
+// Writes the Id of each of a block's records, or `unknown`. Returns whether it knew them all.
+pub simd fn Groups.find_all(self, from: Block, edit ids: [Id]) -> Bool {
+  require ids.size == from.records
+
+  var keys = [[u8(0); key_size]; batch_size], first_slots = [u64(0); batch_size]
+  var spelling = List<u8>(), knew_all = true
+  for first in 0..ids.size by batch_size {
+    edit found = ids[first..].first_items(batch_size)
+    gather_keys(from, first, @by.runs, edit keys[..found.size])
+    @hash_keys(keys, edit first_slots)
+    for k in 0..found.size {
+      found[k] = @slots[Size(first_slots[k])]
+      @keys.prefetch(found[k])
+    }
+
+    for k in 0..found.size {
+      if are_equal(@keys[found[k]], keys[k]) { continue }
+      found[k] = @slots[@slot_for(keys[k], Size(first_slots[k]))]
+      if found[k] == unknown and not @long.is_empty() {
+        @by.spell(from, first + k, edit spelling)
+        found[k] = @long.get(spelling) else unknown
+      }
+
+      if found[k] == unknown { knew_all = false }
+    }
   }
 
-  folded_product(hash ^ u64(key.size), u64(key.parent) ^ @words[5])
+  knew_all
 }
 
-inline fn folded_product(a: u64, b: u64) -> u64 { (a *% b) ^ a.mul_high(b) }
+// The mask at `n` covers a key's first `n` bytes.
+const leading: [Key; key_size + 1] = leading_masks()
+
+fn leading_masks() -> [Key; key_size + 1] {
+  var all = [[u8(0); key_size]; key_size + 1]
+  for n in 0..=key_size { all[n][..n].fill(255) }
+  all
+}
+
+// Fills `keys` with those of the records from `first` on.
+inline fn gather_keys(from: Block, first: Size, runs: [Run], edit keys: [Key]) {
+  columns = from.layout.columns
+  for at in 0..keys.size {
+    bounds = from.bounds[(first + at) * columns..][..columns + 1]
+    var key: Key = [0; key_size], size = 0
+    for run in runs {
+      // Each run is loaded from a little early, so that it lands after those before it.
+      start = bounds[run.start] - size
+      text = from.bytes[start..start + key_size]
+      before = leading[min(size, key_size)]
+      size = bounds[run.end] - start
+      through = leading[min(size, key_size)]
+      for k in 0..key_size { key[k] |= text[k] & through[k] & ~before[k] }
+    }
+
+    keys[at] = key
+  }
+}
+
+// Does what `first_slot` does, but shares the sums' shuffles among eight keys.
+inline fn Groups.hash_keys(self, keys: [Key; batch_size], edit first_slots: [u64; batch_size]) {
+  for at in 0..batch_size by 8 {
+    var rows = [[u64(0); 8]; 8]
+    for k in 0..8 { rows[k] = @salt.products(keys[at + k]) }
+    for k in 0..4 { rows[k] = add_neighbors(rows[2 * k], rows[2 * k + 1]) }
+    for k in 0..2 { rows[k] = add_neighbors(rows[2 * k], rows[2 * k + 1]) }
+    sums = add_neighbors(rows[0], rows[1])
+    for k in 0..8 { first_slots[at + k] = @slot_of_sum(sums[k]) }
+  }
+}
+
+// Adds up the lanes in pairs, first those of `a` and then those of `b`.
+inline fn add_neighbors(a: Lanes, b: Lanes) -> Lanes {
+  even = lanes(k => if k < 4 { a[2 * k] } else { b[2 * k - 8] })
+  odd = lanes(k => if k < 4 { a[2 * k + 1] } else { b[2 * k - 7] })
+  lanes(k => even[k] +% odd[k])
+}

@@ -1,58 +1,69 @@
 import ./syntax { Layout }
 
 fn block_of(text: [u8]) -> Block {
-  var made = Block(Layout { separator: ',', columns: 2 })
+  var made = Block(Layout { separator: ',', columns: 3 })
   made.load(0, text.size, (edit into) => into.copy_from(text))
   made
 }
 
 fn Groups.add_all(edit self, from: Block) -> List<Id> {
-  List.filled_by(from.records, record => @add(from, record, [0, 1]))
+  var ids = List.filled(from.records, unknown)
+  if not @find_all(from, edit ids) { @add_unknown(from, edit ids) }
+  ids
 }
 
-// With this salt nearly everything collides, so only the comparison tells groups apart.
-const no_salt = Salt { words: [0; 6] }
-
-table Name  | text: Str                          | value: Str {
-  empty     | ""                                 | ""
-  no_text   | "\"\""                             | ""
-  a         | "a"                                | "a"
-  quoted_a  | "\"a\""                            | "a"
-  a_zero    | "a\u{0}"                           | "a\u{0}"
-  full_head | "0123456789abcdef0123456789abcdef" | "0123456789abcdef0123456789abcdef"
-  late_head | "0123456789abcdef0123456789abcdeF" | "0123456789abcdef0123456789abcdeF"
-  tail_x    | "0123456789abcdef0123456789abcdef-------- x" | "0123456789abcdef0123456789abcdef-------- x"
-  tail_y    | "0123456789abcdef0123456789abcdef-------- y" | "0123456789abcdef0123456789abcdef-------- y"
+// Returns none unless it finds them all.
+fn Groups.found(self, from: Block) -> List<Id>? {
+  var ids = List.filled(from.records, unknown)
+  if @find_all(from, edit ids) { ids } else { none }
 }
 
-test "records share a group exactly when their cells have the same values" {
-  pairs = Name.all.flat_map(first => Name.all.map(second => (first, second)))
-  values = pairs.map(((x, y)) => [x.value.bytes.list(), y.value.bytes.list()].list())
-  records = block_of(pairs.map(((x, y)) => "{x.text},{y.text}\n").join(""))
-  var groups = Groups(if each(true, false) { Salt.random() } else { no_salt })
+// With this salt everything collides, so only the comparison tells spellings apart.
+const no_salt = Salt { words: [0; 16], multiplier: 0 }
+
+// With their endings, two of these make a little less than a key, exactly one, or more.
+fn cell_texts() -> List<Text> {
+  stem = "0123456789abcdef0123456789abcd"
+  ["", "a", "a\u{0}"].map(text => "{text}")
+    + ["", "x", "y", "xx", "xy", "{stem}--x", "{stem}--y", "{stem}---"].map(end => stem + end)
+}
+
+test "records share an Id exactly when their cells have the same spelling" {
+  pairs = cell_texts().flat_map(first => cell_texts().map(second => (first, second)))
+  values = pairs.map(((x, y)) => [x.bytes.list(), y.bytes.list()].list())
+  (second_column, lines) =
+    each((1, pairs.map(((x, y)) => "{x},{y},{x}\n")), (2, pairs.map(((x, y)) => "{x},{y}-,{y}\n")))
+
+  records = block_of(lines.join("").repeat(2))
+  var groups = Groups(
+    Grouping([0, second_column], ','),
+    if each(true, false) { Salt.random() } else { no_salt },
+  )
   ids = groups.add_all(records)
+  names = groups.names()
+  expect groups.found(records) == ids
   for at, id in ids {
-    expect groups.name(id) == values[at]
-    expect groups.add(records, at, [0, 1]) == id
-    expect ids.find(id) == values.find(values[at])
+    expect grouping.cells_of(names[id]) == values[at % pairs.size]
+    expect ids.find(id) == at % pairs.size
   }
 
-  expect not ids.has(groups.add(block_of("a,b\n"), 0, [0, 1]))
+  expect groups.found(block_of("a,b,b\n")) is none
 }
 
-test "a table keeps its groups as it grows, and as it absorbs another" {
-  records = block_of(List.filled_by(3000, n => "{n % 7},{"long ".repeat(n % 9)}{n}\n").join(""))
-  var first = Groups(Salt.random()), second = Groups(Salt.random())
-  second_ids = second.add_all(records)
-  known = first.add(records, 1234, [0, 1])
-  renamed = first.absorb(second)
-  expect Set.of(second_ids).size == 3000
-  expect renamed[second_ids[1234]] == known
-  for record, id in second_ids { expect first.add(records, record, [0, 1]) == renamed[id] }
+test "a table keeps its groups as it grows" {
+  records =
+    block_of(List.filled_by(2000, n => "{n % 7},{"long ".repeat(n % 9 / 8 * 14)}{n},\n").join(""))
+  var groups = Groups(Grouping([0, 1], ','), Salt.random())
+  known = groups.add("2,1234,")
+  ids = groups.add_all(records)
+  expect Set.of(ids).size == 2000 and ids[1234] == known
+  expect groups.found(records) == ids
 }
 
 test "with no columns, every record is in one group" {
-  var groups = Groups(no_salt)
-  expect groups.add(block_of("a,b\n"), 0, []) == root
-  expect groups.name(root).is_empty()
+  var groups = Groups(Grouping([], ','), no_salt)
+  records = block_of("a,b,c\nd,e,f\n")
+  expect groups.add_all(records) == [1, 1]
+  expect groups.found(records) == [1, 1].map(id => Id(id))
+  expect groups.names()[1].is_empty()
 }

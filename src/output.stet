@@ -3,14 +3,15 @@ import cores
 import io
 import ./census { Group }
 import ./draw { Drawn }
+import ./grouping
 import ./numbers
 import ./shortlist { Pick }
 import ./sieve { Demand }
 import ./source { Header, Source }
+import ./syntax
 
 const added_columns = ["pick", "reserve_rank", "record_number", "random_number"]
 const added_size = 40  // about how many bytes they add to a row
-const line_breaks = ascii_set("\r\n")
 
 // A job is the rows that one core puts together, and a batch is the jobs that are held at once.
 const job_size = 256 << 10
@@ -89,7 +90,7 @@ fn Rows.text(self, job: Job, input: Source, header: Header, seed: u64) -> List<u
     text.push(separator)
     text.extend("{numbers.of_record(seed, pick.record)}")
     text.push(separator)
-    text.extend(window[pick.offset - window_at..][..pick.size].trim_chars(line_breaks))
+    text.extend(window[pick.offset - window_at..][..pick.size].trim_chars(syntax.line_breaks))
     text.extend(header.line_ending)
   }
 
@@ -129,7 +130,7 @@ pub fn write_plan(
 
   for at, demand in demands {
     row.clear()
-    for cell in groups[at].name { add_cell(edit row, cell, separator) }
+    for cell in grouping.cells_of(groups[at].name) { add_cell(edit row, cell, separator) }
     counts = [demand.size, demand.quota, demand.reserves]
     row.extend(counts.map(count => "{count}").join("{Char(separator)}"))
     row.extend(header.line_ending)

@@ -7,7 +7,7 @@ pub data Pick { record: Size, offset: Size, size: Size }
 
 // A pick is its section's `base` plus its own entry.
 data Section { base: Pick, first_place: Size }
-data Entry { group: u32, offset: u32, record: u16, size: u16 }
+data Entry { group: groups.Id, offset: u32, record: u16, size: u16 }
 
 pub type Shortlist { sections: List<Section> = [], entries: List<Entry> = [] }
 
@@ -26,7 +26,7 @@ pub inline fn Shortlist.push(edit self, group: groups.Id, pick: Pick) {
 // Returns none if the pick is too far from the section's base.
 inline fn Section.entry_for(self, group: groups.Id, pick: Pick) -> Entry? {
   Entry {
-    group: u32(group),
+    group,
     offset: try u32.of(pick.offset - @base.offset),
     record: try u16.of(pick.record - @base.record),
     size: try u16.of(pick.size - @base.size),
@@ -36,7 +36,7 @@ inline fn Section.entry_for(self, group: groups.Id, pick: Pick) -> Entry? {
 fn Shortlist.begin_section(edit self, group: groups.Id, pick: Pick) {
   size = u16.of(pick.size) else 0
   @sections.push(Section { base: Pick { ..pick, size: pick.size - size }, first_place: @size() })
-  @entries.push(Entry { group: u32(group), offset: 0, record: 0, size })
+  @entries.push(Entry { group, offset: 0, record: 0, size })
 }
 
 inline fn Section.pick(self, entry: Entry) -> Pick {
@@ -98,7 +98,7 @@ pub inline fn Shortlist.retain(edit self, keep: fn(groups.Id, Size) -> Bool) {
 }
 
 // Gives each group the number that's at its old one.
-pub fn Shortlist.renumber_groups(edit self, new_numbers: [u32]) {
+pub fn Shortlist.renumber_groups(edit self, new_numbers: [groups.Id]) {
   for edit entry in @entries { entry.group = new_numbers[entry.group] }
 }
 

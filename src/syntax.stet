@@ -96,3 +96,27 @@ pub fn first_mistake(bytes: [u8], offset: Size, layout: Layout) -> Malformed? {
     at += try used
   }
 }
+
+pub const line_breaks = ascii_set("\r\n")
+
+// Splits well-formed text into cells, each with the separator or line ending after it.
+pub fn cells(text: [u8], separator: u8) -> List<[u8]> {
+  var found = List<[u8]>(), start: Size = 0, is_quoted = false
+  for at, byte in text {
+    if byte == '"' {
+      is_quoted = not is_quoted
+    } else if not is_quoted and (byte == separator or byte == '\n') {
+      found.push(text[start..=at])
+      start = at + 1
+    }
+  }
+
+  found
+}
+
+// Returns one of those cells without its ending, or the quotes around it. A quote inside it is
+// still doubled, so two cells have the same value exactly when they have the same bytes here.
+pub fn value(cell: [u8]) -> [u8] {
+  text = cell[..cell.size - 1].trim_end_chars("\r")
+  if text.starts_with("\"") { text[1..text.size - 1] } else { text }
+}

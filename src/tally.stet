@@ -5,6 +5,7 @@
 // is a high estimate of where it will begin to skip, and which only falls. Every record whose
 // number is at or below its group's ceiling is on the shortlist.
 import masks
+import ./groups { Id }
 import ./numbers
 import ./plan { Request }
 import ./shortlist { Pick, Shortlist }
@@ -17,7 +18,7 @@ pub data Forecast { request: Request, margin: Margin, records: Size? = none }
 pub data Stretch {
   start: Size,
   end: Size,
-  ids: List<u32> = [],     // each record's group
+  ids: List<Id> = [],      // each record's group
   starts: List<u32> = [],  // where each record begins, counted from the stretch's start
 }
 
@@ -59,7 +60,7 @@ inline fn Stretch.pick(self, at: Size, first_record: Size) -> Pick {
 }
 
 // Adds the records to their groups' sizes, and returns which of them are under their ceilings.
-simd fn count_and_find_low(ids: [u32], first: Size, seed: u64, edit counts: [Count]) -> List<Size> {
+simd fn count_and_find_low(ids: [Id], first: Size, seed: u64, edit counts: [Count]) -> List<Size> {
   var low = List<Size>(), ceilings = [u64(0); 64]
   for at in 0..ids.size by 64 {
     some_ids = ids[at..].first_items(64)

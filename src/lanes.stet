@@ -1,0 +1,11 @@
+// A vector of eight words.
+
+pub type Lane = Int where 0 <= it < 8
+pub type Lanes = [u64; 8]
+
+// In a `simd fn`, each operation of a simple `f` becomes one instruction for all the lanes.
+pub inline fn lanes(f: fn(Lane) -> u64) -> Lanes {
+  var row = [u64(0); 8]
+  for k in 0..8 { row[k] = f(k) }
+  row
+}
