@@ -1,55 +1,83 @@
-// Finds the cells of a block of CSV, 64 bytes at a time. Each kind of byte that matters becomes a
-// mask with a bit for each position, and the rules of syntax.stet become arithmetic on the masks.
+// Finds the cells of a block of CSV. Each kind of byte that matters becomes a mask with a bit for
+// each position, and the rules of syntax.stet become arithmetic on the masks. A word covers
+// a *chunk* of 64 bytes, and a vector of eight words covers a *page*.
 import masks
+import ./lanes { Lane, Lanes, lanes, lanes_where }
 import ./syntax { Layout }
 
-// The spare bytes after a block's text, which let a whole vector be loaded from anywhere in it.
-pub const padding = 64
+const chunk_size = 64
+const page_size = 8 * chunk_size
+
+// The most text that a block holds, which lets a position fit in 16 bits.
+pub const capacity = 63 << 10
+pub type BlockSize = Size where it <= capacity
+
+// There's room to load or store a whole vector at any 16-bit index.
+const room = (1 << 16) + 2048
 
 // A block is reused for one read after another.
 pub type Block {
   pub readonly layout: Layout,
-  pub readonly bytes: List<u8> = [],
-
-  // These leave out a last record that's cut short.
-  pub readonly records: Size = 0,
-  pub readonly size: Size = 0,
+  pub readonly bytes: Box<[u8; room]> = Box.of([0; room]),
 
   // Cell i, counting through all the records, ends just before `bounds[i + 1]`, where its separator
   // or line feed is. Blank lines have no bounds, so they lie at the front of the next cell.
-  pub readonly bounds: List<Size> = [0],
+  pub readonly bounds: Box<[u16; room]> = Box.of([0; room]),
+
+  // These leave out a last record that's cut short.
+  pub readonly records: BlockSize = 0,
+  pub readonly starts: List<u16> = [],  // each record's first bound
+  pub readonly size: BlockSize = 0,
 }
 
 pub fn Block.new(layout: Layout) -> Block { Block { layout } }
 
 // Has `fill` supply `size` bytes that begin with a record, and finds their cells. Fails if they're
 // malformed, using `offset` to say where.
-pub inline fn Block.load<E>(edit self, offset: Size, size: Size, fill: fn(edit [u8]) fails E) {
-  @bytes.grow_to(size + padding, 0)
+pub inline fn Block.load<E>(edit self, offset: Size, size: BlockSize, fill: fn(edit [u8]) fails E) {
   fill(edit @bytes[..size])
   @index(offset, size)
 }
 
-fn Block.index(edit self, offset: Size, size: Size) {
+fn Block.index(edit self, offset: Size, size: BlockSize) {
   found = find_bounds(@bytes, size, @layout.separator, edit @bounds)
-  if found.has_mistake or not @has_even_records(found) {
+  if found.has_mistake or not @find_starts(found) {
     fail syntax.first_mistake(@bytes[..size], offset, @layout)
       else panic("the two readers of CSV agree on what's malformed")
   }
 
   @records = found.records
-  @size = found.whole_size
+  @size = @after_blank_lines(@bounds[found.records * @layout.columns], size)
 }
 
-// Whether the cells that end records are exactly those in the last column.
-fn Block.has_even_records(self, found: Found) -> Bool {
-  columns = @layout.columns
-  if found.cells / columns != found.records { return false }
-  for record in 0..found.records {
-    if @bytes[@bounds[(record + 1) * columns] - 1] != '\n' { return false }
+// Returns false unless the cells that end records are exactly those in the last column.
+fn Block.find_starts(edit self, found: Found) -> Bool {
+  if found.cells / @layout.columns != found.records { return false }
+  @starts.grow_to(found.records, 0)
+  @starts.truncate(found.records)
+  found.records == 0 or follow_records(@bytes, @bounds, BlockSize(@layout.columns), edit @starts)
+}
+
+fn follow_records(
+  bytes: [u8; room],
+  bounds: [u16; room],
+  columns: BlockSize,
+  edit starts: [u16],
+) -> Bool {
+  var cell: Int = 0, bound = u16(0)
+  for edit start in starts {
+    start = bound
+    cell += columns
+    bound = bounds[cell]
+    if bytes[Int(bound) - 1] != '\n' { return false }
   }
 
   true
+}
+
+fn Block.after_blank_lines(self, start: Size, size: BlockSize) -> BlockSize {
+  end = @bytes[..size].skip(start, syntax.line_breaks)
+  if end > start and @bytes[end - 1] == '\r' { end - 1 } else { end }
 }
 
 // Returns a record's cells from one column up to another, as `syntax.cells` would, but with any
@@ -61,110 +89,223 @@ pub fn Block.cells(self, record: Size, start: Size, end: Size) -> [u8] {
   @bytes[@bounds[first + start]..@bounds[first + end]]
 }
 
-// A range of a block's bytes.
-pub data Span { start: Size, end: Size }
+data Found { cells: BlockSize, records: BlockSize, has_mistake: Bool }
 
-// Returns where a record is, without its line ending.
-pub fn Block.record(self, record: Size) -> Span {
-  require record < @records
+// A page goes through four steps, each this many pages behind the one before. They use different
+// parts of the processor, so they overlap, and none loads what has only just been stored in pieces.
+const lag = 2
 
-  @trimmed(record * @layout.columns, (record + 1) * @layout.columns)
-}
+// The steps hand their results on in rings.
+const ring_size = 4
+type Turn = Size where it < ring_size
 
-// Returns where a cell is, without the quotes around it. A quote inside it is still doubled, so two
-// cells have the same value exactly when they have the same bytes here.
-pub inline fn Block.cell(self, record: Size, column: Size) -> Span {
-  require record < @records, column < @layout.columns
-
-  at = record * @layout.columns + column
-  span = @trimmed(at, at + 1)
-  quote = Int(@bytes[span.start] == '"')
-  Span { start: span.start + quote, end: span.end - quote }
-}
-
-// Returns the bytes between two bounds, without the blank lines before or the line ending after.
-inline fn Block.trimmed(self, first: Size, last: Size) -> Span {
-  var start = @bounds[first], end: Size = @bounds[last] - 1
-  while start < end and @bytes[start] is '\n' | '\r' { start += 1 }
-  if start < end and @bytes[end - 1] == '\r' { end -= 1 }
-  Span { start, end }
-}
-
-data Found { cells: Size, records: Size, whole_size: Size, has_mistake: Bool }
-
-simd fn find_bounds(bytes: [u8], size: Size, separator: u8, edit bounds: List<Size>) -> Found {
-  require size + padding <= bytes.size
-
-  var cells: Size = 0, records: Size = 0, whole_size: Size = 0, mistakes = u64(0)
-
-  // These are the masks of the 64 bytes before. The text begins as if after a line feed.
-  var last_quoted = u64(0), last_closes = u64(0), last_returns = u64(0), last_blank_returns = u64(0)
-  var last_line_ends = u64(1) << 63, last_cell_ends = u64(1) << 63
-
-  for at in 0..size by 64 {
-    chunk = bytes[at..at + 64]
-    present = if size - at >= 64 { u64.max_value() } else { (u64(1) << (size - at)) - 1 }
-    quotes = positions_of('"', chunk) & present
-
-    // This has each opening quote and the bytes after it. A doubled quote closes and opens again.
-    quoted = running_parity(quotes) ^ (u64(0) -% (last_quoted >> 63))
-    unquoted = present & ~quoted
-    closes = quotes & unquoted
-    returns = positions_of('\r', chunk) & unquoted
-    line_ends = positions_of('\n', chunk) & unquoted
-    cell_ends = line_ends | (positions_of(separator, chunk) & unquoted)
-
-    after_close = following(closes, last_closes)
-    mistakes |= quotes & quoted & ~(following(cell_ends, last_cell_ends) | after_close)
-    mistakes |= after_close & present & ~(cell_ends | returns | quotes)
-    mistakes |= following(returns, last_returns) & present & ~line_ends
-
-    line_starts = following(line_ends, last_line_ends)
-    blank_returns = returns & line_starts
-    blank_ends = line_ends & (line_starts | following(blank_returns, last_blank_returns))
-
-    records += (line_ends & ~blank_ends).count_ones()
-    whole_size = if line_ends == 0 { whole_size } else { at + 64 - line_ends.leading_zeros() }
-    if bounds.size < cells + 65 { bounds.grow_to(2 * cells + 65, 0) }
-    cells += write_bounds(cell_ends & ~blank_ends, at, edit bounds[cells + 1..cells + 65])
-
-    (last_quoted, last_closes, last_returns) = (quoted, closes, returns)
-    (last_line_ends, last_cell_ends, last_blank_returns) = (line_ends, cell_ends, blank_returns)
-  }
-
-  Found { cells, records, whole_size, has_mistake: mistakes != 0 }
-}
-
-inline fn positions_of(byte: u8, chunk: [u8]) -> u64 {
-  require chunk.size == 64
-
-  masks.bitmask_x64(k => chunk[k] == byte)
-}
-
-// Returns the positions just after those in `mask`, given the same mask for the 64 bytes before.
-inline fn following(mask: u64, previous: u64) -> u64 { (mask <<% 1) | (previous >> 63) }
-
-// Sets each bit that has an odd number of the mask's bits at or below it.
-inline fn running_parity(mask: u64) -> u64 {
-  var parity = mask
-  for step in 0..6 { parity ^= parity <<% (1 << step) }
-  parity
-}
-
-// Writes the position after each of the mask's bits, and returns how many there are. It writes a
-// fixed number at a time, past the last if need be, because that loop is easier to predict.
-inline fn write_bounds(mask: u64, base: Size, edit out: [Size]) -> Size {
-  require out.size == 64
-
-  var rest = mask
-  for first in 0..64 by 8 {
-    for k in 0..8 {
-      out[first + k] = base + masks.first_set_bit(rest) + 1
-      rest = masks.clear_first_set_bit(rest)
+simd fn find_bounds(
+  bytes: [u8; room],
+  size: BlockSize,
+  separator: u8,
+  edit bounds: [u16; room],
+) -> Found {
+  var marks = Marks {}, ends = [CellEnds {}; ring_size], rules = Rules {}, cells: BlockSize = 0
+  var end_masks = [no_bits; ring_size]
+  pages = size.ceil_div(page_size)
+  for step in 0..pages + 3 * lag {
+    if step < pages {
+      marks.find(step % ring_size, bytes[step * page_size..][..page_size], separator)
     }
 
-    if rest == 0 { break }
+    if Size.of(step - lag) is some(page) and page < pages {
+      end_masks[page % ring_size] = rules.apply(marks, page % ring_size, size - page * page_size)
+    }
+
+    if Size.of(step - 2 * lag) is some(page) and page < pages {
+      ends[page % ring_size].locate(end_masks[page % ring_size], page * page_size)
+    }
+
+    if Size.of(step - 3 * lag) is some(page) {
+      ends[page % ring_size].write(page * page_size, edit bounds, edit cells)
+    }
   }
 
-  mask.count_ones()
+  Found {
+    cells,
+    records: BlockSize(rules.records.sum()),
+    has_mistake: rules.mistakes.any(word => word != 0),
+  }
+}
+
+const no_bits: Lanes = [0; 8]
+
+// Where the last few pages have each of the bytes that matter.
+data Marks {
+  quotes: [u64; 8 * ring_size] = [0; 8 * ring_size],
+  returns: [u64; 8 * ring_size] = [0; 8 * ring_size],
+  feeds: [u64; 8 * ring_size] = [0; 8 * ring_size],
+  separators: [u64; 8 * ring_size] = [0; 8 * ring_size],
+}
+
+inline fn Marks.find(edit self, turn: Turn, text: [u8], separator: u8) {
+  require text.size == page_size
+
+  for k in 0..8 {
+    chunk = text[k * chunk_size..][..chunk_size]
+    @quotes[8 * turn + k] = masks.bitmask_x64(at => chunk[at] == '"')
+    @returns[8 * turn + k] = masks.bitmask_x64(at => chunk[at] == '\r')
+    @feeds[8 * turn + k] = masks.bitmask_x64(at => chunk[at] == '\n')
+    @separators[8 * turn + k] = masks.bitmask_x64(at => chunk[at] == separator)
+  }
+}
+
+// What's known after some pages. The text begins as if after a line feed.
+data Rules {
+  records: Lanes = no_bits,  // a count in each lane
+  mistakes: Lanes = no_bits,
+
+  // These are the last page's masks.
+  quoted: Lanes = no_bits,
+  closes: Lanes = no_bits,
+  returns: Lanes = no_bits,
+  blank_returns: Lanes = no_bits,
+  line_ends: Lanes = [1 << 63; 8],
+  cell_ends: Lanes = [1 << 63; 8],
+}
+
+// Checks the next page, of which at most `size` bytes are text, and returns where its cells end.
+inline fn Rules.apply(edit self, marks: Marks, turn: Turn, size: Size) -> Lanes {
+  present = if size >= page_size { [u64.max_value(); 8] } else { first_bits(size) }
+
+  // This has each opening quote and the bytes after it. A doubled quote closes and opens again.
+  quotes = lanes(k => marks.quotes[8 * turn + k])
+  quoted = running_parity(quotes, @quoted)
+  closes = lanes(k => quotes[k] & ~quoted[k])
+  returns = lanes(k => marks.returns[8 * turn + k] & ~quoted[k])
+  line_ends = lanes(k => marks.feeds[8 * turn + k] & ~quoted[k])
+  cell_ends = lanes(k => line_ends[k] | (marks.separators[8 * turn + k] & ~quoted[k]))
+
+  cell_starts = following(cell_ends, @cell_ends)
+  after_close = following(closes, @closes)
+  after_return = following(returns, @returns)
+  for k in 0..8 {
+    bare_quotes = quotes[k] & quoted[k] & ~(cell_starts[k] | after_close[k])
+    text_after_quotes = after_close[k] & ~(cell_ends[k] | returns[k] | quotes[k])
+    bare_returns = after_return[k] & ~line_ends[k]
+    @mistakes[k] |= (bare_quotes | text_after_quotes | bare_returns) & present[k]
+  }
+
+  line_starts = following(line_ends, @line_ends)
+  blank_returns = lanes(k => returns[k] & line_starts[k])
+  after_blank_return = following(blank_returns, @blank_returns)
+  counted = lanes(k => present[k] & ~(line_ends[k] & (line_starts[k] | after_blank_return[k])))
+  for k in 0..8 { @records[k] += u64((line_ends[k] & counted[k]).count_ones()) }
+
+  (@quoted, @closes, @returns) = (quoted, closes, returns)
+  (@blank_returns, @line_ends, @cell_ends) = (blank_returns, line_ends, cell_ends)
+  lanes(k => cell_ends[k] & counted[k])
+}
+
+inline fn first_bits(count: Size) -> Lanes {
+  lanes(k => {
+    own = (count - 64 * k).clamp(0, 64)
+    if own == 64 { u64.max_value() } else { (u64(1) << own) - 1 }
+  })
+}
+
+// Returns the positions just after those in `mask`, given the same mask for the page before.
+inline fn following(mask: Lanes, previous: Lanes) -> Lanes {
+  before = lanes(k => if k == 0 { previous[7] } else { mask[k - 1] })
+  lanes(k => (mask[k] <<% 1) | (before[k] >> 63))
+}
+
+// Sets each bit that has an odd number of the mask's bits at or below it, carrying on from the
+// result for the page before.
+inline fn running_parity(mask: Lanes, previous: Lanes) -> Lanes {
+  var within = mask
+  for step in 0..6 { within = lanes(k => within[k] ^ (within[k] <<% (1 << step))) }
+
+  // The top bit of each lane of `across` is the parity of the lanes before it.
+  var across = lanes(k => if k == 0 { previous[7] } else { within[k - 1] })
+  across = with_earlier_lanes(with_earlier_lanes(with_earlier_lanes(across, 1), 2), 4)
+  lanes(k => within[k] ^ (u64(0) -% (across[k] >> 63)))
+}
+
+inline fn with_earlier_lanes(row: Lanes, distance: Lane) -> Lanes {
+  earlier = lanes(k => if k < distance { 0 } else { row[k - distance] })
+  lanes(k => row[k] ^ earlier[k])
+}
+
+// The bounds of a page's cells. The first 16 in each chunk are found side by side.
+data CellEnds {
+  first: [u16; 64] = [0; 64],   // 8 for each chunk, whether or not it has that many
+  second: [u16; 64] = [0; 64],  // the next 8, if the page is crowded
+  others: Lanes = no_bits,      // a mask of the rest, if it is
+  counts: [u8; 8] = [0; 8],
+  is_crowded: Bool = false,  // whether any chunk has more than 8
+}
+
+inline fn CellEnds.locate(edit self, mask: Lanes, start: BlockSize) {
+  var rest = mask
+  counts = lanes(k => u64(mask[k].count_ones()))
+  for k in 0..8 { @counts[k] = u8(counts[k]) }
+  @is_crowded = lanes_where(k => counts[k] > 8) != 0
+  @first = take_eight(edit rest, start)
+  if @is_crowded {
+    @second = take_eight(edit rest, start)
+    @others = rest
+  }
+}
+
+// Clears each lane's eight lowest bits, and returns the positions after them.
+//
+// Subtracting 1 from a word sets the bits below its lowest and clears that one, so its count of
+// ones goes up by that bit's position less one. The counts from before are taken off all eight at
+// once.
+inline fn take_eight(edit rest: Lanes, start: BlockSize) -> [u16; 64] {
+  var counts = lanes(k => u64(rest[k].count_ones())), packed = no_bits
+  for _ in 0..8 {
+    for k in 0..8 {
+      below = rest[k] -% 1
+      packed[k] = (packed[k] >> 8) | (u64(below.count_ones()) <<% 56)
+      rest[k] &= below
+    }
+  }
+
+  var spread = [u8(0); 64], bytes = [u8(0); 64]
+  for k in 0..8 { bytes.store_le64(8 * k, counts[k]) }
+  for k in 0..64 { spread[k] = bytes[k / 8 * 8] }
+  for k in 0..8 {
+    bytes.store_le64(8 * k, packed[k] +% 0x0908_0706_0504_0302 -% spread.load_le64(8 * k))
+  }
+
+  var positions = [u16(0); 64]
+  for k in 0..64 {
+    positions[k] = u16(start) + u16(k / 8 * chunk_size) + u16(bytes[k])
+  }
+
+  positions
+}
+
+// Adds the bounds of the page at `start`. It writes past each chunk's last, and the next chunk's
+// then replace those.
+inline fn CellEnds.write(self, start: BlockSize, edit bounds: [u16; room], edit cells: BlockSize) {
+  var count: Int = cells
+  if not @is_crowded {
+    for chunk in 0..8 {
+      bounds[count + 1..count + 9].copy_from(@first[8 * chunk..8 * chunk + 8])
+      count += @counts[chunk]
+    }
+  } else {
+    for chunk in 0..8 {
+      bounds[count + 1..count + 9].copy_from(@first[8 * chunk..8 * chunk + 8])
+      bounds[count + 9..count + 17].copy_from(@second[8 * chunk..8 * chunk + 8])
+      var rest = @others[chunk], at = count + 16
+      while rest != 0 {
+        at += 1
+        bounds[at] = u16(start + chunk * chunk_size + masks.first_set_bit(rest) + 1)
+        rest = masks.clear_first_set_bit(rest)
+      }
+
+      count += @counts[chunk]
+    }
+  }
+
+  cells = count
 }

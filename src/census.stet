@@ -13,10 +13,12 @@ import ./source { Header, Source }
 import ./syntax { Layout, Lexer, Malformed }
 import ./tally { Forecast, Stretch, Tally }
 
+type StretchSize = Size where it <= 1 << 31
+
 // No result depends on these. Tests use small ones.
 pub data Tuning {
-  stretch_size: Size where 1 <= it <= 1 << 31 = 4 << 20,
-  block_size: Size where it >= 1 = 64 << 10,
+  stretch_size: StretchSize where it >= 1 = 4 << 20,
+  block_size: Size where 1 <= it <= block.capacity = block.capacity,
   first_prune: Size = 16 << 10,  // how long the shortlist is when it's first pruned
 }
 
@@ -42,7 +44,7 @@ pub fn Census.covers(self, cutoffs: [Cutoffs]) -> Bool {
 pub data Survey { header: Header, columns: List<Size>, tuning: Tuning = Tuning {} }
 
 // The cores share one table. Nearly every block only reads it, and those can do so side by side.
-locked port Known = Groups { find_all, add_unknown, id_limit, names }
+locked port Known = Groups { find_all, add_unknown, add, id_limit, names }
 
 pub fn Survey.take_census(self, input: Source, forecast: Forecast) -> Census {
   by = Grouping(@columns, @header.layout.separator)
@@ -86,10 +88,10 @@ fn merge_by_name(take whole: Tally, take names: List<Name>) -> Census {
   for id in ids {
     count = whole.counts[id]
     if edit merged.last() is some(group) and group.name == names[id] {
-      group.size += count.size
+      group.size += Size(count.size)
       group.ceiling = min(group.ceiling, count.ceiling)
     } else {
-      merged.push(Group { name: names[id].take(), size: count.size, ceiling: count.ceiling })
+      merged.push(Group { name: names[id].take(), size: Size(count.size), ceiling: count.ceiling })
     }
 
     places[id] = u32(merged.size - 1)
@@ -126,16 +128,43 @@ fn Survey.read_stretch(self, input: Source, start: Size, limit: Size) -> Stretch
   while stretch.end < limit {
     at = stretch.end
     input.load(at, min(@tuning.block_size, limit - at), edit rows)
-    if rows.size == 0 {
-      var lexer = Lexer.for_record(@header.layout, at)
-      input.load(at, input.end_of_record(at, edit lexer) - at, edit rows)
-      if rows.size == 0 { fail input.changed() }
-    }
+    if rows.size > 0 {
+      if at == start {
+        likely = rows.records * ((limit - start) / rows.size) * 17 / 16
+        stretch.ids.reserve(likely)
+        stretch.starts.reserve(likely)
+      }
 
-    add_block(edit stretch, rows)
+      add_block(edit stretch, rows)
+    } else {
+      @add_cut_record(edit stretch, input, edit rows)
+    }
   }
 
   stretch
+}
+
+// Adds a record or a blank line that goes past the end of its stretch, or is too long for a block.
+fn Survey.add_cut_record(self, edit stretch: Stretch, input: Source, edit rows: Block) {
+  (at, layout) = (stretch.end, @header.layout)
+  var lexer = Lexer.for_record(layout, at)
+  size = input.end_of_record(at, edit lexer) - at
+  if size <= @tuning.block_size {
+    input.load(at, size, edit rows)
+    if rows.size == 0 { fail input.changed() }
+    add_block(edit stretch, rows)
+    return
+  }
+
+  if not lexer.is_blank {
+    text = input.read_up_to(at, size)
+    cells = syntax.cells(text, layout.separator)
+    if cells.size != layout.columns { fail input.changed() }
+    stretch.ids.push(Known.add(Grouping(@columns, layout.separator).spelling_of(cells)))
+    stretch.starts.push(u32(at - stretch.start))
+  }
+
+  stretch.end += size
 }
 
 fn add_block(edit stretch: Stretch, rows: Block) {
@@ -145,11 +174,10 @@ fn add_block(edit stretch: Stretch, rows: Block) {
     Known.add_unknown(rows, edit stretch.ids[first..])
   }
 
-  for record in 0..rows.records {
-    stretch.starts.push(
-      u32(stretch.end - stretch.start + rows.bounds[record * rows.layout.columns])
-    )
-  }
-
+  add_starts(edit stretch.starts, rows.starts, stretch.end - stretch.start)
   stretch.end += rows.size
+}
+
+simd fn add_starts(edit all: List<u32>, starts: [u16], offset: StretchSize) {
+  for start in starts { all.push(u32(offset + start)) }
 }

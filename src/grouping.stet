@@ -38,6 +38,16 @@ pub fn Grouping.spell(self, from: Block, record: Size, edit spelling: List<u8>) 
   for run in @runs { spelling.extend(from.cells(record, run.start, run.end)) }
 }
 
+// Returns the spelling of a record that `syntax.cells` has split.
+pub fn Grouping.spelling_of(self, cells: [[u8]]) -> List<u8> {
+  var spelling = List<u8>()
+  for run in @runs {
+    for cell in cells[run.start..run.end] { spelling.extend(cell) }
+  }
+
+  spelling
+}
+
 // A group's cells, as `syntax.value` gives them, in one list that sorts as they would. Each ends
 // with the bytes 0 0, and a zero inside one is written as 0 1.
 pub type Name = List<u8>

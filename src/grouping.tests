@@ -23,6 +23,8 @@ fn name_of(record: Record, columns: [Size]) -> Name {
   rows.load(0, text.size, (edit into) => into.copy_from(text))
   by = Grouping(columns, ',')
   by.spell(rows, 0, edit spelling)
+  plain = by.spelling_of(syntax.cells(text.trim_start_chars(syntax.line_breaks), ','))
+  expect by.name(plain) == by.name(spelling)
   by.name(spelling)
 }
 

@@ -1,7 +1,7 @@
 // Gives each spelling of a group a small number. Nearly any real spelling fits in one vector, so a
 // block's records are gathered, hashed and compared a vector at a time.
 import masks
-import ./block { Block }
+import ./block { Block, BlockSize }
 import ./grouping { Grouping, Name, Run }
 import ./lanes { Lanes, lanes }
 
@@ -10,7 +10,7 @@ pub type Id = u32
 // No spelling has this Id.
 pub const unknown: Id = 0
 
-// A spelling, followed by zeros. A longer one is cut short, and then it equals no whole spelling.
+// A spelling, followed by zeros.
 const key_size = 64
 type Key = [u8; key_size]
 
@@ -39,8 +39,10 @@ pub type Groups {
   long: Map<List<u8>, Id> = Map(),  // the spellings that don't fit in a key
 }
 
-// This stands in for `unknown` and for long spellings. No spelling begins like it.
+// No spelling is like either of these. The table has the first for `unknown` and for each long
+// spelling, and a record with a long spelling is given the second, which matches nothing.
 const no_key: Key = ['\r'; key_size]
+const too_long: Key = ['"'; key_size]
 
 pub fn Groups.new(take by: Grouping, salt: Salt) -> Groups { Groups { by, salt } }
 
@@ -140,20 +142,21 @@ pub simd fn Groups.find_all(self, from: Block, edit ids: [Id]) -> Bool {
   var keys = [[u8(0); key_size]; batch_size], first_slots = [u64(0); batch_size]
   var spelling = List<u8>(), knew_all = true
   for first in 0..ids.size by batch_size {
-    edit found = ids[first..].first_items(batch_size)
-    gather_keys(from, first, @by.runs, edit keys[..found.size])
+    count = min(batch_size, ids.size - first)
+    gather_keys(from, first, @by.runs, edit keys[..count])
     @hash_keys(keys, edit first_slots)
-    for k in 0..found.size {
-      found[k] = @slots[Size(first_slots[k])]
-      @keys.prefetch(found[k])
-    }
+    edit found = ids[first..first + count]
+    for k in 0..count { found[k] = @slots[first_slots[k]] }
 
-    for k in 0..found.size {
-      if are_equal(@keys[found[k]], keys[k]) { continue }
-      found[k] = @slots[@slot_for(keys[k], Size(first_slots[k]))]
-      if found[k] == unknown and not @long.is_empty() {
+    var wrong = @wrong_guesses(keys, found)
+    while wrong != 0 {
+      k = masks.first_set_bit(wrong)
+      wrong = masks.clear_first_set_bit(wrong)
+      if are_equal(keys[k], too_long) {
         @by.spell(from, first + k, edit spelling)
         found[k] = @long.get(spelling) else unknown
+      } else {
+        found[k] = @slots[@slot_for(keys[k], Size(first_slots[k]))]
       }
 
       if found[k] == unknown { knew_all = false }
@@ -161,6 +164,16 @@ pub simd fn Groups.find_all(self, from: Block, edit ids: [Id]) -> Bool {
   }
 
   knew_all
+}
+
+// Returns a mask of the keys that don't have these Ids.
+inline fn Groups.wrong_guesses(self, keys: [Key; batch_size], ids: [Id]) -> u64 {
+  var wrong = u64(0)
+  for k, id in ids {
+    if not are_equal(@keys[id], keys[k]) { wrong |= u64(1) << k }
+  }
+
+  wrong
 }
 
 // The mask at `n` covers a key's first `n` bytes.
@@ -173,22 +186,39 @@ fn leading_masks() -> [Key; key_size + 1] {
 }
 
 // Fills `keys` with those of the records from `first` on.
-inline fn gather_keys(from: Block, first: Size, runs: [Run], edit keys: [Key]) {
-  columns = from.layout.columns
-  for at in 0..keys.size {
-    bounds = from.bounds[(first + at) * columns..][..columns + 1]
-    var key: Key = [0; key_size], size = 0
-    for run in runs {
+simd fn gather_keys(from: Block, first: BlockSize, runs: [Run], edit keys: [Key]) {
+  // A known number of runs lets their loop be unrolled.
+  match runs.size {
+    1 => gather_runs(from, first, runs[..1], edit keys)
+    2 => gather_runs(from, first, runs[..2], edit keys)
+    3 => gather_runs(from, first, runs[..3], edit keys)
+    else => gather_runs(from, first, runs, edit keys)
+  }
+}
+
+inline fn gather_runs(from: Block, first: BlockSize, runs: [Run], edit keys: [Key]) {
+  (bytes, bounds, columns) = (from.bytes[..], from.bounds[..], BlockSize(from.layout.columns))
+  var cell: Int = first * columns
+  for edit whole in keys {
+    var key: Key = [0; key_size], size: Int = 0
+    for at, run in runs {
       // Each run is loaded from a little early, so that it lands after those before it.
-      start = bounds[run.start] - size
-      text = from.bytes[start..start + key_size]
-      before = leading[min(size, key_size)]
-      size = bounds[run.end] - start
-      through = leading[min(size, key_size)]
-      for k in 0..key_size { key[k] |= text[k] & through[k] & ~before[k] }
+      start = Int(bounds[cell + run.start]) - size
+      text = bytes[start..start + key_size]
+      before = leading[size]
+      size = Int(bounds[cell + run.end]) - start
+      through = leading.get(size) else {
+        key = too_long
+        break
+      }
+
+      for k in 0..key_size {
+        key[k] = through[k] & if at == 0 { text[k] } else { key[k] | (text[k] & ~before[k]) }
+      }
     }
 
-    keys[at] = key
+    whole = key
+    cell += columns
   }
 }
 

@@ -1,7 +1,7 @@
 import ./syntax { Layout }
 
-fn block_of(text: [u8]) -> Block {
-  var made = Block(Layout { separator: ',', columns: 3 })
+fn block_of(text: [u8], columns: syntax.Columns = 3) -> Block {
+  var made = Block(Layout { separator: ',', columns })
   made.load(0, text.size, (edit into) => into.copy_from(text))
   made
 }
@@ -66,4 +66,17 @@ test "with no columns, every record is in one group" {
   expect groups.add_all(records) == [1, 1]
   expect groups.found(records) == [1, 1].map(id => Id(id))
   expect groups.names()[1].is_empty()
+}
+
+test "a key can be gathered from any number of runs" {
+  runs = each(1..=5)
+  lines = List.filled_by(200, n => {
+    List.filled_by(9, column => "{n % (column + 2)}".repeat(n % 50 / 10 * column)).join(",") + "\n"
+  })
+
+  records = block_of(lines.join(""), columns: 9)
+  by = Grouping(List.filled_by(runs, run => 2 * run), ',')
+  var groups = Groups(by, Salt.random())
+  ids = lines.map(line => groups.add(by.spelling_of(syntax.cells(line, ','))))
+  expect groups.found(records) == ids
 }

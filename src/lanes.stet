@@ -9,3 +9,13 @@ pub inline fn lanes(f: fn(Lane) -> u64) -> Lanes {
   for k in 0..8 { row[k] = f(k) }
   row
 }
+
+// Tests all the lanes with one instruction, and returns a bit for each.
+pub inline fn lanes_where(f: fn(Lane) -> Bool) -> u8 {
+  var found = u8(0)
+  for k in 0..8 {
+    found |= if f(k) { u8(1) << k } else { 0 }
+  }
+
+  found
+}

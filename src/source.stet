@@ -1,7 +1,7 @@
 // The input file, which every pass reads through.
 import csv
 import io
-import ./block { Block }
+import ./block { Block, BlockSize }
 import ./syntax { Layout, Lexer, Malformed }
 
 pub const byte_order_mark: [u8] = "\u{feff}".bytes
@@ -60,7 +60,7 @@ pub fn Source.read_up_to(self, offset: Size, size: Size) -> List<u8> {
 }
 
 // Reads bytes that begin with a record, and finds their cells.
-pub fn Source.load(self, offset: Size, size: Size, edit into: Block) {
+pub fn Source.load(self, offset: Size, size: BlockSize, edit into: Block) {
   into.load(offset, size, (edit bytes) => @read(offset, edit bytes))
 }
 
@@ -97,20 +97,14 @@ fn Source.header_at(
   layout: Layout,
   has_byte_order_mark: Bool,
 ) -> Header {
-  var row = Block(layout)
-  @load(start, end - start, edit row)
-  if row.records != 1 { fail @changed() }
-  whole = row.record(0)
-  names = List.filled_by(layout.columns, column => {
-    cell = row.cell(0, column)
-    row.bytes[cell.start..cell.end].replace("\"\"", "\"")
-  })
-
+  line = @read_up_to(start, end - start)
+  cells = syntax.cells(line, layout.separator)
+  if cells.size != layout.columns { fail @changed() }
   Header {
     layout,
-    names,
-    text: row.bytes[whole.start..whole.end],
-    line_ending: if row.bytes[whole.end] == '\r' { "\r\n" } else { "\n" },
+    names: cells.map(cell => syntax.value(cell).replace("\"\"", "\"")),
+    text: line.trim_end_chars(syntax.line_breaks),
+    line_ending: if line.ends_with("\r\n") { "\r\n" } else { "\n" },
     has_byte_order_mark,
     end,
   }

@@ -6,6 +6,7 @@
 // number is at or below its group's ceiling is on the shortlist.
 import masks
 import ./groups { Id }
+import ./lanes { lanes_where }
 import ./numbers
 import ./plan { Request }
 import ./shortlist { Pick, Shortlist }
@@ -22,7 +23,7 @@ pub data Stretch {
   starts: List<u32> = [],  // where each record begins, counted from the stretch's start
 }
 
-pub data Count { size: Size = 0, ceiling: u64 = u64.max_value() }
+pub data Count { size: u64 = 0, ceiling: u64 = u64.max_value() }
 
 pub data Tally {
   forecast: Forecast,
@@ -46,7 +47,7 @@ pub fn Tally.add(edit self, stretch: Stretch, id_limit: Size) {
   rate = @highest_likely_rate()
   for at in count_and_find_low(stretch.ids, first_record, @forecast.request.seed, edit @counts) {
     edit count = @counts[stretch.ids[at]]
-    count.ceiling = min(count.ceiling, @forecast.ceiling(count.size, rate))
+    count.ceiling = min(count.ceiling, @forecast.ceiling(Size(count.size), rate))
     @shortlist.push(stretch.ids[at], stretch.pick(at, first_record))
   }
 
@@ -59,21 +60,30 @@ inline fn Stretch.pick(self, at: Size, first_record: Size) -> Pick {
   Pick { record: first_record + at, offset, size: end - offset }
 }
 
+const batch_size = 512
+
 // Adds the records to their groups' sizes, and returns which of them are under their ceilings.
 simd fn count_and_find_low(ids: [Id], first: Size, seed: u64, edit counts: [Count]) -> List<Size> {
-  var low = List<Size>(), ceilings = [u64(0); 64]
-  for at in 0..ids.size by 64 {
-    some_ids = ids[at..].first_items(64)
-    for k, id in some_ids {
+  var low = List<Size>(), ceilings = [u64(0); batch_size], run = numbers.Run(seed, first)
+  for start in 0..ids.size by batch_size {
+    batch = ids[start..].first_items(batch_size)
+    for at, id in batch {
       edit count = counts[id]
       count.size += 1
-      ceilings[k] = count.ceiling
+      ceilings[at] = count.ceiling
     }
 
-    var found = masks.bitmask_x64(k => numbers.of_record(seed, first + at + k) <= ceilings[k])
-    while masks.first_set_bit(found) < some_ids.size {
-      low.push(at + masks.first_set_bit(found))
-      found = masks.clear_first_set_bit(found)
+    for at in 0..batch.size by 64 {
+      var found = u64(0)
+      for row in 0..8 {
+        drawn = run.next_eight()
+        found |= u64(lanes_where(k => drawn[k] <= ceilings[at + 8 * row + k])) << (8 * row)
+      }
+
+      while masks.first_set_bit(found) < min(64, batch.size - at) {
+        low.push(start + at + masks.first_set_bit(found))
+        found = masks.clear_first_set_bit(found)
+      }
     }
   }
 
