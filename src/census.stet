@@ -63,7 +63,7 @@ fn Survey.count_file(self, input: Source, forecast: Forecast) -> Tally {
     Tally { forecast, start, end: start, file_size: input.size, prune_at: @tuning.first_prune },
     from => {
       limit = min(from + stretch_size, input.size)
-      (limit, @read_from_guess(input, from, limit))
+      (limit, input.with_own_handle(own => @read_from_guess(own, from, limit)))
     },
     (edit whole, take result) => {
       (limit, guessed) = take result

@@ -112,10 +112,7 @@ fn write_result(input: Source, options: Options) {
   drawn = draw.draw(input, survey, forecast, counted, demands)
   input.check_unchanged()
   if options.verbose { log_effort(records, drawn.effort) }
-  io.save_or_print(out, add => {
-    output.write_sample(input, header, drawn, options.seed, add)
-    input.check_unchanged()  // This is inside the save, so that a failure keeps the old file.
-  })
+  output.write_sample(input, header, drawn, options.seed, out)
 }
 
 fn log_effort(records: Size, effort: draw.Effort) {

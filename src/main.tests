@@ -151,3 +151,10 @@ test "a file that's written to meanwhile gives an error, or one version's sample
     }
   })
 }
+
+test "a random number can have a single digit" with scenarios {
+  // With this seed, SplitMix64's state is 0 at the first record.
+  with_input("a\nx\n", () => {
+    expect scenarios.holds(run_command("in -n 1 -s 7046029254386353131").stdout, "sample,,1,0,x\n")
+  })
+}

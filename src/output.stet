@@ -11,90 +11,110 @@ import ./source { Header, Source }
 import ./syntax
 
 const added_columns = ["pick", "reserve_rank", "record_number", "random_number"]
-const added_size = 40  // about how many bytes they add to a row
+const added_size = 48  // how many bytes they add to a row, which is seldom more
 
-// A job is the rows that one core puts together, and a batch is the jobs that are held at once.
-const job_size = 256 << 10
-const jobs_per_batch = 64
-
-// How many of the sample's picks are unpacked at a time.
-const picks_at_once = 1 << 16
+// A job is the rows that one core puts together, and a batch is the jobs that a save holds at once.
+const job_size = 128 << 10
+const jobs_per_batch = 32
 
 // Copying this many unwanted bytes costs about as much as another read.
-const max_gap = 4096
+const max_gap = 2048
 
-// Writes the sample and then the reserves, with the added columns before each record's own.
-pub fn write_sample(
-  input: Source,
-  header: Header,
-  drawn: Drawn,
-  seed: u64,
-  add: fn([u8]) fails io.Error,
-) {
+// Saves or prints the sample and then the reserves, with the added columns before each record's
+// own.
+pub fn write_sample(input: Source, header: Header, drawn: Drawn, seed: u64, out: Path?) {
   var first_row = start_of_file(header)
   for name in added_columns { add_cell(edit first_row, name, header.layout.separator) }
   first_row.extend(header.text)
   first_row.extend(header.line_ending)
-  add(first_row)
 
-  for start in 0..drawn.sample.size() by picks_at_once {
-    some_picks = drawn.sample.picks(start, min(start + picks_at_once, drawn.sample.size()))
-    write_rows(input, header, seed, Rows { picks: some_picks, ranks: none }, add)
-  }
-
-  picks = drawn.reserves.map(reserve => reserve.pick)
-  ranks: List<Size> = drawn.reserves.map(reserve => reserve.rank)
-  write_rows(input, header, seed, Rows { picks, ranks: ranks[..] }, add)
-}
-
-// Only reserves have ranks.
-data Rows { picks: [Pick], ranks: [Size]? }
-
-// A range of the rows.
-data Job { start: Size, end: Size }
-
-fn write_rows(input: Source, header: Header, seed: u64, rows: Rows, add: fn([u8]) fails io.Error) {
-  for batch in jobs_for(rows.picks).chunks(jobs_per_batch) {
-    for text in cores.map(batch, job => rows.text(job, input, header, seed)) { add(text) }
-  }
-}
-
-fn jobs_for(picks: [Pick]) -> List<Job> {
-  var jobs = List<Job>(), start: Size = 0, size = 0
-  for at, pick in picks {
-    size += added_size + pick.size
-    if size >= job_size or at + 1 == picks.size {
-      jobs.push(Job { start, end: at + 1 })
-      (start, size) = (at + 1, 0)
+  jobs = jobs_for(drawn)
+  rows = Rows { header, drawn, seed }
+  io.save_or_print(out, add => {
+    add(first_row)
+    if out is none {
+      // A fold writes while the other cores work, but it can't call `add`.
+      cores.fold(jobs, :in_order, (), job => rows.text(job, input), (_, text) => Stdout.write(text))
+    } else {
+      for batch in jobs.chunks(jobs_per_batch) {
+        for text in cores.map(batch, job => rows.text(job, input)) { add(text) }
+      }
     }
-  }
 
+    input.check_unchanged()  // This is inside the save, so that a failure keeps the old file.
+  })
+}
+
+// A range of the sample or of the reserves, and about how many bytes its rows take.
+data Job { are_reserves: Bool, start: Size, end: Size, size: Size }
+
+fn jobs_for(drawn: Drawn) -> List<Job> {
+  var jobs = List<Job>()
+  drawn.sample.each(0, drawn.sample.size(), pick => add_row(edit jobs, false, pick))
+  for reserve in drawn.reserves { add_row(edit jobs, true, reserve.pick) }
   jobs
 }
 
-fn Rows.text(self, job: Job, input: Source, header: Header, seed: u64) -> List<u8> {
-  separator = header.layout.separator
-  var text = List<u8>(), window = List<u8>(), window_at: Size = 0
-  for at in job.start..job.end {
-    pick = @picks[at]
-    if pick.offset < window_at or pick.offset + pick.size > window_at + window.size {
-      window_at = pick.offset
-      window = input.read_up_to(window_at, end_of_run(@picks[at..job.end]) - window_at)
+inline fn add_row(edit jobs: List<Job>, are_reserves: Bool, pick: Pick) {
+  var start: Size = 0
+  if edit jobs.last() is some(job) and job.are_reserves == are_reserves {
+    if job.size < job_size {
+      job.end += 1
+      job.size += added_size + pick.size
+      return
     }
 
-    text.extend(if @ranks is none { "sample" } else { "reserve" })
-    text.push(separator)
-    if @ranks is some(ranks) { text.extend_number(ranks[at], 10) }
-    text.push(separator)
-    text.extend_number(pick.record, 10)
-    text.push(separator)
-    text.extend("{numbers.of_record(seed, pick.record)}")
-    text.push(separator)
-    text.extend(window[pick.offset - window_at..][..pick.size].trim_chars(syntax.line_breaks))
-    text.extend(header.line_ending)
+    start = job.end
   }
 
-  text
+  jobs.push(Job { are_reserves, start, end: start + 1, size: added_size + pick.size })
+}
+
+// What the rows are made from.
+data Rows { header: read Header, drawn: read Drawn, seed: u64 }
+
+fn Rows.text(self, job: Job, input: Source) -> List<u8> {
+  picks = if job.are_reserves {
+    @drawn.reserves[job.start..job.end].map(reserve => reserve.pick)
+  } else {
+    @drawn.sample.picks(job.start, job.end)
+  }
+
+  input.with_own_handle(own => {
+    var text = List<u8>(), window = List<u8>(), window_start: Size = 0, window_end: Size = 0
+    text.reserve_exact(job.size)
+    for at, pick in picks {
+      if pick.offset < window_start or pick.offset + pick.size > window_end {
+        (window_start, window_end) = (pick.offset, end_of_run(picks[at..]))
+        window.grow_to(window_end - window_start, 0)
+        own.read(window_start, edit window[..window_end - window_start])
+      }
+
+      rank: Size? = if job.are_reserves { @drawn.reserves[job.start + at].rank } else { none }
+      @add_columns(edit text, pick.record, rank)
+      text.extend(window[pick.offset - window_start..][..pick.size].trim_chars(syntax.line_breaks))
+      text.extend(@header.line_ending)
+    }
+
+    text
+  })
+}
+
+// Only a reserve has a rank.
+inline fn Rows.add_columns(self, edit text: List<u8>, record: Size, rank: Size?) {
+  separator = @header.layout.separator
+  if rank is none { text.extend("sample") } else { text.extend("reserve") }
+  text.push(separator)
+  if rank is some(number) { text.extend_number(number, 10) }
+  text.push(separator)
+  text.extend_number(record, 10)
+  text.push(separator)
+
+  // The last digit goes by itself, since the whole number may not fit in an Int.
+  random = numbers.of_record(@seed, record)
+  if random >= 10 { text.extend_number(Int(random / 10), 10) }
+  text.push('0' + u8(random % 10))
+  text.push(separator)
 }
 
 // Returns where a read should end, to get the first pick and those that follow it closely.

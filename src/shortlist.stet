@@ -61,20 +61,23 @@ pub fn Shortlist.pick(self, place: Size) -> Pick {
   @sections[@section_of(place)].pick(@entries[place])
 }
 
-// Returns the picks from one place up to another.
-pub fn Shortlist.picks(self, start: Size, end: Size) -> List<Pick> {
+// Visits the picks from one place up to another.
+pub inline fn Shortlist.each(self, start: Size, end: Size, visit: fn(Pick)) {
   require start <= end <= @size()
 
-  var picks = List<Pick>()
-  if start == end { return picks }
-  picks.reserve_exact(end - start)
+  if start == end { return }
   for at in @section_of(start)..=@section_of(end - 1) {
     section = @sections[at]
     for entry in @entries[max(start, section.first_place)..min(end, @end_of(at))] {
-      picks.push(section.pick(entry))
+      visit(section.pick(entry))
     }
   }
+}
 
+pub fn Shortlist.picks(self, start: Size, end: Size) -> List<Pick> {
+  var picks = List<Pick>()
+  picks.reserve_exact(end - start)
+  @each(start, end, pick => picks.push(pick))
   picks
 }
 

@@ -11,7 +11,7 @@ const piece_size = 4096
 
 // The file is treated as ending with a line feed, whether or not it does, so that its last record
 // is like any other.
-pub type Source { file: io.File, opened_as: io.Stat, pub readonly size: Size }
+pub type Source { path: Path, file: io.File, opened_as: io.Stat, pub readonly size: Size }
 
 pub data Header {
   layout: Layout,
@@ -32,7 +32,24 @@ pub fn Source.open(path: Path) -> Source {
   if opened_as.kind is not :file { fail file.error(:not_file) }
   stored = opened_as.size
   is_ended = stored == 0 or file.read_exact(stored - 1, 1) == copy "\n".bytes
-  Source { file, opened_as, size: stored + Int(not is_ended) }
+  Source { path, file, opened_as, size: stored + Int(not is_ended) }
+}
+
+// Below this size, a file doesn't take enough reads to be worth opening again.
+const min_size_to_reopen = 64 << 10
+
+// Cores that share a handle contend for it on every read, so this gives `work` one of its own. If
+// the path no longer leads to the same file, `work` shares this one after all.
+pub fn Source.with_own_handle<T: Owned, E>(self, work: fn(Source) -> T fails E) -> T {
+  if @reopened() is some(own) { work(own) } else { work(self) }
+}
+
+fn Source.reopened(self) -> Source? {
+  if @size < min_size_to_reopen { return none }
+  file = io.open(@path) catch _ { return none }
+  stat = file.stat() catch _ { return none }
+  if stat != @opened_as { return none }
+  Source { path: @path, file, opened_as: @opened_as, size: @size }
 }
 
 pub fn Source.changed(self) -> io.Error { @file.error(:changed) }

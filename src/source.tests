@@ -41,3 +41,12 @@ test "a file that's cut short is noticed" {
   expect source.read_up_to(0, 4) fails io.Error { reason: :changed, .. }
   expect source.check_unchanged() fails io.Error { reason: :changed, .. }
 }
+
+test "a second handle reads the same file, even if its name is gone or reused" {
+  source = source_of("a\n".repeat(min_size_to_reopen))
+  expect source.reopened() is not none
+  expect source.with_own_handle(own => own.read_up_to(2, 2)) == "a\n".bytes
+
+  if each(true, false) { io.remove("in") } else { io.save("in", "b\n".repeat(min_size_to_reopen)) }
+  expect source.with_own_handle(own => own.read_up_to(2, 2)) == "a\n".bytes
+}

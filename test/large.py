@@ -87,6 +87,8 @@ for request in [
     rows = list(csv.reader(io.StringIO(output.decode(), newline="")))
     assert rows == plain_sample(records, *request), request
     assert run(*request, cores=1).stdout == output, request
+    run(*request, "--out=out.csv")
+    assert open("out.csv", "rb").read() == output, request
     assert run(*request, "--margin=0").stdout == output, request
 
 assert b"pass 1 " in run(["region"], 100_000, 2, 1).stderr
