@@ -104,13 +104,18 @@ fn merge_by_name(take whole: Tally, take names: List<Name>) -> Census {
 // Returns none for a stretch that seems malformed, as it may after a wrong guess. If it really is,
 // reading it again will say so.
 fn Survey.read_from_guess(self, input: Source, from: Size, limit: Size) -> Stretch? {
-  // The window begins a byte early, since a record may begin exactly at `from`.
-  start = try likely_record_start(input.read_up_to(from - 1, @tuning.block_size), @header.layout)
+  // A window begins a byte early, since a record may begin exactly at `from`.
+  start = try (likely_record_start(
+    input.read_up_to(from - 1, min(first_window, @tuning.block_size)),
+    @header.layout,
+  ) else likely_record_start(input.read_up_to(from - 1, @tuning.block_size), @header.layout))
+
   @read_stretch(input, from - 1 + start, limit) catch Malformed(_) { return none }
 }
 
 // How many bytes have to be well formed for a guess to be believed.
 const evidence_size = 1024
+const first_window = 4096
 
 fn likely_record_start(window: [u8], layout: Layout) -> Size? {
   for at, byte in window {

@@ -40,8 +40,8 @@ test "the counts don't depend on where the file is cut" (
   expect census.records == rows.size
   expect census.groups.size == expected.size and census.shortlist.size() == rows.size
   for at, row in rows {
-    pick = census.shortlist.pick(at)
-    expect pick.record == at + 1 and examples.text_of(pick, text) == row.text()
+    pick = census.shortlist.find(at + 1)
+    expect examples.text_of(pick, text) == row.text()
   }
 }
 

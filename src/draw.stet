@@ -1,4 +1,5 @@
 // Sieves each group's shortlisted records, and passes over the file again if a cutoff misses.
+import parallel
 import ./census { Census, Survey }
 import ./numbers
 import ./shortlist { Pick, Shortlist }
@@ -36,34 +37,28 @@ pub fn draw(
       if not counted.covers(cutoffs) { panic("no ceiling is too low once the count is known") }
     }
 
-    var sifted = sift(edit counted.shortlist, cutoffs, forecast.request.seed)
-    effort = Effort {
-      passes,
-      accepted: sifted.accepted_counts.sum(),
-      waiting: sifted.waiting.sum(list => list.size),
-    }
+    seed = forecast.request.seed
+    sifted = sift(edit counted.shortlist, cutoffs, seed)
+    outcomes = parallel.filled_by(demands.size, group => {
+      sifted.select(group, demands[group], counted.shortlist, seed)
+    })
 
-    var reserves = List<Reserve>(), has_missed = false
-    for at, demand in demands {
-      selection = demand.select(sifted.accepted_counts[at], sifted.waiting[at].take()) else {
-        margins[at] = sieve.wider(margins[at])
+    var has_missed = false
+    for group, outcome in outcomes {
+      if outcome is none {
+        margins[group] = sieve.wider(margins[group])
         has_missed = true
-        continue
-      }
-
-      for candidate in selection.promoted { sifted.is_chosen[candidate.place] = true }
-      for place, candidate in selection.reserves {
-        reserves.push(Reserve { pick: counted.shortlist.pick(candidate.place), rank: place + 1 })
       }
     }
 
     if not has_missed {
-      sample = only_chosen(take counted.shortlist, sifted.is_chosen)
-      if sample.size() != demands.sum(demand => demand.quota) {
+      effort = Effort { passes, accepted: sifted.accepted.sum(), waiting: sifted.waiting.size }
+      drawn = collect(take counted.shortlist, cutoffs, outcomes, seed, effort)
+      if drawn.sample.size() != demands.sum(demand => demand.quota) {
         panic("every group has filled its quota")
       }
 
-      return Drawn { sample, reserves, effort }
+      return drawn
     }
   }
 }
@@ -81,44 +76,71 @@ fn count_again(input: Source, survey: Survey, forecast: Forecast, take before: C
   again
 }
 
-fn only_chosen(take kept: Shortlist, is_chosen: [Bool]) -> Shortlist {
-  var place: Size = 0
-  kept.retain((_, _) => {
-    place += 1
-    is_chosen[place - 1]
-  })
-
-  kept.shrink()
-  kept
-}
-
 // The verdicts on the records that weren't skipped.
 data Sifted {
-  is_chosen: List<Bool>,           // by place on the shortlist
-  accepted_counts: List<Size>,     // by group
-  waiting: List<List<Candidate>>,  // by group
+  accepted: List<Size>,  // how many, by group
+  waiting: List<Size>,   // the records, a group at a time
+  starts: List<Size>,    // where each group's begin among those, and then where the last's end
 }
 
 // Drops the records that are skipped, and sorts the rest into the accepted and the waiting.
 fn sift(edit kept: Shortlist, cutoffs: [Cutoffs], seed: u64) -> Sifted {
-  var sifted = Sifted {
-    is_chosen: [],
-    accepted_counts: List.filled(cutoffs.size, 0),
-    waiting: List.filled(cutoffs.size, []),
-  }
-
+  var accepted = List<Size>.filled(cutoffs.size, 0), starts = List<Size>.filled(cutoffs.size + 1, 0)
   kept.retain((group, record) => {
-    number = numbers.of_record(seed, record)
-    verdict = cutoffs[group].verdict(number)
-    match verdict {
-      :accept => sifted.accepted_counts[group] += 1
-      :wait => sifted.waiting[group].push(Candidate { number, place: sifted.is_chosen.size })
-      :skip => return false
-    }
-
-    sifted.is_chosen.push(verdict is :accept)
-    true
+    verdict = cutoffs[group].verdict(numbers.of_record(seed, record))
+    accepted[group] += Int(verdict is :accept)
+    starts[group] += Int(verdict is :wait)
+    verdict is not :skip
   })
 
-  sifted
+  // This is a counting sort, which fills each group's range from its end.
+  for group in 0..cutoffs.size { starts[group + 1] += starts[group] }
+  var waiting = List<Size>.filled(starts[cutoffs.size], 0)
+  kept.each_record((group, record) => {
+    if cutoffs[group].verdict(numbers.of_record(seed, record)) is :wait {
+      starts[group] -= 1
+      waiting[starts[group]] = record
+    }
+  })
+
+  Sifted { accepted, waiting, starts }
+}
+
+// What a group takes from its waiting list.
+data Outcome { last_promoted: u64?, reserves: List<Pick> }
+
+// Returns none if a cutoff missed.
+fn Sifted.select(self, group: Size, demand: Demand, kept: Shortlist, seed: u64) -> Outcome? {
+  candidates = @waiting[@starts[group]..@starts[group + 1]].map(record => {
+    Candidate { number: numbers.of_record(seed, record), record }
+  })
+
+  selection = try demand.select(@accepted[group], candidates)
+  Outcome {
+    last_promoted: selection.promoted.last()?.number,
+    reserves: selection.reserves.map(candidate => kept.find(candidate.record)),
+  }
+}
+
+// Narrows the shortlist down to the sample, once no group has missed.
+fn collect(
+  take kept: Shortlist,
+  cutoffs: [Cutoffs],
+  outcomes: [Outcome?],
+  seed: u64,
+  effort: Effort,
+) -> Drawn {
+  kept.retain((group, record) => {
+    number = numbers.of_record(seed, record)
+    cutoffs[group].verdict(number) is :accept
+      or (outcomes[group]?.last_promoted is some(last) and number <= last)
+  })
+
+  var reserves = List<Reserve>()
+  for outcome in outcomes {
+    some(found) = outcome else panic("no group has missed")
+    for place, pick in found.reserves { reserves.push(Reserve { pick, rank: place + 1 }) }
+  }
+
+  Drawn { sample: kept, reserves, effort }
 }

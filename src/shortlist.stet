@@ -55,10 +55,24 @@ fn Shortlist.end_of(self, section: Size) -> Size {
   @sections.get(section + 1)?.first_place else @size()
 }
 
-pub fn Shortlist.pick(self, place: Size) -> Pick {
-  require place < @size()
+// Returns the pick of a record that's on the list.
+pub fn Shortlist.find(self, record: Size) -> Pick {
+  at = @sections.partition_point(section => section.base.record <= record) - 1
+  section = @sections[at]
+  entries = @entries[section.first_place..@end_of(at)]
+  pick =
+    section.pick(entries[entries.partition_point(entry => section.pick(entry).record < record)])
+  if pick.record != record { panic("the record is on the shortlist") }
+  pick
+}
 
-  @sections[@section_of(place)].pick(@entries[place])
+// Visits each record's group and its number in the file, in order.
+pub inline fn Shortlist.each_record(self, visit: fn(groups.Id, Size)) {
+  for at, section in @sections {
+    for entry in @entries[section.first_place..@end_of(at)] {
+      visit(entry.group, section.base.record + entry.record)
+    }
+  }
 }
 
 // Visits the picks from one place up to another.
@@ -81,18 +95,18 @@ pub fn Shortlist.picks(self, start: Size, end: Size) -> List<Pick> {
   picks
 }
 
-// Passes `keep` each record's group and its number in the file, in order, and drops those that it
-// refuses.
+// Visits the records as `each_record` does, and drops those that `keep` refuses.
 pub inline fn Shortlist.retain(edit self, keep: fn(groups.Id, Size) -> Bool) {
-  var kept: Size = 0
+  var kept: Int = 0
   for at in 0..@sections.size {
     (section, end) = (@sections[at], @end_of(at))
     @sections[at].first_place = kept
+    edit entries = @entries[..end]
 
     // Every entry is copied, because a branch here would be hard to predict.
     for place in section.first_place..end {
-      entry = @entries[place]
-      @entries[kept] = entry
+      entry = entries[place]
+      entries[kept] = entry
       kept += Int(keep(entry.group, section.base.record + entry.record))
     }
   }
@@ -104,6 +118,3 @@ pub inline fn Shortlist.retain(edit self, keep: fn(groups.Id, Size) -> Bool) {
 pub fn Shortlist.renumber_groups(edit self, new_numbers: [groups.Id]) {
   for edit entry in @entries { entry.group = new_numbers[entry.group] }
 }
-
-// Gives back the memory of the records that have been dropped.
-pub fn Shortlist.shrink(edit self) { @entries.shrink_to_fit() }

@@ -36,7 +36,11 @@ test "it behaves as a plain list of picks does" (first: List<Item>, second: List
     expect asked == plain.size
     plain.retain(((item, _)) => item.is_kept)
     picks = plain.map(((_, pick)) => pick)
-    expect List.filled_by(list.size(), place => list.pick(place)) == picks
+    expect list.size() == picks.size and picks.map(pick => list.find(pick.record)) == picks
+
+    var visited = List<(u32, Size)>()
+    list.each_record((group, record) => visited.push((group, record)))
+    expect visited == plain.map(((item, pick)) => (item.group, pick.record))
 
     middle = Int(cut) % (picks.size + 1)
     expect list.picks(0, middle) == picks[..middle]

@@ -62,8 +62,7 @@ pub fn wider(margin: Margin) -> Margin {
   2 * margin + 1
 }
 
-// A waiting record, and its place on the shortlist.
-pub data Candidate { number: u64, place: Size }
+pub data Candidate { number: u64, record: Size }
 
 // Both lists are in order of number.
 pub data Selection { promoted: List<Candidate>, reserves: List<Candidate> }

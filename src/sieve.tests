@@ -1,7 +1,7 @@
 import ./numbers
 
 fn candidates_of(seed: u64, size: Size) -> List<Candidate> {
-  List.filled_by(size, at => Candidate { number: numbers.of_record(seed, at + 1), place: at })
+  List.filled_by(size, at => Candidate { number: numbers.of_record(seed, at + 1), record: at + 1 })
 }
 
 data Sifted { accepted: List<Candidate>, waiting: List<Candidate> }
