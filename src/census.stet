@@ -56,7 +56,7 @@ pub fn Survey.take_census(self, input: Source, forecast: Forecast) -> Census {
 }
 
 fn Survey.count_file(self, input: Source, forecast: Forecast) -> Tally {
-  (start, stretch_size) = (@header.end, @tuning.stretch_size)
+  (start, stretch_size) = (@header.end, @stretch_size(input))
   cores.fold(
     List.filled_by((input.size - start).ceil_div(stretch_size), k => start + k * stretch_size),
     :in_order,
@@ -76,6 +76,15 @@ fn Survey.count_file(self, input: Source, forecast: Forecast) -> Tally {
     },
   )
 }
+
+// A stretch takes memory for each record, so a file that begins with short lines gets small ones.
+fn Survey.stretch_size(self, input: Source) -> Size {
+  beginning = input.read_up_to(@header.end, first_window)
+  line_size = beginning.size / (1 + beginning.count(byte => byte == '\n'))
+  min(@tuning.stretch_size, max(line_size, 1) * lines_per_stretch)
+}
+
+const lines_per_stretch = 64 << 10
 
 fn merge_by_name(take whole: Tally, take names: List<Name>) -> Census {
   var ids = List<Id>()

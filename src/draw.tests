@@ -131,3 +131,18 @@ test "a file that's rewritten between passes is refused" {
     ..,
   }
 }
+
+test "a sample that seemed too large for the file is drawn by a second pass" {
+  short = Row { region: :empty, note: :empty, kind: :empty, ending: :feed }
+  long = Row { region: :empty, note: :decoy, kind: :decoy, ending: :feed }
+  rows = List.filled(10, long) + List.filled(500, short)
+  request = Request { sample_size: rows.size, reserves: 2, seed: 2 }
+  tuning = Tuning { stretch_size: 100, first_prune: 0 }
+
+  input = open_with(examples.file_of(rows, true))
+  expect by_region(input, tuning)
+      .take_census(input, Forecast { request, margin: 3 }).shortlist
+      .size()
+    == 0
+  _ = check_against_plain(rows, request, 3, tuning)
+}

@@ -113,10 +113,14 @@ fn Tally.highest_likely_rate(self) -> F64 {
   F64(@forecast.request.sample_size) / max(least, 1.0)
 }
 
+// A sample that seems this much larger than the file will almost surely be refused, so it isn't
+// worth shortlisting every record for.
+const hopeless_rate = 2.0
+
 // Returns a number that's no lower than `Demand.cutoffs` would skip above, for any group that has
 // at least this size, if the sample takes at most this share of the file.
 inline fn Forecast.ceiling(self, size: Size, rate: F64) -> u64 {
-  if @request.sample_size == 0 { return 0 }
+  if @request.sample_size == 0 or rate > hopeless_rate { return 0 }
   (margin, rounding) = (F64(@margin), 1.000_000_001)
   wanted = F64(size) * rate + 1.0 + F64(@request.reserves)
   share = (wanted + margin * (wanted.sqrt() + 1.0 + margin)) * rounding / F64(size)
