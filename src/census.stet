@@ -1,8 +1,8 @@
 // The pass over the file, which checks every record, counts each group and makes the shortlist.
 //
-// The file is cut into stretches, which are counted on all cores. A line feed may be inside quotes,
+// The file is cut into stretches, which are read on all cores. A line feed may be inside quotes,
 // so a core can only guess where its stretch's first record begins. The results are added up in
-// order, and a stretch that didn't begin where the one before it ended is counted again.
+// order, and a stretch that didn't begin where the one before it ended is read again.
 import cores
 import ./block { Block }
 import ./grouping { Grouping, Name }
@@ -12,6 +12,9 @@ import ./sieve { Cutoffs }
 import ./source { Header, Source }
 import ./syntax { Layout, Lexer, Malformed }
 import ./tally { Forecast, Stretch, Tally }
+
+// How much to read for a first look at some part of the file.
+const first_window = 4096
 
 type StretchSize = Size where it <= 1 << 31
 
@@ -67,12 +70,13 @@ fn Survey.count_file(self, input: Source, forecast: Forecast) -> Tally {
     },
     (edit whole, take result) => {
       (limit, guessed) = take result
-      if guessed is some(stretch) and stretch.start == whole.end {
-        whole.add(stretch, Known.id_limit())
+      stretch = if take guessed is some(found) and found.start == whole.end {
+        found
       } else {
-        stretch = @read_stretch(input, whole.end, limit)
-        whole.add(stretch, Known.id_limit())
+        @read_stretch(input, whole.end, limit)
       }
+
+      whole.add(stretch, Known.id_limit())
     },
   )
 }
@@ -113,18 +117,19 @@ fn merge_by_name(take whole: Tally, take names: List<Name>) -> Census {
 // Returns none for a stretch that seems malformed, as it may after a wrong guess. If it really is,
 // reading it again will say so.
 fn Survey.read_from_guess(self, input: Source, from: Size, limit: Size) -> Stretch? {
-  // A window begins a byte early, since a record may begin exactly at `from`.
-  start = try (likely_record_start(
-    input.read_up_to(from - 1, min(first_window, @tuning.block_size)),
-    @header.layout,
-  ) else likely_record_start(input.read_up_to(from - 1, @tuning.block_size), @header.layout))
+  start =
+    try (@guess_start(input, from, first_window) else @guess_start(input, from, block.capacity))
+  @read_stretch(input, start, limit) catch Malformed(_) { return none }
+}
 
-  @read_stretch(input, from - 1 + start, limit) catch Malformed(_) { return none }
+fn Survey.guess_start(self, input: Source, from: Size, window_size: Size) -> Size? {
+  // The window begins a byte early, since a record may begin exactly at `from`.
+  window = input.read_up_to(from - 1, min(window_size, @tuning.block_size))
+  from - 1 + try likely_record_start(window, @header.layout)
 }
 
 // How many bytes have to be well formed for a guess to be believed.
 const evidence_size = 1024
-const first_window = 4096
 
 fn likely_record_start(window: [u8], layout: Layout) -> Size? {
   for at, byte in window {
@@ -142,17 +147,19 @@ fn Survey.read_stretch(self, input: Source, start: Size, limit: Size) -> Stretch
   while stretch.end < limit {
     at = stretch.end
     input.load(at, min(@tuning.block_size, limit - at), edit rows)
-    if rows.size > 0 {
-      if at == start {
-        likely = rows.records * ((limit - start) / rows.size) * 17 / 16
-        stretch.ids.reserve(likely)
-        stretch.starts.reserve(likely)
-      }
-
-      add_block(edit stretch, rows)
-    } else {
+    if rows.size == 0 {
       @add_cut_record(edit stretch, input, edit rows)
+      continue
     }
+
+    // The first block shows about how many records there will be.
+    if at == start {
+      likely = rows.records * ((limit - start) / rows.size) * 17 / 16
+      stretch.ids.reserve(likely)
+      stretch.starts.reserve(likely)
+    }
+
+    add_block(edit stretch, rows)
   }
 
   stretch
@@ -172,6 +179,7 @@ fn Survey.add_cut_record(self, edit stretch: Stretch, input: Source, edit rows: 
 
   if not lexer.is_blank {
     text = input.read_up_to(at, size)
+    input.check_unchanged()  // Otherwise this may not be the text that the lexer checked.
     cells = syntax.cells(text, layout.separator)
     if cells.size != layout.columns { fail input.changed() }
     stretch.ids.push(Known.add(Grouping(@columns, layout.separator).spelling_of(cells)))

@@ -63,3 +63,24 @@ test "a quote that's never closed is a mistake" {
   tuning = Tuning { stretch_size: each(1..20), block_size: each(3, 64) }
   expect census_of(text, [0], tuning) fails Malformed { offset: 8, problem: :unclosed_quote }
 }
+
+test "cores that meet a new spelling at the same time agree on its Id" {
+  layout = Layout { separator: ',', columns: 1 }
+  long = "x".repeat(70)
+  texts = ["a\nb\n{long}\n", "{long}\na\nb\n", "b\nc\na\n"]
+  simulate(only: [], () => with Known = Groups(Grouping([0], ','), Salt.random()) {
+    found = cores.map(texts, text => {
+      var stretch = Stretch { start: 0, end: 0 }, rows = Block(layout)
+      rows.load(0, text.size, (edit into) => into.copy_from(text))
+      add_block(edit stretch, rows)
+      take stretch.ids
+    })
+
+    names = Known.names()
+    expect names.size == 1 + 4
+    for at, ids in found {
+      expect ids.map(id => grouping.cells_of(names[id])[0].utf8_lossy() + "\n").join("")
+        == texts[at]
+    }
+  })
+}

@@ -5,12 +5,12 @@ import ./block { Block, BlockSize }
 import ./grouping { Grouping, Name, Run }
 import ./lanes { Lanes, lanes }
 
-pub type Id = u32
+pub type Id = u32  // The table would take 350 GB before these ran out.
 
 // No spelling has this Id.
 pub const unknown: Id = 0
 
-// A spelling, followed by zeros.
+// A key is a spelling, followed by zeros.
 const key_size = 64
 type Key = [u8; key_size]
 
