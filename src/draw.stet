@@ -25,7 +25,7 @@ pub fn draw(
   take counted: Census,
   demands: [Demand],
 ) -> Drawn {
-  tested claim if succeeds { result.sample.size() == demands.sum(demand => demand.quota) }
+  claim if succeeds { result.sample.size() == demands.sum(demand => demand.quota) }
 
   var margins = List.filled(demands.size, forecast.margin), passes: Size = 0
   loop {

@@ -11,8 +11,8 @@ pub data TooFewRecords { records: Size }
 
 // Returns a demand for each of the census's groups.
 pub fn demands(counted: Census, request: Request) -> List<Demand> {
-  tested claim fails == (request.sample_size > counted.records)
-  tested claim if succeeds { result.sum(demand => demand.quota) == request.sample_size }
+  claim fails == (request.sample_size > counted.records)
+  claim if succeeds { result.sum(demand => demand.quota) == request.sample_size }
 
   if request.sample_size > counted.records { fail TooFewRecords { records: counted.records } }
 
