@@ -9,13 +9,14 @@
 1. The sample has exactly as many records as I asked for.
 2. Each group gets its share by largest remainders, and is never asked for more than it holds.
 3. Each group contributes precisely its lowest-numbered records, and its reserves are the next lowest, in order.
-4. A cutoff that misses costs another pass, and never changes the sample.
+4. A cutoff that misses, or an estimate that was too low, costs another pass, and never changes the sample.
 5. The same file, options and seed give the same output, on any machine and any number of cores.
 6. The sample is in file order, and each record in it is exactly as the file has it.
 7. A file that's malformed, or that changes while it's read, gives an error and not a sample.
 
 ## Other rules
 - Groups are told apart by their cells' exact values. Case and spaces matter, quotes around a cell don't, and an empty cell is a value like any other.
+- Groups are numbered in 32 bits, so a file with over 4 billion of them stops the program. It would need some 600 GB of memory to get that far.
 - With no `--by`, the whole file is one group.
 - A group gets 3 reserves unless `--reserves` says otherwise, and fewer if it runs out of records. Groups' reserves, and the plan's rows, are in the order of the groups' names.
 - A sample that's larger than the file is refused, and never shortened. A sample of 0 is just the header.

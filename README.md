@@ -24,7 +24,7 @@ The sample comes first, in file order. Then come each group's reserves: if a sam
 
 `--help` lists the other options. The exit code is 1 for a file that's malformed or has too few records, 2 for a wrong command line, and 3 for a file that can't be read or written, or that changed during the run.
 
-The input is CSV (RFC 4180) with a header row. It has to be a file and not a pipe, since it's read more than once.
+The input is CSV (RFC 4180) with a header row. It has to be a file and not a pipe, since the chosen records are read again.
 
 ## Checking a sample without this program
 1. Number the records from 1, leaving out the header and blank lines. Record `i` gets the `i`th output of SplitMix64 for the seed, which in unsigned 64-bit arithmetic is:
@@ -39,23 +39,28 @@ The input is CSV (RFC 4180) with a header row. It has to be a file and not a pip
 4. Sort each group by random number. Its first records are in the sample, and the next are its reserves.
 
 ## How it works
-The first pass (src/census.stet) checks and counts every record, on all cores and 64 bytes at a time. The second (src/draw.stet) gives each group two cutoffs, `--margin` standard deviations either side of where its last record is expected. If a group has too many records below the first or too few below the second, its margin is widened and the pass is repeated. `--margin 0 --verbose` shows that happening on a large file.
+One pass (src/census.stet) checks and counts every record, on all cores and 512 bytes at a time. Meanwhile it shortlists the records whose numbers are under a high estimate of their group's cutoff (src/tally.stet).
 
-These times are for 100 million records (7.5 GB, in the page cache) in 84 groups, on four cores. `wc -l` takes 1.6 s on that file.
+Once the sample is apportioned, each group gets two cutoffs, `--margin` standard deviations either side of where its last record is expected, and the shortlist is sieved by those (src/draw.stet). If a group has too many records below the first or too few below the second, its margin is widened and the pass is repeated. `--margin 0 --verbose` shows that happening on a large file.
 
-| Sample | Kept waiting | Time | Memory |
-|-:|-:|-:|-:|
-| 1,000 | 5,159 | 1.9 s | 14 MB |
-| 1,000,000 | 91,735 | 2.2 s | 67 MB |
-| 20,000,000 | 392,683 | 2.8 s | 530 MB |
+The pass is also repeated if an estimate turns out to have been too low, as it can be when a file's first records are much shorter or longer than the rest. That costs time, but doesn't change the sample, and `--verbose` doesn't count it.
 
-Each group also takes about 300 bytes, and the longest record has to fit in memory.
+These times are for 100 million records (8 GB, in the page cache), on four cores with AVX-512. Just reading that file takes them 0.4 s, and with only AVX2 the program takes nearly twice as long.
+
+| Sample | Groups | Kept waiting | Time | Memory |
+|-:|-:|-:|-:|-:|
+| 2,000 | 110 | 6,322 | 0.5 s | 12 MB |
+| 50,000 | 110 | 20,926 | 0.5 s | 12 MB |
+| 1,000,000 | 110 | 76,574 | 0.8 s | 28 MB |
+| 50,000 | 30,030 | 622,600 | 1.0 s | 43 MB |
+
+Each sampled record takes about 15 bytes. A group takes about 150, and up to 1,000 more for its share of the shortlist. The longest record has to fit in memory.
 
 ## What's proved
 - Given the groups' sizes, the quotas add up to exactly the requested size, and no group is asked for more than it holds. Each quota is the group's exact share rounded down or up, and those that are rounded up have the largest remainders.
 - Whatever a group's cutoffs are, the sieve either reports a miss or chooses precisely the group's lowest-numbered records, with the next lowest as its reserves, in order. That takes it as given that no two records share a number, which is a known property of SplitMix64.
 - For any group that has a place in the sample, a wide enough margin puts all of it on the waiting list, and then the sieve can't miss.
 
-**Checked on every run:** the list of chosen records has exactly the requested size, and the file's size and time of modification haven't changed.
+**Checked on every run:** the list of chosen records has exactly the requested size, no group's estimate fell below its cutoff, and the file's size and time of modification haven't changed.
 
-**Only tested:** reading CSV, counting the groups, handing each record to its group's sieve, how many reserves a group gets, repeating a pass, and writing the records unchanged and in file order. These are compared with plain versions that sort everything: on generated files that are cut at arbitrary places, and by test/large.py on one core and on four. Saving is tested against kills, power cuts and a failing disk.
+**Only tested:** reading CSV, counting the groups, shortlisting every record that's under its group's estimate, handing those to the group's sieve, gathering what the sieves choose, how many reserves a group gets, repeating a pass, and writing the records unchanged and in file order. These are compared with plain versions that sort everything: on generated files that are cut at arbitrary places, and by test/large.py on one core and on four. Saving is tested against kills, power cuts and a failing disk.

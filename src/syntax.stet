@@ -1,6 +1,6 @@
 // The rules of CSV (RFC 4180), a byte at a time. Most records are read by block.stet, which is much
-// faster. This finds the end of a record that's too long for a block, and says what's wrong with
-// one that's malformed. It keeps none of the bytes, so an unclosed quote can't fill the memory.
+// faster. This reads the header and any record that's too long for a block, and says what's wrong
+// with one that's malformed. The lexer keeps no bytes, so an unclosed quote can't fill the memory.
 import csv
 
 pub data Layout { separator: csv.Separator, columns: Columns }
