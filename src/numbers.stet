@@ -2,28 +2,75 @@
 import splitmix
 import ./lanes { Lanes, lanes }
 
+part proofs/numbers
+
+// README.md's formula, by which an auditor checks a sample.
+pub spec fn published(seed: u64, record: Int) -> u64 {
+  opaque
+
+  a = seed +% u64.wrap(record) *% 0x9e37_79b9_7f4a_7c15
+  b = (a ^ (a >> 30)) *% 0xbf58_476d_1ce4_e5b9
+  c = (b ^ (b >> 27)) *% 0x94d0_49bb_1331_11eb
+  c ^ (c >> 31)
+}
+
+// So a group's order has no ties, whatever the seed is and however long the file.
+pub proof fn no_two_share_a_number(seed: u64, a: Size, b: Size) {
+  require a != b
+  claim published(seed, a) != published(seed, b)
+
+  record_is_recovered(seed, a)
+  record_is_recovered(seed, b)
+}
+
 // Returns a record's random number, where the first record is 1. It's that output of SplitMix64, so
-// it can be worked out for any record without the ones before, and no two records share one.
+// it can be worked out for any record without the ones before.
 pub inline fn of_record(seed: u64, record: Size) -> u64 {
+  claim result == published(seed, record)
+
   splitmix.mix(seed +% u64(record) *% splitmix.increment)
 }
 
 // The numbers of one record after another, a vector at a time.
-pub type Run { states: Lanes }
+pub type Run { states: Lanes, pub readonly next: ProofOnly<Position> }
+  claim every k in 0..8 { @states[k] == state_at(@next.seed, @next.record + k) }
+
+pub spec data Position { seed: u64, record: Int }
 
 pub inline fn Run.new(seed: u64, first_record: Size) -> Run {
-  Run { states: lanes(k => seed +% u64(first_record + k) *% splitmix.increment) }
+  claim result.next.seed == seed and result.next.record == first_record
+
+  Run {
+    states: lanes(k => seed +% u64(first_record + k) *% splitmix.increment),
+    next: proof_only(Position { seed, record: first_record }),
+  }
 }
 
 pub inline fn Run.next_eight(edit self) -> Lanes {
+  spec seed = old @next.seed
+  spec record = old @next.record
+  claim every k in 0..8 { result[k] == published(seed, record + k) }
+  claim @next.seed == seed and @next.record == record + 8
+
+  prove every k in 0..8 {
+    splitmix.mix(@states[k]) == published(seed, record + k)
+      and @states[k] +% 8 *% splitmix.increment == state_at(seed, record + 8 + k)
+  } by {
+    state_is_mixed(seed, record + k)
+    state_steps(seed, record + k)
+  }
+
   states = @states
   @states = lanes(k => states[k] +% 8 *% splitmix.increment)
+  @next = proof_only(Position { seed, record: record + 8 })
   lanes(k => splitmix.mix(states[k]))
 }
 
 // Returns the lot that settles a tie between remainders, where the first group by name is 0. Lots
 // run backward through the same sequence, so they say nothing about any record's number.
 pub fn of_group(seed: u64, position: Size) -> u64 {
+  claim result == published(seed, -1 - position)
+
   splitmix.mix(seed -% u64(position + 1) *% splitmix.increment)
 }
 
