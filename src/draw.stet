@@ -2,7 +2,7 @@
 import parallel
 import ./census { Census, Survey }
 import ./numbers
-import ./shortlist { Pick, Shortlist }
+import ./shortlist { Cursor, Pick, Shortlist }
 import ./sieve { Candidate, Cutoffs, Demand, Margin }
 import ./source { Source }
 import ./tally { Forecast }
@@ -38,7 +38,7 @@ pub fn draw(
     }
 
     seed = forecast.request.seed
-    sifted = sift(edit counted.shortlist, cutoffs, seed)
+    sifted = sift(counted.shortlist, cutoffs, seed)
     outcomes = parallel.filled_by(demands.size, group => {
       sifted.select(group, demands[group], counted.shortlist, seed)
     })
@@ -83,25 +83,27 @@ data Sifted {
   starts: List<Size>,    // where each group's begin among those, and then where the last's end
 }
 
-// Drops the records that are skipped, and sorts the rest into the accepted and the waiting.
-fn sift(edit kept: Shortlist, cutoffs: [Cutoffs], seed: u64) -> Sifted {
+// Counts each group's accepted records, and lists those that wait.
+fn sift(kept: Shortlist, cutoffs: [Cutoffs], seed: u64) -> Sifted {
   var accepted = List<Size>.filled(cutoffs.size, 0), starts = List<Size>.filled(cutoffs.size + 1, 0)
-  kept.retain((group, record) => {
-    verdict = cutoffs[group].verdict(numbers.of_record(seed, record))
-    accepted[group] += Int(verdict is :accept)
-    starts[group] += Int(verdict is :wait)
-    verdict is not :skip
-  })
+  var cursor = Cursor()
+  for place in 0..kept.size() {
+    member = kept.get(place, edit cursor)
+    verdict = cutoffs[member.group].verdict(numbers.of_record(seed, member.pick.record))
+    accepted[member.group] += Int(verdict is :accept)
+    starts[member.group] += Int(verdict is :wait)
+  }
 
   // This is a counting sort, which fills each group's range from its end.
   for group in 0..cutoffs.size { starts[group + 1] += starts[group] }
   var waiting = List<Size>.filled(starts[cutoffs.size], 0)
-  kept.each_record((group, record) => {
-    if cutoffs[group].verdict(numbers.of_record(seed, record)) is :wait {
-      starts[group] -= 1
-      waiting[starts[group]] = record
+  for place in 0..kept.size() {
+    member = kept.get(place, edit cursor)
+    if cutoffs[member.group].verdict(numbers.of_record(seed, member.pick.record)) is :wait {
+      starts[member.group] -= 1
+      waiting[starts[member.group]] = member.pick.record
     }
-  })
+  }
 
   Sifted { accepted, waiting, starts }
 }

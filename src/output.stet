@@ -5,7 +5,7 @@ import ./census { Group }
 import ./draw { Drawn }
 import ./grouping
 import ./numbers
-import ./shortlist { Pick }
+import ./shortlist { Cursor, Pick }
 import ./sieve { Demand }
 import ./source { Header, Source }
 import ./syntax
@@ -49,8 +49,11 @@ pub fn write_sample(input: Source, header: Header, drawn: Drawn, seed: u64, out:
 data Job { are_reserves: Bool, start: Size, end: Size, size: Size }
 
 fn jobs_for(drawn: Drawn) -> List<Job> {
-  var jobs = List<Job>()
-  drawn.sample.each(0, drawn.sample.size(), pick => add_row(edit jobs, false, pick))
+  var jobs = List<Job>(), cursor = Cursor()
+  for place in 0..drawn.sample.size() {
+    add_row(edit jobs, false, drawn.sample.get(place, edit cursor).pick)
+  }
+
   for reserve in drawn.reserves { add_row(edit jobs, true, reserve.pick) }
   jobs
 }

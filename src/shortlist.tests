@@ -38,9 +38,10 @@ test "it behaves as a plain list of picks does" (first: List<Item>, second: List
     picks = plain.map(((_, pick)) => pick)
     expect list.size() == picks.size and picks.map(pick => list.find(pick.record)) == picks
 
-    var visited = List<(u32, Size)>()
-    list.each_record((group, record) => visited.push((group, record)))
-    expect visited == plain.map(((item, pick)) => (item.group, pick.record))
+    var cursor = Cursor()
+    members = plain.map(((item, pick)) => Member { group: item.group, pick })
+    for place, member in members { expect list.get(place, edit cursor) == member }
+    for place, member in reverse members { expect list.get(place, edit cursor) == member }
 
     middle = Int(cut) % (picks.size + 1)
     expect list.picks(0, middle) == picks[..middle]
