@@ -63,7 +63,7 @@ fn Survey.count_file(self, input: Source, forecast: Forecast) -> Tally {
   cores.fold(
     List.filled_by((input.size - start).ceil_div(stretch_size), k => start + k * stretch_size),
     :in_order,
-    Tally { forecast, start, end: start, file_size: input.size, prune_at: @tuning.first_prune },
+    Tally(forecast, start, input.size, @tuning.first_prune),
     from => {
       limit = min(from + stretch_size, input.size)
       (limit, input.with_own_handle(own => @read_from_guess(own, from, limit)))
@@ -110,8 +110,10 @@ fn merge_by_name(take whole: Tally, take names: List<Name>) -> Census {
     places[id] = u32(merged.size - 1)
   }
 
-  whole.shortlist.renumber_groups(places)
-  Census { records: whole.records, groups: merged, shortlist: take whole.shortlist }
+  records = whole.records
+  var kept = whole.into_shortlist()
+  kept.renumber_groups(places)
+  Census { records, groups: merged, shortlist: kept }
 }
 
 // Returns none for a stretch that seems malformed, as it may after a wrong guess. If it really is,

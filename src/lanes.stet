@@ -12,6 +12,8 @@ pub inline fn lanes(f: fn(Lane) -> u64) -> Lanes {
 
 // Tests all the lanes with one instruction, and returns a bit for each.
 pub inline fn lanes_where(f: fn(Lane) -> Bool) -> u8 {
+  claim every k in 0..8 { has_bit(result, k) == f(k) }
+
   var found = u8(0)
   for k in 0..8 {
     found |= if f(k) { u8(1) << k } else { 0 }

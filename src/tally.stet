@@ -9,8 +9,11 @@ import ./groups { Id }
 import ./lanes { lanes_where }
 import ./numbers
 import ./plan { Request }
-import ./shortlist { Pick, Shortlist }
+import ./population { Population, has_record }
+import ./shortlist { Member, Pick, Shortlist }
 import ./sieve { Margin }
+
+part proofs/tally
 
 // What the ceilings are estimated from. Only a second pass knows how many records the file has.
 pub data Forecast { request: Request, margin: Margin, records: Size? = none }
@@ -25,27 +28,71 @@ pub data Stretch {
 
 pub data Count { size: u64 = 0, ceiling: u64 = u64.max_value() }
 
-pub data Tally {
-  forecast: Forecast,
+pub type Tally {
+  pub readonly forecast: Forecast,
   start: Size,
-  end: Size,
+  pub readonly end: Size,
   file_size: Size,
-  records: Size = 0,
-  counts: List<Count> = [],  // by Id
-  shortlist: Shortlist = Shortlist(),
+  pub readonly records: Size = 0,
+  pub readonly counts: List<Count> = [],  // by Id
+  pub readonly shortlist: Shortlist = Shortlist(),
   prune_at: Size,
+  pub readonly population: ProofOnly<Population>,  // the records so far
+}
+  claim @population.seed == @forecast.request.seed and @population.size() == @records
+  claim every id in @population.groups { id < @counts.size }
+  claim every id, count in @counts { count.size == @population.groups.count(other => other == id) }
+  claim @population.includes(@shortlist.members) and @shortlist.last_pushed <= @records
+  claim has_the_low_records(@shortlist.members, @population, @counts, @records)
+
+// Whether the members have every record up to `last` that's at or below its group's ceiling.
+pub spec fn has_the_low_records(
+  members: [Member],
+  all: Population,
+  counts: [Count],
+  last: Int,
+) -> Bool {
+  every record in 1..last + 1 {
+    if counts.get(all.group_of(record)) is some(count) and all.number_of(record) <= count.ceiling {
+      has_record(members, record)
+    }
+  }
+}
+
+// The records lie from `start` up to `file_size`.
+pub fn Tally.new(forecast: Forecast, start: Size, file_size: Size, prune_at: Size) -> Tally {
+  claim result.forecast == forecast and result.records == 0 and result.end == start
+
+  nobody: ProofOnly<Population> = proof_only(Population { seed: forecast.request.seed, groups: [] })
+  Tally { forecast, start, end: start, file_size, prune_at, population: nobody }
 }
 
 // Counts the next stretch, whose Ids are all below `id_limit`.
 pub fn Tally.add(edit self, stretch: Stretch, id_limit: Size) {
   require stretch.start == @end
+  claim @population.groups == old @population.groups + stretch.ids
+  claim @end == stretch.end and @forecast == old @forecast
 
-  first_record = @records + 1
+  (first_record, seed) = (@records + 1, @forecast.request.seed)
+  rate = @highest_likely_rate(@records + stretch.ids.size, stretch.end)
   @records += stretch.ids.size
+  @population = proof_only(Population { seed, groups: @population.groups + stretch.ids })
   @end = stretch.end
   @counts.grow_to(id_limit, Count {})
-  rate = @highest_likely_rate()
-  for at in count_and_find_low(stretch.ids, first_record, @forecast.request.seed, edit @counts) {
+  low = count_and_find_low(stretch.ids, first_record, seed, edit @counts)
+  spec counted = @counts
+  prove every id, count in @counts { count.size == @population.groups.count(other => other == id) }
+  for done, at in low {
+    spec next = first_record + (low.get(done) else stretch.ids.size)
+
+    invariant @counts.size == counted.size
+    invariant every id, count in @counts {
+      count.size == counted[id].size and count.ceiling <= counted[id].ceiling
+    }
+
+    invariant @population.includes(@shortlist.members) and @shortlist.last_pushed < next
+    invariant has_the_low_records(@shortlist.members, @population, @counts, next - 1)
+
     edit count = @counts[stretch.ids[at]]
     count.ceiling = min(count.ceiling, @forecast.ceiling(Size(count.size), rate))
     @shortlist.push(stretch.ids[at], stretch.pick(at, first_record))
@@ -53,6 +100,8 @@ pub fn Tally.add(edit self, stretch: Stretch, id_limit: Size) {
 
   if @shortlist.size() >= @prune_at { @prune() }
 }
+
+pub fn Tally.into_shortlist(take self) -> Shortlist { take @shortlist }
 
 inline fn Stretch.pick(self, at: Size, first_record: Size) -> Pick {
   offset = @start + @starts[at]
@@ -64,34 +113,98 @@ const batch_size = 512
 
 // Adds the records to their groups' sizes, and returns which of them are under their ceilings.
 simd fn count_and_find_low(ids: [Id], first: Size, seed: u64, edit counts: [Count]) -> List<Size> {
+  claim are_counted(counts, old counts, ids)
+  claim lists_the_low(result, ids.size, ids, first, seed, old counts)
+
+  spec before = counts
   var low = List<Size>(), ceilings = [u64(0); batch_size], run = numbers.Run(seed, first)
-  for start in 0..ids.size by batch_size {
+  for batches in 0..ids.size.ceil_div(batch_size) {
+    spec done = min(batches * batch_size, ids.size)
+
+    invariant are_counted(counts, before, ids[..done])
+    invariant lists_the_low(low, done, ids, first, seed, before)
+    invariant run.next.seed == seed and (done == ids.size or run.next.record == first + done)
+
+    start = batches * batch_size
     batch = ids[start..].first_items(batch_size)
     for at, id in batch {
+      invariant are_counted(counts, before, ids[..start + at])
+      invariant every k in 0..at { ceilings[k] == before[ids[start + k]].ceiling }
+
       edit count = counts[id]
       count.size += 1
       ceilings[at] = count.ceiling
     }
 
-    for at in 0..batch.size by 64 {
-      var found = u64(0)
-      for row in 0..8 {
-        drawn = run.next_eight()
-        found |= u64(lanes_where(k => drawn[k] <= ceilings[at + 8 * row + k])) << (8 * row)
+    for words in 0..batch.size.ceil_div(64) {
+      invariant lists_the_low(low, start + min(64 * words, batch.size), ids, first, seed, before)
+      invariant run.next.seed == seed and run.next.record == first + start + 64 * words
+
+      at = 64 * words
+      found = next_under_ceilings(edit run, ceilings, at)
+      count = min(64, batch.size - at)
+      prove every k in 0..count {
+        has_bit(found, k) == is_low(start + at + k, ids, first, seed, before)
       }
 
-      while masks.first_set_bit(found) < min(64, batch.size - at) {
-        low.push(start + at + masks.first_set_bit(found))
-        found = masks.clear_first_set_bit(found)
-      }
+      add_places(edit low, start + at, found, count)
     }
   }
 
   low
 }
 
+// Draws the next 64 numbers, and returns a mask of those that are under the ceilings from `at` on.
+inline fn next_under_ceilings(edit run: numbers.Run, ceilings: [u64; batch_size], at: Size) -> u64 {
+  require at + 64 <= batch_size
+  spec seed = old run.next.seed
+  spec first = old run.next.record
+  claim every k in 0..64 {
+    has_bit(result, k) == (numbers.published(seed, first + k) <= ceilings[at + k])
+  }
+
+  claim run.next.seed == seed and run.next.record == first + 64
+
+  var found = u64(0)
+  for row in 0..8 {
+    invariant run.next.seed == seed and run.next.record == first + 8 * row
+    invariant every k in 0..64 {
+      has_bit(found, k) == (k < 8 * row and numbers.published(seed, first + k) <= ceilings[at + k])
+    }
+
+    drawn = run.next_eight()
+    are_low = lanes_where(k => drawn[k] <= ceilings[at + 8 * row + k])
+    proof byte_is_added(found, are_low, row)
+    found |= u64(are_low) << (8 * row)
+  }
+
+  found
+}
+
+// Adds `start + k` for each of the mask's first `count` bits that's set.
+inline fn add_places(edit places: List<Size>, start: Size, mask: u64, count: Size) {
+  proved require count <= 64 and is_rising(places) and every place in places { place < start }
+  claim is_rising(places) and has_added(places, old places, start, mask, count)
+
+  spec before = places
+  spec var done = 0
+  var rest = mask
+  while masks.first_set_bit(rest) < count {
+    invariant 0 <= done <= count
+      and is_rising(places)
+      and has_added(places, before, start, mask, done)
+    invariant every k in 0..64 { has_bit(rest, k) == (k >= done and has_bit(mask, k)) }
+
+    spec done = masks.first_set_bit(rest) + 1
+    places.push(start + masks.first_set_bit(rest))
+    rest = masks.clear_first_set_bit(rest)
+  }
+}
+
 // Drops the records that their ceilings have fallen below.
 fn Tally.prune(edit self) {
+  claim @population == old @population and @end == old @end and @forecast == old @forecast
+
   seed = @forecast.request.seed
   @shortlist.retain((id, record) => numbers.of_record(seed, record) <= @counts[id].ceiling)
   @prune_at = max(@prune_at, @shortlist.size() + @shortlist.size() / 4)
@@ -101,13 +214,14 @@ fn Tally.prune(edit self) {
 // fall too low, which costs a second pass.
 const least_share_of_estimate = 0.8
 
-// Returns a high estimate of the share of the file's records that the sample will have.
-fn Tally.highest_likely_rate(self) -> F64 {
-  estimate = F64(@records) * F64(@file_size - @start) / F64(max(@end - @start, 1))
+// Returns a high estimate of the share of the file's records that the sample will have, given how
+// many there are before `end`.
+fn Tally.highest_likely_rate(self, records: Size, end: Size) -> F64 {
+  estimate = F64(records) * F64(@file_size - @start) / F64(max(end - @start, 1))
   least = if @forecast.records is some(known) {
     F64(known)
   } else {
-    max(F64(@records), least_share_of_estimate * estimate)
+    max(F64(records), least_share_of_estimate * estimate)
   }
 
   F64(@forecast.request.sample_size) / max(least, 1.0)

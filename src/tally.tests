@@ -22,7 +22,7 @@ test "a ceiling is never below the cutoff, once the number of records is known" 
 test "the shortlist has every record that's under its ceiling, and few others" {
   forecast = Forecast { request: Request { sample_size: 200, reserves: 3, seed: 7 }, margin: 2 }
   ids = List.filled_by(20_000, at => u32(at * at % 1000 / 300))
-  var tally = Tally { forecast, start: 0, end: 0, file_size: 10 * ids.size, prune_at: 0 }
+  var tally = Tally(forecast, 0, 10 * ids.size, 0)
   for some_ids in ids.chunks(each(63, 64, 1000)) {
     starts = List.filled_by(some_ids.size, at => u32(10 * at))
     end = tally.end + 10 * some_ids.size

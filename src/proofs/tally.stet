@@ -1,0 +1,57 @@
+// The terms and lemmas behind tally.stet's claims.
+part of tally
+
+spec fn are_counted(counts: [Count], before: [Count], ids: [Id]) -> Bool {
+  counts.size == before.size
+    and (every id in ids { id < counts.size })
+    and every id, count in counts {
+      count.size == before[id].size + ids.count(other => other == id)
+        and count.ceiling == before[id].ceiling
+    }
+}
+
+// Whether `low` has just the places before `end` whose records are under their ceilings, in order.
+spec fn lists_the_low(
+  low: [Size],
+  end: Int,
+  ids: [Id],
+  first: Int,
+  seed: u64,
+  counts: [Count],
+) -> Bool {
+  is_rising(low)
+    and (every at in low { at < end and is_low(at, ids, first, seed, counts) })
+    and every at in 0..end {
+      if is_low(at, ids, first, seed, counts) { low.has(at) }
+    }
+}
+
+spec fn is_low(at: Int, ids: [Id], first: Int, seed: u64, counts: [Count]) -> Bool {
+  ids.get(at) is some(id)
+    and counts.get(id) is some(count)
+    and numbers.published(seed, first + at) <= count.ceiling
+}
+
+proof fn byte_is_added(word: u64, byte: u8, row: Int) {
+  require 0 <= row < 8
+  claim every k in 0..64 {
+    has_bit(word | (u64(byte) <<% (8 * row)), k)
+      == (has_bit(word, k) or (8 * row <= k < 8 * row + 8 and has_bit(byte, k - 8 * row)))
+  }
+}
+
+spec fn is_rising(places: [Size]) -> Bool {
+  every j in 0..places.size {
+    every i in 0..j { places[i] < places[j] }
+  }
+}
+
+spec fn has_added(places: [Size], before: [Size], start: Int, mask: u64, count: Int) -> Bool {
+  (every place in before { places.has(place) })
+    and (every place in start..start + count {
+      if has_bit(mask, place - start) { places.has(place) }
+    })
+    and every place in places {
+      before.has(place) or (place < start + count and has_bit(mask, place - start))
+    }
+}
