@@ -7,11 +7,14 @@ import cores
 import ./block { Block }
 import ./grouping { Grouping, Name }
 import ./groups { Groups, Id, Salt }
+import ./population { Population, has_record }
 import ./shortlist { Shortlist }
 import ./sieve { Cutoffs }
 import ./source { Header, Source }
 import ./syntax { Layout, Lexer, Malformed }
-import ./tally { Forecast, Stretch, Tally }
+import ./tally { Count, Forecast, Stretch, Tally }
+
+part proofs/census
 
 // How much to read for a first look at some part of the file.
 const first_window = 4096
@@ -25,23 +28,51 @@ pub data Tuning {
   first_prune: Size = 16 << 10,  // how long the shortlist is when it's first pruned
 }
 
-// All of a group's records whose numbers are at or below its ceiling are on the shortlist.
 pub data Group { name: Name, size: Size, ceiling: u64 }
 
-pub data Census {
-  records: Size,
-  groups: List<Group>,   // in order of name
-  shortlist: Shortlist,  // It knows each group by its place in that order.
+// The shortlist and the population know each group by its place in `groups`.
+pub type Census {
+  pub readonly records: Size,
+  pub readonly groups: List<Group>,
+  pub readonly shortlist: Shortlist,
+  pub readonly population: ProofOnly<Population>,
+}
+  // The groups are in order of name, and no two have the same.
+  claim are_in_name_order(@groups)
+
+  // Every record is counted once, in its own group.
+  claim @population.size() == @records and @groups.sum(group => group.size) == @records
+  claim every id in @population.groups { id < @groups.size }
+  claim every at, group in @groups { group.size == @population.size_of(at) }
+
+  // The shortlist has every record whose number is at or below its group's ceiling.
+  claim @population.includes(@shortlist.members)
+  claim every record in 1..@records + 1 {
+    if @groups.get(@population.group_of(record)) is some(group)
+        and @population.number_of(record) <= group.ceiling {
+      has_record(@shortlist.members, record)
+    }
+  }
+
+spec fn are_in_name_order(groups: [Group]) -> Bool {
+  every at in 1..groups.size { groups[at - 1].name < groups[at].name }
 }
 
 // Whether the shortlist has every record that these cutoffs wouldn't skip.
 pub fn Census.covers(self, cutoffs: [Cutoffs]) -> Bool {
+  require cutoffs.size == @groups.size
+  claim result == every at, group in @groups { cutoffs[at].skip_above <= group.ceiling }
+
   for at, group in @groups {
     if group.ceiling < cutoffs[at].skip_above { return false }
   }
 
   true
 }
+
+pub fn Census.into_groups(take self) -> List<Group> { take @groups }
+
+pub fn Census.into_shortlist(take self) -> Shortlist { take @shortlist }
 
 // How to read the file. The columns are the ones that make the groups.
 pub data Survey { header: Header, columns: List<Size>, tuning: Tuning = Tuning {} }
@@ -50,6 +81,8 @@ pub data Survey { header: Header, columns: List<Size>, tuning: Tuning = Tuning {
 locked port Known = Groups { find_all, add_unknown, add, id_limit, names }
 
 pub fn Survey.take_census(self, input: Source, forecast: Forecast) -> Census {
+  claim if succeeds { result.population.seed == forecast.request.seed }
+
   by = Grouping(@columns, @header.layout.separator)
   (whole, names) = with Known = Groups(by, Salt.random()) {
     (@count_file(input, forecast), Known.names())
@@ -59,6 +92,8 @@ pub fn Survey.take_census(self, input: Source, forecast: Forecast) -> Census {
 }
 
 fn Survey.count_file(self, input: Source, forecast: Forecast) -> Tally {
+  claim if succeeds { result.forecast == forecast }
+
   (start, stretch_size) = (@header.end, @stretch_size(input))
   cores.fold(
     List.filled_by((input.size - start).ceil_div(stretch_size), k => start + k * stretch_size),
@@ -90,16 +125,79 @@ fn Survey.stretch_size(self, input: Source) -> Size {
 
 const lines_per_stretch = 64 << 10
 
+// Puts together the Ids that have the same name.
 fn merge_by_name(take whole: Tally, take names: List<Name>) -> Census {
+  claim result.records == whole.records and result.population.seed == whole.population.seed
+
+  // Each record goes to the group that has its own Id's name.
+  claim every at, id in whole.population.groups {
+    result.groups[result.population.groups[at]].name == names[id]
+  }
+
+  spec (all, counts) = (whole.population, whole.counts)
+  ids = counted_ids(whole.counts, names)
+  (merged, places) = merge_counts(whole.counts, ids, names)
+
+  records = whole.records
+  var kept = whole.into_shortlist()
+  spec listed = kept.members
+  kept.renumber_groups(places)
+  renumbered: ProofOnly<Population> =
+    proof_only(Population { seed: all.seed, groups: all.groups.map(id => places.get(id) else 0) })
+  prove every id in all.groups { counts[id].size > 0 and ids.has(id) }
+  prove every at, group in merged { group.size == renumbered.size_of(at) } by {
+    placed_records(at, ids, all.groups, counts, places)
+    count_same(
+      all.groups,
+      id => ids.has(id) and (places.get(id) else 0) == at,
+      id => (places.get(id) else 0) == at,
+    )
+  }
+
+  prove every record in 1..records + 1 {
+    if has_record(listed, record) { has_record(kept.members, record) }
+  }
+
+  proof population.sizes_add_up(renumbered.groups, merged.map(group => group.size))
+  Census { records, groups: merged, shortlist: kept, population: renumbered }
+}
+
+// Returns the Ids that have any records, in order of name. A wrong guess may have added others.
+fn counted_ids(counts: [Count], names: [Name]) -> List<Id> {
+  require counts.size <= names.size
+  claim are_the_counted(result, counts) and are_sorted_by_name(result, names)
+
   var ids = List<Id>()
-  for id, count in whole.counts {
-    if count.size > 0 { ids.push(Id(id)) }  // A wrong guess may have added one that's never seen.
+  for id, count in counts {
+    invariant are_the_counted(ids, counts[..id])
+
+    if count.size > 0 { ids.push(Id(id)) }
   }
 
   ids.sort_by(id => names[id][..])
-  var merged = List<Group>(), places = List.filled(whole.counts.size, u32(0))
-  for id in ids {
-    count = whole.counts[id]
+  ids
+}
+
+// Returns a group for each name, and the place among those of each Id's.
+fn merge_counts(counts: [Count], ids: [Id], take names: List<Name>) -> (List<Group>, List<Id>) {
+  proved require are_the_counted(ids, counts) and are_sorted_by_name(ids, names)
+  claim result.1.size == counts.size and are_merged(result.0, result.1, ids, counts, names)
+
+  spec given = names
+  var merged = List<Group>(), places = List.filled(counts.size, u32(0))
+  for done, id in ids {
+    invariant places.size == counts.size and names.size == given.size
+    invariant every later in done..ids.size { names[ids[later]] == given[ids[later]] }
+    invariant if done == 0 {
+      merged.size == 0
+    } else {
+      merged.size > 0 and merged[merged.size - 1].name == given[ids[done - 1]]
+    }
+
+    invariant are_merged(merged, places, ids[..done], counts, given)
+
+    spec before = places
+    count = counts[id]
     if edit merged.last() is some(group) and group.name == names[id] {
       group.size += Size(count.size)
       group.ceiling = min(group.ceiling, count.ceiling)
@@ -108,12 +206,19 @@ fn merge_by_name(take whole: Tally, take names: List<Name>) -> Census {
     }
 
     places[id] = u32(merged.size - 1)
+    prove every at in 0..merged.size {
+      size_placed(at, ids[..done + 1], places, counts)
+        == size_placed(at, ids[..done], before, counts)
+          + if at == merged.size - 1 { count.size } else { 0 }
+    } by {
+      placing_adds(at, ids[..done], id, before, places, counts)
+    }
+
+    prove size_placed(merged.size - 1, ids[..done], before, counts)
+      == merged[merged.size - 1].size - count.size
   }
 
-  records = whole.records
-  var kept = whole.into_shortlist()
-  kept.renumber_groups(places)
-  Census { records, groups: merged, shortlist: kept }
+  (merged, places)
 }
 
 // Returns none for a stretch that seems malformed, as it may after a wrong guess. If it really is,

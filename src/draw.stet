@@ -53,7 +53,7 @@ pub fn draw(
 
     if not has_missed {
       effort = Effort { passes, accepted: sifted.accepted.sum(), waiting: sifted.waiting.size }
-      drawn = collect(take counted.shortlist, cutoffs, outcomes, seed, effort)
+      drawn = collect(counted.into_shortlist(), cutoffs, outcomes, seed, effort)
       if drawn.sample.size() != demands.sum(demand => demand.quota) {
         panic("every group has filled its quota")
       }
@@ -65,11 +65,12 @@ pub fn draw(
 
 // Makes a new shortlist, and fails if the groups aren't what they were.
 fn count_again(input: Source, survey: Survey, forecast: Forecast, take before: Census) -> Census {
-  before.shortlist = Shortlist()  // This frees its memory for the new one.
-  again = survey.take_census(input, Forecast { ..forecast, records: before.records })
-  if again.groups.size != before.groups.size { fail input.changed() }
+  records = before.records
+  earlier_groups = before.into_groups()  // This frees the old shortlist's memory for the new one.
+  again = survey.take_census(input, Forecast { ..forecast, records })
+  if again.groups.size != earlier_groups.size { fail input.changed() }
   for at, group in again.groups {
-    earlier = before.groups[at]
+    earlier = earlier_groups[at]
     if group.name != earlier.name or group.size != earlier.size { fail input.changed() }
   }
 

@@ -9,6 +9,8 @@ pub spec data Population { seed: u64, groups: List<Id> }
 
 pub spec fn Population.size(self) -> Int { @groups.size }
 
+pub spec fn Population.size_of(self, group: Int) -> Int { @groups.count(id => id == group) }
+
 pub spec fn Population.group_of(self, record: Int) -> Id { @groups.get(record - 1) else 0 }
 
 pub spec fn Population.number_of(self, record: Int) -> u64 { numbers.published(@seed, record) }
@@ -22,4 +24,21 @@ pub spec fn Population.includes(self, members: [Member]) -> Bool {
 
 pub spec fn has_record(members: [Member], record: Int) -> Bool {
   any member in members { member.pick.record == record }
+}
+
+// If every item is in one of the groups, their sizes add up to the number of items.
+pub proof fn sizes_add_up(groups: [Id], sizes: [Int]) {
+  require every at, size in sizes { size == groups.count(id => id == at) }
+  claim sizes.sum() == groups.count(id => id < sizes.size)
+  claim if every id in groups { id < sizes.size } { sizes.sum() == groups.size }
+
+  if sizes.size > 0 {
+    sizes_add_up(groups, sizes[..sizes.size - 1])
+    one_more_group(groups, sizes.size)
+  }
+}
+
+proof fn one_more_group(groups: [Id], limit: Int) {
+  claim groups.count(id => id < limit)
+    == groups.count(id => id < limit - 1) + groups.count(id => id == limit - 1)
 }

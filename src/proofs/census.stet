@@ -1,0 +1,78 @@
+// The terms and lemmas behind census.stet's claims.
+part of census
+
+// Whether these are the Ids that have any records, each once.
+spec fn are_the_counted(ids: [Id], counts: [Count]) -> Bool {
+  ids.all_distinct(id => id)
+    and (every id in ids { id < counts.size and counts[id].size > 0 })
+    and every id, count in counts {
+      if count.size > 0 {
+        any other in ids { other == id }
+      }
+    }
+}
+
+spec fn are_sorted_by_name(ids: [Id], names: [Name]) -> Bool {
+  (every id in ids { id < names.size })
+    and every at in 1..ids.size { names[ids[at - 1]] <= names[ids[at]] }
+}
+
+// Whether `places` sends each of these Ids to a group that has its name and has taken in its count.
+spec fn are_merged(
+  merged: [Group],
+  places: [Id],
+  ids: [Id],
+  counts: [Count],
+  names: [Name],
+) -> Bool {
+  are_in_name_order(merged)
+    and (every id in ids {
+      id < places.size
+        and id < counts.size
+        and id < names.size
+        and places[id] < merged.size
+        and merged[places[id]].name == names[id]
+        and merged[places[id]].ceiling <= counts[id].ceiling
+    })
+    and every at, group in merged { group.size == size_placed(at, ids, places, counts) }
+}
+
+// How many records these Ids bring to the group at `at`.
+spec fn size_placed(at: Int, ids: [Id], places: [Id], counts: [Count]) -> Int {
+  ids.sum(id => if places.get(id) is some(place) and place == at and counts.get(id) is some(count) {
+    Int(count.size)
+  } else {
+    0
+  })
+}
+
+proof fn placing_adds(at: Int, ids: [Id], id: Id, before: [Id], places: [Id], counts: [Count]) {
+  require not ids.has(id), id < places.size, places.size == counts.size, before.size == places.size
+  require every other in 0..places.size { other == id or places[other] == before[other] }
+  claim size_placed(at, ids + [id], places, counts)
+    == size_placed(at, ids, before, counts) + if places[id] == at { counts[id].size } else { 0 }
+}
+
+proof fn placed_records(at: Int, ids: [Id], records: [Id], counts: [Count], places: [Id]) {
+  require ids.all_distinct(id => id), places.size == counts.size
+  require every id in ids {
+    id < counts.size and counts[id].size == records.count(other => other == id)
+  }
+
+  claim size_placed(at, ids, places, counts)
+    == records.count(id => ids.has(id) and (places.get(id) else 0) == at)
+
+  if ids.last() is some(last) {
+    placed_records(at, ids[..ids.size - 1], records, counts, places)
+    one_more_id(at, ids, records, places)
+  }
+}
+
+proof fn one_more_id(at: Int, ids: [Id], records: [Id], places: [Id]) {
+  require ids.size > 0, not ids[..ids.size - 1].has(ids[ids.size - 1])
+
+  spec last = ids[ids.size - 1]
+  claim records.count(id => ids.has(id) and (places.get(id) else 0) == at)
+    == records.count(id => ids[..ids.size - 1].has(id) and (places.get(id) else 0) == at)
+      + if (places.get(last) else 0) == at { records.count(other => other == last) } else { 0 }
+}
