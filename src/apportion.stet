@@ -42,11 +42,11 @@ pub fn quotas(groups: [Claimant], sample_size: Size) -> List<Size> {
 }
 
 // How far a quota is below the group's exact share, in parts of which `total` make one record.
-spec fn shortfall(group: Claimant, quota: Int, sample_size: Int, total: Int) -> Int {
+pub spec fn shortfall(group: Claimant, quota: Int, sample_size: Int, total: Int) -> Int {
   group.size * sample_size - quota * total
 }
 
-spec fn deserves_more(a: Claimant, b: Claimant, sample_size: Int, total: Int) -> Bool {
+pub spec fn deserves_more(a: Claimant, b: Claimant, sample_size: Int, total: Int) -> Bool {
   (of_a, of_b) = (a.size * sample_size % total, b.size * sample_size % total)
   of_a > of_b or (of_a == of_b and a.lot < b.lot)
 }

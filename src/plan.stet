@@ -1,6 +1,6 @@
 // Decides what to take from each group.
-import ./apportion { Claimant }
-import ./census { Census }
+import ./apportion { Claimant, deserves_more, shortfall }
+import ./census { Census, Group }
 import ./numbers
 import ./sieve { Demand }
 
@@ -13,6 +13,7 @@ pub data TooFewRecords { records: Size }
 pub fn demands(counted: Census, request: Request) -> List<Demand> {
   claim fails == (request.sample_size > counted.records)
   claim if succeeds { result.sum(demand => demand.quota) == request.sample_size }
+  claim if succeeds { are_for(result, counted.groups) and meet(request, result) }
 
   if request.sample_size > counted.records { fail TooFewRecords { records: counted.records } }
 
@@ -24,8 +25,48 @@ pub fn demands(counted: Census, request: Request) -> List<Demand> {
   quotas = apportion.quotas(claimants, request.sample_size)
   var planned = List<Demand>()
   for at, group in counted.groups {
+    invariant planned.size == at and planned.sum(demand => demand.quota) == quotas[..at].sum()
+    invariant every k, demand in planned {
+      demand.size == counted.groups[k].size
+        and demand.quota == quotas[k]
+        and demand.has_reserves(request.reserves)
+    }
+
     planned.push(Demand(group.size, quotas[at], request.reserves))
   }
 
+  prove planned.sum(demand => demand.size) == counted.records
+  prove claimants.sum(group => group.size) == counted.records
+  prove every at in 0..planned.size { claimant(planned[at], at, request.seed) == claimants[at] }
   planned
+}
+
+pub spec fn are_for(demands: [Demand], groups: [Group]) -> Bool {
+  demands.size == groups.size and every at, group in groups { demands[at].size == group.size }
+}
+
+// Whether the demands divide the sample as README.md says, and have the reserves that were asked
+// for.
+pub spec fn meet(request: Request, demands: [Demand]) -> Bool {
+  (wanted, records) = (request.sample_size, demands.sum(demand => demand.size))
+  demands.sum(demand => demand.quota) == wanted
+    and (every demand in demands { demand.has_reserves(request.reserves) })
+    and (every demand in demands {
+      records == 0 or -records < demand.size * wanted - demand.quota * records < records
+    })
+    and every i in 0..demands.size {
+      every j in 0..demands.size {
+        a = claimant(demands[i], i, request.seed)
+        b = claimant(demands[j], j, request.seed)
+        if records > 0
+            and shortfall(a, demands[i].quota, wanted, records) < 0
+            and shortfall(b, demands[j].quota, wanted, records) >= 0 {
+          not deserves_more(b, a, wanted, records)
+        }
+      }
+    }
+}
+
+spec fn claimant(demand: Demand, at: Int, seed: u64) -> Claimant {
+  Claimant { size: demand.size, lot: numbers.published(seed, -1 - at) }
 }

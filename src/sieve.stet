@@ -5,13 +5,20 @@
 //     | accepted      |   waiting list   |                  skipped                 |
 part proofs/sieve
 
-// What's wanted from one group.
-pub data Demand { size: Size, quota: Size, reserves: Size } where quota + reserves <= size
+// What's wanted from one group. A group with nothing in the sample has nothing to replace, so it
+// gets no reserves.
+pub data Demand { size: Size, quota: Size, reserves: Size }
+  where quota + reserves <= size and (quota > 0 or reserves == 0)
 
-// A group with nothing in the sample has nothing to replace, so it gets no reserves.
+// Whether it has all the reserves that were asked for, or else every record that's left, unless
+// there's nothing to replace.
+pub spec fn Demand.has_reserves(self, asked: Int) -> Bool {
+  @reserves <= asked and (@quota == 0 or @reserves == asked or @quota + @reserves == @size)
+}
+
 pub fn Demand.new(size: Size, quota: Size, reserves: Size) -> Demand {
   require quota <= size
-  claim result.size == size and result.quota == quota
+  claim result.size == size and result.quota == quota and result.has_reserves(reserves)
 
   Demand { size, quota, reserves: if quota == 0 { 0 } else { min(reserves, size - quota) } }
 }
@@ -34,6 +41,7 @@ pub type Margin = u32
 pub fn Demand.cutoffs(self, margin: Margin) -> Cutoffs {
   claim never panics
   claim if @quota > 0 and margin >= 1 << 28 { result == widest }
+  claim if @quota == 0 { result.accept_below == 0 and result.skip_above == 0 }
 
   if @quota == 0 { return Cutoffs { accept_below: 0, skip_above: 0 } }
   wanted = @quota + @reserves
@@ -135,7 +143,7 @@ pub proof fn takes_the_lowest(group: [Candidate], cutoffs: Cutoffs, demand: Dema
   }
 }
 
-// The widest cutoffs never miss, so the passes come to an end.
+// The widest cutoffs never miss.
 pub proof fn widest_never_miss(group: [Candidate], demand: Demand) {
   require group.size == demand.size
   claim demand.select(given(:accept, group, widest).size, given(:wait, group, widest)) is not none
