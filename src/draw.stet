@@ -2,8 +2,9 @@
 import parallel
 import ./census { Census, Survey }
 import ./numbers
-import ./shortlist { Cursor, Pick, Shortlist }
+import ./shortlist { Pick, Shortlist }
 import ./sieve { Candidate, Cutoffs, Demand, Margin }
+import ./sifting { Sifted }
 import ./source { Source }
 import ./tally { Forecast }
 
@@ -38,9 +39,9 @@ pub fn draw(
     }
 
     seed = forecast.request.seed
-    sifted = sift(counted.shortlist, cutoffs, seed)
+    sifted = sifting.sift(counted.shortlist, cutoffs, seed)
     outcomes = parallel.filled_by(demands.size, group => {
-      sifted.select(group, demands[group], counted.shortlist, seed)
+      select(sifted, group, demands[group], counted.shortlist, seed)
     })
 
     var has_missed = false
@@ -52,7 +53,7 @@ pub fn draw(
     }
 
     if not has_missed {
-      effort = Effort { passes, accepted: sifted.accepted.sum(), waiting: sifted.waiting.size }
+      effort = Effort { passes, accepted: sifted.accepted.sum(), waiting: sifted.total_waiting() }
       drawn = collect(counted.into_shortlist(), cutoffs, outcomes, seed, effort)
       if drawn.sample.size() != demands.sum(demand => demand.quota) {
         panic("every group has filled its quota")
@@ -77,48 +78,16 @@ fn count_again(input: Source, survey: Survey, forecast: Forecast, take before: C
   again
 }
 
-// The verdicts on the records that weren't skipped.
-data Sifted {
-  accepted: List<Size>,  // how many, by group
-  waiting: List<Size>,   // the records, a group at a time
-  starts: List<Size>,    // where each group's begin among those, and then where the last's end
-}
-
-// Counts each group's accepted records, and lists those that wait.
-fn sift(kept: Shortlist, cutoffs: [Cutoffs], seed: u64) -> Sifted {
-  var accepted = List<Size>.filled(cutoffs.size, 0), starts = List<Size>.filled(cutoffs.size + 1, 0)
-  var cursor = Cursor()
-  for place in 0..kept.size() {
-    member = kept.get(place, edit cursor)
-    verdict = cutoffs[member.group].verdict(numbers.of_record(seed, member.pick.record))
-    accepted[member.group] += Int(verdict is :accept)
-    starts[member.group] += Int(verdict is :wait)
-  }
-
-  // This is a counting sort, which fills each group's range from its end.
-  for group in 0..cutoffs.size { starts[group + 1] += starts[group] }
-  var waiting = List<Size>.filled(starts[cutoffs.size], 0)
-  for place in 0..kept.size() {
-    member = kept.get(place, edit cursor)
-    if cutoffs[member.group].verdict(numbers.of_record(seed, member.pick.record)) is :wait {
-      starts[member.group] -= 1
-      waiting[starts[member.group]] = member.pick.record
-    }
-  }
-
-  Sifted { accepted, waiting, starts }
-}
-
 // What a group takes from its waiting list.
 data Outcome { last_promoted: u64?, reserves: List<Pick> }
 
 // Returns none if a cutoff missed.
-fn Sifted.select(self, group: Size, demand: Demand, kept: Shortlist, seed: u64) -> Outcome? {
-  candidates = @waiting[@starts[group]..@starts[group + 1]].map(record => {
+fn select(sifted: Sifted, group: Size, demand: Demand, kept: Shortlist, seed: u64) -> Outcome? {
+  candidates = sifted.waiting_in(group).map(record => {
     Candidate { number: numbers.of_record(seed, record), record }
   })
 
-  selection = try demand.select(@accepted[group], candidates)
+  selection = try demand.select(sifted.accepted[group], candidates)
   Outcome {
     last_promoted: selection.promoted.last()?.number,
     reserves: selection.reserves.map(candidate => kept.find(candidate.record)),

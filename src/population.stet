@@ -2,7 +2,9 @@
 // built, so it can be slow and obvious.
 import ./groups { Id }
 import ./numbers
-import ./shortlist { Member }
+import ./shortlist { Member, is_in_file_order }
+
+part proofs/population
 
 // `groups` has each record's group, in file order. The first record is 1.
 pub spec data Population { seed: u64, groups: List<Id> }
@@ -15,6 +17,17 @@ pub spec fn Population.group_of(self, record: Int) -> Id { @groups.get(record - 
 
 pub spec fn Population.number_of(self, record: Int) -> u64 { numbers.published(@seed, record) }
 
+// How many of a group's records have a number below `limit`.
+pub spec fn Population.count_below(self, group: Int, limit: Int) -> Int {
+  range_list(1, @size() + 1)
+    .count(record => @group_of(record) == group and @number_of(record) < limit)
+}
+
+// A group's lowest-numbered record has rank 0.
+pub spec fn Population.rank_of(self, record: Int) -> Int {
+  @count_below(@group_of(record), @number_of(record))
+}
+
 // Whether these are all its records, each with its own group.
 pub spec fn Population.includes(self, members: [Member]) -> Bool {
   every member in members {
@@ -24,21 +37,4 @@ pub spec fn Population.includes(self, members: [Member]) -> Bool {
 
 pub spec fn has_record(members: [Member], record: Int) -> Bool {
   any member in members { member.pick.record == record }
-}
-
-// If every item is in one of the groups, their sizes add up to the number of items.
-pub proof fn sizes_add_up(groups: [Id], sizes: [Int]) {
-  require every at, size in sizes { size == groups.count(id => id == at) }
-  claim sizes.sum() == groups.count(id => id < sizes.size)
-  claim if every id in groups { id < sizes.size } { sizes.sum() == groups.size }
-
-  if sizes.size > 0 {
-    sizes_add_up(groups, sizes[..sizes.size - 1])
-    one_more_group(groups, sizes.size)
-  }
-}
-
-proof fn one_more_group(groups: [Id], limit: Int) {
-  claim groups.count(id => id < limit)
-    == groups.count(id => id < limit - 1) + groups.count(id => id == limit - 1)
 }
