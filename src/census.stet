@@ -7,6 +7,7 @@ import cores
 import ./block { Block }
 import ./grouping { Grouping, Name }
 import ./groups { Groups, Id, Salt }
+import ./numbers
 import ./population { Population, has_record }
 import ./shortlist { Shortlist }
 import ./sieve { Cutoffs }

@@ -2,9 +2,10 @@
 import parallel
 import ./census { Census, Survey }
 import ./numbers
+import ./outcome { Outcome }
 import ./shortlist { Pick, Shortlist }
-import ./sieve { Candidate, Cutoffs, Demand, Margin }
-import ./sifting { Sifted }
+import ./sieve { Demand, Margin }
+import ./sifting
 import ./source { Source }
 import ./tally { Forecast }
 
@@ -41,12 +42,12 @@ pub fn draw(
     seed = forecast.request.seed
     sifted = sifting.sift(counted.shortlist, cutoffs, seed)
     outcomes = parallel.filled_by(demands.size, group => {
-      select(sifted, group, demands[group], counted.shortlist, seed)
+      outcome.of_group(group, demands[group], cutoffs[group], sifted, counted, seed)
     })
 
     var has_missed = false
-    for group, outcome in outcomes {
-      if outcome is none {
+    for group, found in outcomes {
+      if found is none {
         margins[group] = sieve.wider(margins[group])
         has_missed = true
       }
@@ -54,7 +55,7 @@ pub fn draw(
 
     if not has_missed {
       effort = Effort { passes, accepted: sifted.accepted.sum(), waiting: sifted.total_waiting() }
-      drawn = collect(counted.into_shortlist(), cutoffs, outcomes, seed, effort)
+      drawn = collect(counted.into_shortlist(), outcomes, seed, effort)
       if drawn.sample.size() != demands.sum(demand => demand.quota) {
         panic("every group has filled its quota")
       }
@@ -78,39 +79,15 @@ fn count_again(input: Source, survey: Survey, forecast: Forecast, take before: C
   again
 }
 
-// What a group takes from its waiting list.
-data Outcome { last_promoted: u64?, reserves: List<Pick> }
-
-// Returns none if a cutoff missed.
-fn select(sifted: Sifted, group: Size, demand: Demand, kept: Shortlist, seed: u64) -> Outcome? {
-  candidates = sifted.waiting_in(group).map(record => {
-    Candidate { number: numbers.of_record(seed, record), record }
-  })
-
-  selection = try demand.select(sifted.accepted[group], candidates)
-  Outcome {
-    last_promoted: selection.promoted.last()?.number,
-    reserves: selection.reserves.map(candidate => kept.find(candidate.record)),
-  }
-}
-
 // Narrows the shortlist down to the sample, once no group has missed.
-fn collect(
-  take kept: Shortlist,
-  cutoffs: [Cutoffs],
-  outcomes: [Outcome?],
-  seed: u64,
-  effort: Effort,
-) -> Drawn {
+fn collect(take kept: Shortlist, outcomes: [Outcome?], seed: u64, effort: Effort) -> Drawn {
   kept.retain((group, record) => {
-    number = numbers.of_record(seed, record)
-    cutoffs[group].verdict(number) is :accept
-      or (outcomes[group]?.last_promoted is some(last) and number <= last)
+    outcomes[group] is some(found) and found.chooses(numbers.of_record(seed, record))
   })
 
   var reserves = List<Reserve>()
-  for outcome in outcomes {
-    some(found) = outcome else panic("no group has missed")
+  for each in outcomes {
+    some(found) = each else panic("no group has missed")
     for place, pick in found.reserves { reserves.push(Reserve { pick, rank: place + 1 }) }
   }
 

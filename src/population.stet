@@ -28,6 +28,10 @@ pub spec fn Population.rank_of(self, record: Int) -> Int {
   @count_below(@group_of(record), @number_of(record))
 }
 
+pub spec fn Population.has_rank(self, record: Int, group: Int, rank: Int) -> Bool {
+  1 <= record <= @size() and @group_of(record) == group and @rank_of(record) == rank
+}
+
 // Whether these are all its records, each with its own group.
 pub spec fn Population.includes(self, members: [Member]) -> Bool {
   every member in members {

@@ -97,16 +97,16 @@ pub fn Demand.select(self, accepted: Size, take waiting: List<Candidate>) -> Sel
 }
 
 // How many of the records have a number below this one.
-spec fn rank(number: u64, records: [Candidate]) -> Int {
+pub spec fn rank(number: Int, records: [Candidate]) -> Int {
   records.count(record => record.number < number)
 }
 
-spec fn has_distinct_numbers(records: [Candidate]) -> Bool {
+pub spec fn has_distinct_numbers(records: [Candidate]) -> Bool {
   records.all_distinct(record => record.number)
 }
 
 // Whether `some_of` are the records with the ranks `first`, `first + 1` and so on.
-spec fn are_ranked_from(first: Int, some_of: [Candidate], records: [Candidate]) -> Bool {
+pub spec fn are_ranked_from(first: Int, some_of: [Candidate], records: [Candidate]) -> Bool {
   every at in 0..some_of.size {
     records.has(some_of[at]) and rank(some_of[at].number, records) == first + at
   }

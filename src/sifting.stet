@@ -25,16 +25,20 @@ pub spec fn records_given(
     .map(member => member.pick.record)
 }
 
-// Whether it has the right count and the right waiting list for each group.
-pub spec fn Sifted.is_of(self, members: [Member], cutoffs: [Cutoffs], seed: u64) -> Bool {
-  @accepted.size == cutoffs.size
-    and @starts.size == cutoffs.size + 1
-    and every group in 0..cutoffs.size {
-      @accepted[group] == records_given(:accept, group, members, cutoffs[group], seed).size
-        and @starts[group] <= @starts[group + 1] <= @waiting.size
-        and @waiting[@starts[group]..@starts[group + 1]]
-          == records_given(:wait, group, members, cutoffs[group], seed)
-    }
+// Whether it has the right count and the right waiting list for a group.
+pub spec fn Sifted.has_verdicts(
+  self,
+  group: Int,
+  members: [Member],
+  cutoffs: Cutoffs,
+  seed: u64,
+) -> Bool {
+  0 <= group < @accepted.size
+    and @starts.size == @accepted.size + 1
+    and @accepted[group] == records_given(:accept, group, members, cutoffs, seed).size
+    and @starts[group] <= @starts[group + 1] <= @waiting.size
+    and @waiting[@starts[group]..@starts[group + 1]]
+      == records_given(:wait, group, members, cutoffs, seed)
 }
 
 pub fn Sifted.waiting_in(self, group: Size) -> [Size] {
@@ -44,7 +48,9 @@ pub fn Sifted.waiting_in(self, group: Size) -> [Size] {
 pub fn Sifted.total_waiting(self) -> Size { @waiting.size }
 
 pub fn sift(kept: Shortlist, cutoffs: [Cutoffs], seed: u64) -> Sifted {
-  claim result.is_of(kept.members, cutoffs, seed)
+  claim every group in 0..cutoffs.size {
+    result.has_verdicts(group, kept.members, cutoffs[group], seed)
+  }
 
   // This is a counting sort. A group's count goes two places on, so that adding up leaves its start
   // one place on, and filling its range moves that to the next group's start.

@@ -76,3 +76,27 @@ proof fn one_more_id(at: Int, ids: [Id], records: [Id], places: [Id]) {
     == records.count(id => ids[..ids.size - 1].has(id) and (places.get(id) else 0) == at)
       + if (places.get(last) else 0) == at { records.count(other => other == last) } else { 0 }
 }
+
+// Up to a group's ceiling, counting on the shortlist is the same as counting in the file.
+pub proof fn low_records_are_all_there(counted: Census, group: Int, limit: Int) {
+  spec all = counted.population
+  spec members = counted.shortlist.members
+
+  require 0 <= group < counted.groups.size, limit <= counted.groups[group].ceiling + 1
+
+  claim all.count_below(group, limit) == members.count(
+    member => member.group == group and numbers.published(all.seed, member.pick.record) < limit
+  )
+
+  population.counts_agree(
+    members,
+    all.size(),
+    record => all.group_of(record) == group and all.number_of(record) < limit,
+  )
+  count_same(
+    members,
+    member => all.group_of(member.pick.record) == group
+      and all.number_of(member.pick.record) < limit,
+    member => member.group == group and numbers.published(all.seed, member.pick.record) < limit,
+  )
+}

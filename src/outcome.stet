@@ -1,0 +1,87 @@
+// Finds where one group's sample ends, and its reserves, from its waiting list.
+import ./census { Census }
+import ./numbers
+import ./population { Population, has_record }
+import ./shortlist { Member, Pick }
+import ./sieve { Candidate, Cutoffs, Demand, rank }
+import ./sifting { Sifted, records_given }
+
+part proofs/outcome
+
+// A group's sample is its records with numbers up to `highest`, if it has any.
+pub data Outcome { highest: u64?, reserves: List<Pick> }
+
+pub inline fn Outcome.chooses(self, number: u64) -> Bool {
+  claim result == (number < @limit())
+
+  @highest is some(highest) and number <= highest
+}
+
+pub spec fn Outcome.limit(self) -> Int {
+  if @highest is some(highest) { highest + 1 } else { 0 }
+}
+
+// Whether it chooses just the group's quota, all from the shortlist, and its reserves come next.
+pub spec fn Outcome.is_right(self, group: Int, demand: Demand, counted: Census) -> Bool {
+  0 <= group < counted.groups.size
+    and @limit() <= counted.groups[group].ceiling + 1
+    and counted.population.count_below(group, @limit()) == demand.quota
+    and @reserves.size == demand.reserves
+    and every at, pick in @reserves {
+      counted.population.has_rank(pick.record, group, demand.quota + at)
+    }
+}
+
+// Returns none if a cutoff missed.
+pub fn of_group(
+  group: Size,
+  demand: Demand,
+  cutoffs: Cutoffs,
+  sifted: Sifted,
+  counted: Census,
+  seed: u64,
+) -> Outcome? {
+  spec all = counted.population
+  spec members = counted.shortlist.members
+  proved require group < counted.groups.size and cutoffs.skip_above <= counted.groups[group].ceiling
+  proved require seed == all.seed and sifted.has_verdicts(group, members, cutoffs, seed)
+  claim if result is some(found) { found.is_right(group, demand, counted) }
+
+  // It only misses if too many of the group's records are accepted, or too many are skipped.
+  claim (result is none)
+    == (all.count_below(group, cutoffs.accept_below) > demand.quota
+      or all.count_below(group, cutoffs.skip_above + 1) < demand.quota + demand.reserves)
+
+  candidates = sifted.waiting_in(group).map(record => {
+    Candidate { number: numbers.of_record(seed, record), record }
+  })
+
+  spec waiting = candidates
+  prove are_the_waiting(waiting, group, members, cutoffs, seed)
+  proof {
+    waiting_are_members(waiting, group, members, cutoffs, seed)
+    verdicts_are_counted(counted, group, waiting, cutoffs, cutoffs.accept_below)
+    verdicts_are_counted(counted, group, waiting, cutoffs, cutoffs.skip_above + 1)
+  }
+
+  prove rank(cutoffs.accept_below, waiting) == 0
+    and rank(cutoffs.skip_above + 1, waiting) == waiting.size
+  selection = try demand.select(sifted.accepted[group], candidates)
+  proof if selection.promoted.last() is some(last) {
+    next_number_ranks_next(waiting, last)
+    verdicts_are_counted(counted, group, waiting, cutoffs, last.number + 1)
+  }
+
+  prove every at, reserve in selection.reserves {
+    has_record(members, reserve.record) and all.has_rank(reserve.record, group, demand.quota + at)
+  } by {
+    prove waiting.has(reserve)
+    verdicts_are_counted(counted, group, waiting, cutoffs, reserve.number)
+  }
+
+  highest_accepted: u64? = if cutoffs.accept_below > 0 { cutoffs.accept_below - 1 } else { none }
+  Outcome {
+    highest: selection.promoted.last()?.number else highest_accepted,
+    reserves: selection.reserves.map(candidate => counted.shortlist.find(candidate.record)),
+  }
+}
