@@ -26,10 +26,12 @@ pub spec fn Outcome.is_right(self, group: Int, demand: Demand, counted: Census) 
   0 <= group < counted.groups.size
     and @limit() <= counted.groups[group].ceiling + 1
     and counted.population.count_below(group, @limit()) == demand.quota
-    and @reserves.size == demand.reserves
-    and every at, pick in @reserves {
-      counted.population.has_rank(pick.record, group, demand.quota + at)
-    }
+    and @has_reserves(group, demand, counted.population)
+}
+
+pub spec fn Outcome.has_reserves(self, group: Int, demand: Demand, all: Population) -> Bool {
+  @reserves.size == demand.reserves
+    and every at, pick in @reserves { all.has_rank(pick.record, group, demand.quota + at) }
 }
 
 // Returns none if a cutoff missed.
