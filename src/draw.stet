@@ -78,12 +78,18 @@ pub fn draw(
     }
   }
 
+  // The passes come to an end: each miss widens a margin, and a wide one can't miss.
+  claim count_again.calls.size <= sieve.most_widenings * demands.size + 1
+
   spec first = counted.population
   var margins = List.filled(demands.size, forecast.margin), passes: Size = 0
   loop {
     invariant plan.are_for(demands, counted.groups) and margins.size == demands.size
     invariant counted.population.seed == forecast.request.seed
     invariant passes > 0 or (count_again never called and counted.population == first)
+    invariant count_again.calls.size <= passes
+    invariant passes + margins.sum(margin => sieve.widenings_left(margin))
+      <= sieve.most_widenings * demands.size
 
     passes += 1
     cutoffs = List.filled_by(demands.size, at => demands[at].cutoffs(margins[at]))
@@ -104,9 +110,35 @@ pub fn draw(
       return collect(counted, demands, outcomes, seed, effort)
     }
 
-    for group, found in outcomes {
-      if found is none { margins[group] = sieve.wider(margins[group]) }
+    prove every group, found in outcomes {
+      found is not none or margins[group] < sieve.wide_margin
+    } by {
+      outcome.wide_margins_never_miss(counted.population, group, demands[group], margins[group])
     }
+
+    widen(edit margins, outcomes)
+  }
+}
+
+// Widens the margins of the groups that missed.
+fn widen(edit margins: [Margin], outcomes: [Outcome?]) {
+  proved require margins.size == outcomes.size and any found in outcomes { found is none }
+  proved require every group, found in outcomes {
+    found is not none or margins[group] < sieve.wide_margin
+  }
+
+  claim never panics
+  claim margins.sum(margin => sieve.widenings_left(margin))
+    < (old margins).sum(margin => sieve.widenings_left(margin))
+
+  spec before = margins
+  for group, found in outcomes {
+    invariant every later in group..margins.size { margins[later] == before[later] }
+    invariant margins.sum(margin => sieve.widenings_left(margin))
+        + outcomes[..group].count(each => each is none)
+      == before.sum(margin => sieve.widenings_left(margin))
+
+    if found is none { margins[group] = sieve.wider(margins[group]) }
   }
 }
 

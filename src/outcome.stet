@@ -3,7 +3,7 @@ import ./census { Census }
 import ./numbers
 import ./population { Population, has_record }
 import ./shortlist { Member, Pick }
-import ./sieve { Candidate, Cutoffs, Demand, rank }
+import ./sieve { Candidate, Cutoffs, Demand, Margin, rank }
 import ./sifting { Sifted, records_given }
 
 part proofs/outcome
@@ -34,6 +34,12 @@ pub spec fn Outcome.has_reserves(self, group: Int, demand: Demand, all: Populati
     and every at, pick in @reserves { all.has_rank(pick.record, group, demand.quota + at) }
 }
 
+// Whether these cutoffs accept too many of the group's records, or skip too many.
+pub spec fn misses(cutoffs: Cutoffs, group: Int, demand: Demand, all: Population) -> Bool {
+  all.count_below(group, cutoffs.accept_below) > demand.quota
+    or all.count_below(group, cutoffs.skip_above + 1) < demand.quota + demand.reserves
+}
+
 // Returns none if a cutoff missed.
 pub fn of_group(
   group: Size,
@@ -48,11 +54,7 @@ pub fn of_group(
   proved require group < counted.groups.size and cutoffs.skip_above <= counted.groups[group].ceiling
   proved require seed == all.seed and sifted.has_verdicts(group, members, cutoffs, seed)
   claim if result is some(found) { found.is_right(group, demand, counted) }
-
-  // It only misses if too many of the group's records are accepted, or too many are skipped.
-  claim (result is none)
-    == (all.count_below(group, cutoffs.accept_below) > demand.quota
-      or all.count_below(group, cutoffs.skip_above + 1) < demand.quota + demand.reserves)
+  claim (result is none) == misses(cutoffs, group, demand, all)
 
   candidates = sifted.waiting_in(group).map(record => {
     Candidate { number: numbers.of_record(seed, record), record }
@@ -86,4 +88,13 @@ pub fn of_group(
     highest: selection.promoted.last()?.number else highest_accepted,
     reserves: selection.reserves.map(candidate => counted.shortlist.find(candidate.record)),
   }
+}
+
+// A wide margin can't miss, even in a group that has no place in the sample.
+pub proof fn wide_margins_never_miss(all: Population, group: Int, demand: Demand, margin: Margin) {
+  require demand.size == all.size_of(group)
+  claim if margin >= sieve.wide_margin { not misses(demand.cutoffs(margin), group, demand, all) }
+
+  population.all_are_below_the_top(all, group)
+  prove all.count_below(group, 0) == 0
 }

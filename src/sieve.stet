@@ -37,10 +37,13 @@ pub fn Cutoffs.verdict(self, number: u64) -> Verdict {
 // How far the cutoffs are from where they're expected, in standard deviations.
 pub type Margin = u32
 
+// From this margin on, the cutoffs are the widest for any group that has a quota.
+pub const wide_margin = 1 << 28
+
 // By Chernoff's bound, each cutoff misses with a chance of at most exp(-margin^2 / 2).
 pub fn Demand.cutoffs(self, margin: Margin) -> Cutoffs {
   claim never panics
-  claim if @quota > 0 and margin >= 1 << 28 { result == widest }
+  claim if @quota > 0 and margin >= wide_margin { result == widest }
   claim if @quota == 0 { result.accept_below == 0 and result.skip_above == 0 }
 
   if @quota == 0 { return Cutoffs { accept_below: 0, skip_above: 0 } }
@@ -63,12 +66,24 @@ fn expected_number(count: i128, size: Size) -> u64 {
   u64(count * u64.max_value() / size)
 }
 
-// Returns the margin to try after a miss. At 2^28 the cutoffs are the widest for any group.
+// Returns the margin to try after a miss.
 pub fn wider(margin: Margin) -> Margin {
-  require margin < 1 << 28
+  require margin < wide_margin
+  claim widenings_left(result) == widenings_left(margin) - 1
 
   2 * margin + 1
 }
+
+// How many times a margin can be widened before it's wide.
+pub spec fn widenings_left(margin: Margin) -> Int {
+  decreases max(wide_margin - margin, 0)
+  claim 0 <= result <= most_widenings
+  claim result == 0 or (margin + 1) << (result - 1) <= wide_margin
+
+  if margin >= wide_margin { 0 } else { 1 + widenings_left(2 * margin + 1) }
+}
+
+pub const most_widenings = 29
 
 pub data Candidate { number: u64, record: Size }
 
