@@ -59,6 +59,10 @@ spec fn are_in_name_order(groups: [Group]) -> Bool {
   every at in 1..groups.size { groups[at - 1].name < groups[at].name }
 }
 
+pub spec fn have_high_ceilings(groups: [Group], forecast: Forecast) -> Bool {
+  every group in groups { forecast.is_high_enough(group.ceiling, group.size) }
+}
+
 // Whether the shortlist has every record that these cutoffs wouldn't skip.
 pub fn Census.covers(self, cutoffs: [Cutoffs]) -> Bool {
   require cutoffs.size == @groups.size
@@ -83,6 +87,7 @@ locked port Known = Groups { find_all, add_unknown, add, id_limit, names }
 
 pub fn Survey.take_census(self, input: Source, forecast: Forecast) -> Census {
   claim if succeeds { result.population.seed == forecast.request.seed }
+  claim if succeeds { have_high_ceilings(result.groups, forecast) }
 
   by = Grouping(@columns, @header.layout.separator)
   (whole, names) = with Known = Groups(by, Salt.random()) {
@@ -129,6 +134,7 @@ const lines_per_stretch = 64 << 10
 // Puts together the Ids that have the same name.
 fn merge_by_name(take whole: Tally, take names: List<Name>) -> Census {
   claim result.records == whole.records and result.population.seed == whole.population.seed
+  claim have_high_ceilings(result.groups, whole.forecast)
 
   // Each record goes to the group that has its own Id's name.
   claim every at, id in whole.population.groups {
@@ -139,6 +145,7 @@ fn merge_by_name(take whole: Tally, take names: List<Name>) -> Census {
   ids = counted_ids(whole.counts, names)
   (merged, places) = merge_counts(whole.counts, ids, names)
 
+  prove have_high_ceilings(merged, whole.forecast)
   records = whole.records
   var kept = whole.into_shortlist()
   spec listed = kept.members
@@ -183,6 +190,7 @@ fn counted_ids(counts: [Count], names: [Name]) -> List<Id> {
 fn merge_counts(counts: [Count], ids: [Id], take names: List<Name>) -> (List<Group>, List<Id>) {
   proved require are_the_counted(ids, counts) and are_sorted_by_name(ids, names)
   claim result.1.size == counts.size and are_merged(result.0, result.1, ids, counts, names)
+  claim have_counted_ceilings(result.0, counts)
 
   spec given = names
   var merged = List<Group>(), places = List.filled(counts.size, u32(0))
@@ -196,6 +204,7 @@ fn merge_counts(counts: [Count], ids: [Id], take names: List<Name>) -> (List<Gro
     }
 
     invariant are_merged(merged, places, ids[..done], counts, given)
+    invariant have_counted_ceilings(merged, counts)
 
     spec before = places
     count = counts[id]

@@ -61,7 +61,7 @@ pub fn draw(
   take counted: Census,
   demands: [Demand],
 ) -> Drawn {
-  proved require plan.are_for(demands, counted.groups)
+  proved require plan.are_for(demands, counted.groups) and plan.meet(forecast.request, demands)
   proved require counted.population.seed == forecast.request.seed
   claim if succeeds {
     result.demands == demands and result.population.seed == forecast.request.seed
@@ -81,11 +81,13 @@ pub fn draw(
   // The passes come to an end: each miss widens a margin, and a wide one can't miss.
   claim count_again.calls.size <= sieve.most_widenings * demands.size + 1
 
-  spec first = counted.population
+  spec (first, records) = (counted.population, counted.records)
+  prove records == demands.sum(demand => demand.size)
+  prove every demand in demands { plan.is_within(forecast.request, demand, records) }
   var margins = List.filled(demands.size, forecast.margin), passes: Size = 0
   loop {
     invariant plan.are_for(demands, counted.groups) and margins.size == demands.size
-    invariant counted.population.seed == forecast.request.seed
+    invariant counted.population.seed == forecast.request.seed and counted.records == records
     invariant passes > 0 or (count_again never called and counted.population == first)
     invariant count_again.calls.size <= passes
     invariant passes + margins.sum(margin => sieve.widenings_left(margin))
@@ -96,7 +98,11 @@ pub fn draw(
     if passes > 1 or not counted.covers(cutoffs) {
       margin = margins.max() else forecast.margin
       counted = count_again(input, survey, Forecast { ..forecast, margin }, counted)
-      if not counted.covers(cutoffs) { panic("no ceiling is too low once the count is known") }
+      prove every group in 0..demands.size {
+        cutoffs[group].skip_above <= counted.groups[group].ceiling
+      } by {
+        prove margins[group] <= margin and plan.is_within(forecast.request, demands[group], records)
+      }
     }
 
     seed = forecast.request.seed
@@ -144,6 +150,11 @@ fn widen(edit margins: [Margin], outcomes: [Outcome?]) {
 
 // Makes a new shortlist, and fails if the groups aren't what they were.
 fn count_again(input: Source, survey: Survey, forecast: Forecast, take before: Census) -> Census {
+  claim if succeeds {
+    result.records == before.records
+      and census.have_high_ceilings(result.groups, Forecast { ..forecast, records: before.records })
+  }
+
   claim if succeeds { result.population.seed == forecast.request.seed }
   claim if succeeds {
     result.groups.size == before.groups.size and every at, group in result.groups {

@@ -67,6 +67,12 @@ pub spec fn meet(request: Request, demands: [Demand]) -> Bool {
     }
 }
 
+// Whether a demand takes no more than the request allows a group of its size.
+pub spec fn is_within(request: Request, demand: Demand, records: Int) -> Bool {
+  (demand.quota - 1) * records <= demand.size * request.sample_size
+    and demand.reserves <= request.reserves
+}
+
 spec fn claimant(demand: Demand, at: Int, seed: u64) -> Claimant {
   Claimant { size: demand.size, lot: numbers.published(seed, -1 - at) }
 }

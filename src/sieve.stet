@@ -66,6 +66,33 @@ fn expected_number(count: i128, size: Size) -> u64 {
   u64(count * u64.max_value() / size)
 }
 
+// Returns a number that no group skips above if it's at least this large, wants no greater share of
+// its records, and has no wider a margin.
+pub fn highest_cutoff(size: Size, wanted: Size, margin: Margin) -> u64 {
+  require size > 0
+  claim never panics
+  claim every demand: Demand {
+    every own_margin: Margin {
+      if demand.size >= size
+          and own_margin <= margin
+          and (demand.quota + demand.reserves) * size <= wanted * demand.size {
+        demand.cutoffs(own_margin).skip_above <= result
+      }
+    }
+  } by {
+    slack_shrinks(demand.quota + demand.reserves, demand.size, own_margin, wanted, size, margin)
+    expected_number_grows(
+      demand.quota + demand.reserves + slack(demand.quota + demand.reserves, own_margin),
+      demand.size,
+      wanted + slack(wanted, margin) + margin,
+      size,
+    )
+  }
+
+  // The extra margin makes up for the rounding of the square root.
+  expected_number(wanted + slack(wanted, margin) + margin, size)
+}
+
 // Returns the margin to try after a miss.
 pub fn wider(margin: Margin) -> Margin {
   require margin < wide_margin

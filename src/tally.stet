@@ -11,7 +11,7 @@ import ./numbers
 import ./plan { Request }
 import ./population { Population, has_record }
 import ./shortlist { Member, Pick, Shortlist }
-import ./sieve { Margin }
+import ./sieve { Demand, Margin }
 
 part proofs/tally
 
@@ -44,6 +44,7 @@ pub type Tally {
   claim every id, count in @counts { count.size == @population.groups.count(other => other == id) }
   claim @population.includes(@shortlist.members) and @shortlist.last_pushed <= @records
   claim has_the_low_records(@shortlist.members, @population, @counts, @records)
+  claim every count in @counts { @forecast.is_high_enough(count.ceiling, count.size) }
 
 // Whether the members have every record up to `last` that's at or below its group's ceiling.
 pub spec fn has_the_low_records(
@@ -90,6 +91,7 @@ pub fn Tally.add(edit self, stretch: Stretch, id_limit: Size) {
       count.size == counted[id].size and count.ceiling <= counted[id].ceiling
     }
 
+    invariant every count in @counts { @forecast.is_high_enough(count.ceiling, count.size) }
     invariant @population.includes(@shortlist.members) and @shortlist.last_pushed < next
     invariant has_the_low_records(@shortlist.members, @population, @counts, next - 1)
 
@@ -218,22 +220,57 @@ const least_share_of_estimate = 0.8
 // many there are before `end`.
 fn Tally.highest_likely_rate(self, records: Size, end: Size) -> F64 {
   estimate = F64(records) * F64(@file_size - @start) / F64(max(end - @start, 1))
-  least = if @forecast.records is some(known) {
-    F64(known)
-  } else {
-    max(F64(records), least_share_of_estimate * estimate)
+  least = max(F64(records), least_share_of_estimate * estimate)
+  F64(@forecast.request.sample_size) / max(least, 1.0)
+}
+
+// Returns a ceiling for a group that has this many records so far.
+inline fn Forecast.ceiling(self, size: Size, rate: F64) -> u64 {
+  claim @is_high_enough(result, size)
+
+  if @records is some(known) { @sure_ceiling(size, known) } else { @likely_ceiling(size, rate) }
+}
+
+// Whether the ceiling will do for a group that ends up with at least this size. Nothing is promised
+// until the number of records is known.
+pub spec fn Forecast.is_high_enough(self, ceiling: u64, size: Int) -> Bool {
+  known = @records else return true
+  every demand: Demand {
+    every margin: Margin {
+      if demand.size >= size and margin <= @margin and plan.is_within(@request, demand, known) {
+        demand.cutoffs(margin).skip_above <= ceiling
+      }
+    }
+  }
+}
+
+// A second pass has no third to fall back on, so it works in whole numbers, which can be proved.
+fn Forecast.sure_ceiling(self, size: Size, records: Size) -> u64 {
+  proved require @records == records
+  claim never panics
+  claim @is_high_enough(result, size)
+
+  if size == 0 or records == 0 { return u64.max_value() }
+  share = (i128(size) * @request.sample_size + records - 1) / records
+  wanted = min(share + 1 + @request.reserves, size)
+  prove every demand: Demand {
+    if demand.size >= size and plan.is_within(@request, demand, records) {
+      (demand.quota + demand.reserves) * size <= wanted * demand.size
+    }
+  } by {
+    wants_no_more(demand, size, share, @request, records)
   }
 
-  F64(@forecast.request.sample_size) / max(least, 1.0)
+  sieve.highest_cutoff(size, Size(wanted), @margin)
 }
 
 // A sample that seems this much larger than the file will almost surely be refused, so it isn't
 // worth shortlisting every record for.
 const hopeless_rate = 2.0
 
-// Returns a number that's no lower than `Demand.cutoffs` would skip above, for any group that has
-// at least this size, if the sample takes at most this share of the file.
-inline fn Forecast.ceiling(self, size: Size, rate: F64) -> u64 {
+// Does the same faster, in floats, if the sample takes at most this share of the file. A ceiling
+// that's too low only costs a second pass.
+inline fn Forecast.likely_ceiling(self, size: Size, rate: F64) -> u64 {
   if @request.sample_size == 0 or rate > hopeless_rate { return 0 }
   (margin, rounding) = (F64(@margin), 1.000_000_001)
   wanted = F64(size) * rate + 1.0 + F64(@request.reserves)

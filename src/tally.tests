@@ -14,14 +14,28 @@ test "a ceiling is never below the cutoff, once the number of records is known" 
   size_so_far = if each(true, false) { size } else { 1 + Int(draws[3] % u64(size)) }
 
   rounded_up = Size((i128(size) * sample_size + records - 1) / records)
-  forecast = Forecast { request: Request { sample_size, reserves, seed: 0 }, margin }
+
+  // A first pass, if it has estimated that number exactly, or a second.
+  known: Size? = if each(true, false) { records } else { none }
+  forecast = Forecast {
+    request: Request { sample_size, reserves, seed: 0 },
+    margin,
+    records: known,
+  }
+
   expect forecast.ceiling(size_so_far, F64(sample_size) / F64(records))
     >= Demand(size, rounded_up, reserves).cutoffs(margin).skip_above
 }
 
 test "the shortlist has every record that's under its ceiling, and few others" {
-  forecast = Forecast { request: Request { sample_size: 200, reserves: 3, seed: 7 }, margin: 2 }
   ids = List.filled_by(20_000, at => u32(at * at % 1000 / 300))
+  records: Size? = if each(true, false) { ids.size } else { none }
+  forecast = Forecast {
+    request: Request { sample_size: 200, reserves: 3, seed: 7 },
+    margin: 2,
+    records,
+  }
+
   var tally = Tally(forecast, 0, 10 * ids.size, 0)
   for some_ids in ids.chunks(each(63, 64, 1000)) {
     starts = List.filled_by(some_ids.size, at => u32(10 * at))

@@ -37,6 +37,13 @@ spec fn are_merged(
     and every at, group in merged { group.size == size_placed(at, ids, places, counts) }
 }
 
+// Whether each group's ceiling is that of an Id with no more records than the group has.
+spec fn have_counted_ceilings(merged: [Group], counts: [Count]) -> Bool {
+  every group in merged {
+    any count in counts { count.ceiling == group.ceiling and count.size <= group.size }
+  }
+}
+
 // How many records these Ids bring to the group at `at`.
 spec fn size_placed(at: Int, ids: [Id], places: [Id], counts: [Count]) -> Int {
   ids.sum(id => if places.get(id) is some(place) and place == at and counts.get(id) is some(count) {

@@ -55,3 +55,21 @@ spec fn has_added(places: [Size], before: [Size], start: Int, mask: u64, count: 
       before.has(place) or (place < start + count and has_bit(mask, place - start))
     }
 }
+
+// A larger group wants a smaller share of its records.
+proof fn wants_no_more(demand: Demand, size: Int, share: Int, request: Request, records: Int) {
+  require 0 < size <= demand.size,
+    0 < records,
+    0 <= share,
+    size * request.sample_size <= share * records
+  require plan.is_within(request, demand, records)
+  claim (demand.quota + demand.reserves) * size
+    <= min(share + 1 + request.reserves, size) * demand.size
+
+  mul_monotonic((demand.quota - 1) * records, demand.size * request.sample_size, size)
+  mul_monotonic(size * request.sample_size, share * records, demand.size)
+  prove (demand.quota - 1) * size <= share * demand.size
+  mul_monotonic(demand.reserves + 1, request.reserves + 1, size)
+  mul_monotonic(size, demand.size, request.reserves + 1)
+  mul_monotonic(demand.quota + demand.reserves, demand.size, size)
+}
