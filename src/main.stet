@@ -89,6 +89,19 @@ fn run(options: Options) {
 }
 
 fn write_result(input: Source, options: Options) {
+  // What's written is the sample that the command line asked for.
+  spec asked = Request { sample_size: options.size, reserves: options.reserves, seed: options.seed }
+  claim before output.write_sample(_, _, drawn, seed, _) {
+    drawn.sample.size() == options.size
+      and plan.meet(asked, drawn.demands)
+      and drawn.population.seed == options.seed
+      and seed == options.seed
+  }
+
+  claim before output.write_plan(_, _, groups, demands, _) {
+    plan.are_for(demands, groups) and plan.meet(asked, demands)
+  }
+
   header = input.header(options.separator.byte)
   columns = options.by.map(name => column_named(name, header))
   survey = Survey { header, columns }

@@ -46,19 +46,50 @@ pub fn write_sample(input: Source, header: Header, drawn: Drawn, seed: u64, out:
 }
 
 // A range of the sample or of the reserves, and about how many bytes its rows take.
-data Job { are_reserves: Bool, start: Size, end: Size, size: Size }
+data Job { are_reserves: Bool, start: Size, end: Size, size: Size } where start <= end
 
 fn jobs_for(drawn: Drawn) -> List<Job> {
+  // Between them they have every row of the sample and then every reserve, once each and in order.
+  claim rows_of(result)
+    == rows_from(false, 0, drawn.sample.size()) + rows_from(true, 0, drawn.reserves.size)
+
   var jobs = List<Job>(), cursor = Cursor()
   for place in 0..drawn.sample.size() {
+    invariant rows_of(jobs) == rows_from(false, 0, place)
+      and next_row(jobs, false) == place
+      and next_row(jobs, true) == 0
+
     add_row(edit jobs, false, drawn.sample.get(place, edit cursor).pick)
   }
 
-  for reserve in drawn.reserves { add_row(edit jobs, true, reserve.pick) }
+  for place, reserve in drawn.reserves {
+    invariant rows_of(jobs) == rows_from(false, 0, drawn.sample.size()) + rows_from(true, 0, place)
+    invariant next_row(jobs, true) == place
+
+    add_row(edit jobs, true, reserve.pick)
+  }
+
   jobs
 }
 
+// Each row is given as whether it's a reserve, and its place in its own list.
+spec fn rows_from(are_reserves: Bool, start: Int, end: Int) -> [(Bool, Int)] {
+  range_list(start, end).map(place => (are_reserves, place))
+}
+
+spec fn rows_of(jobs: [Job]) -> [(Bool, Int)] {
+  jobs.flat_map(job => rows_from(job.are_reserves, job.start, job.end))
+}
+
+spec fn next_row(jobs: [Job], are_reserves: Bool) -> Int {
+  if jobs.last() is some(job) and job.are_reserves == are_reserves { job.end } else { 0 }
+}
+
 inline fn add_row(edit jobs: List<Job>, are_reserves: Bool, pick: Pick) {
+  spec place = next_row(old jobs, are_reserves)
+  claim rows_of(jobs) == rows_of(old jobs) + [(are_reserves, place)]
+  claim next_row(jobs, are_reserves) == place + 1 and next_row(jobs, not are_reserves) == 0
+
   var start: Size = 0
   if edit jobs.last() is some(job) and job.are_reserves == are_reserves {
     if job.size < job_size {
