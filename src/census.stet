@@ -94,6 +94,7 @@ pub fn Survey.take_census(self, input: Source, forecast: Forecast) -> Census {
     (@count_file(input, forecast), Known.names())
   }
 
+  if whole.end != input.size { panic("the stretches go on to the end of the file") }
   merge_by_name(whole, names)
 }
 

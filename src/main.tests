@@ -132,7 +132,14 @@ test "whatever fails, the saved sample is the old one or the whole new one" with
 
 test "a file that's written to meanwhile gives an error, or one version's sample" with scenarios {
   operation = each(1..=40)
-  later = payments.replace("north", "west") + "11,south,arts,5\n"
+
+  // It grows, shrinks, or keeps its size and every record's place.
+  later = each(
+    payments.replace("north", "west") + "11,south,arts,5\n",
+    payments.replace("10,north,arts,85\n", ""),
+    payments.replace("north", "NORTH").replace("3,NORTH", "3,south"),
+  )
+
   command = "in -n 4 -s 2027 -b region -b grant -r 2"
   with_input(payments, () => {
     (result, rewrite) = sim.pause_at_file_operation(

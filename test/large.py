@@ -64,11 +64,14 @@ def make_records():
     return records
 
 
-def run(by, size, reserves, seed, *more, cores=4):
-    command = [os.environ["PROGRAM"], "in.csv", f"-n{size}", f"-r{reserves}", f"-s{seed}", "-v"]
-    command += [f"--by={column}" for column in by] + list(more)
+def command(by, size, reserves, seed, *more):
+    words = [os.environ["PROGRAM"], "in.csv", f"-n{size}", f"-r{reserves}", f"-s{seed}", "-v"]
+    return words + [f"--by={column}" for column in by] + list(more)
+
+
+def run(*request, cores=4, check=True):
     environment = dict(os.environ, STET_CORES=str(cores))
-    return subprocess.run(command, capture_output=True, check=True, env=environment)
+    return subprocess.run(command(*request), capture_output=True, check=check, env=environment)
 
 
 csv.field_size_limit(1 << 30)
@@ -93,3 +96,23 @@ for request in [
 
 assert b"pass 1 " in run(["region"], 100_000, 2, 1).stderr
 assert b"pass 1 " not in run(["region"], 100_000, 2, 1, "--margin=0").stderr
+
+# The full pipe holds the program up while it's printing, and one byte changes meanwhile.
+pipes = dict(stdout=subprocess.PIPE, stderr=subprocess.PIPE)
+with subprocess.Popen(command(["region"], RECORDS, 0, 1), **pipes) as program:
+    program.stdout.read(1)
+    with open("in.csv", "r+b") as file:
+        file.write(b"I")
+    _, message = program.communicate()
+    assert program.returncode == 3 and b"it has changed" in message, message
+
+# Of two mistakes in different stretches, the first is reported, and nothing is printed.
+records[200_000].pop()
+records[-1].append("extra")
+with open("in.csv", "w", newline="", encoding="utf-8") as file:
+    csv.writer(file).writerows([HEADER] + records)
+line = 2 + sum(1 + "".join(cells).count("\n") for cells in records[:200_000])
+for cores in [1, 4]:
+    result = run(["region"], 10, 0, 1, cores=cores, check=False)
+    expected = f"evensample: line {line}: the record has fewer cells than the header\n"
+    assert (result.returncode, result.stdout, result.stderr.decode()) == (1, b"", expected), result

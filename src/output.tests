@@ -1,0 +1,56 @@
+import system { FakeDisk }
+import ./census { Survey }
+import ./plan { Request }
+import ./tally { Forecast }
+
+with Fs, Disk, FileInfo, FileControl = FakeDisk.new()
+
+// Some are longer than a gap that's read through, some aren't UTF-8, and some are quoted for
+// nothing.
+fn record_text(record: Size) -> List<u8> {
+  note: List<u8> = match record % 7 {
+    0 => copy "x".repeat(if record % 49 == 0 { max_gap + 1 } else { 150 }).bytes
+    1 => [0xff, 0, 0xe9]
+    2 => copy "\"\r\n\"\"a\"\"\n\"".bytes
+    3 => copy "\"plain\"".bytes
+    4 => copy " spaced ".bytes
+    else => []
+  }
+
+  concat(["{record % 3},", note])
+}
+
+fn row_of(columns: Str, record: Size) -> List<u8> {
+  concat(["{columns},{record},{numbers.of_record(9, record)},", record_text(record), "\r\n"])
+}
+
+test "rows have their records' own bytes, however many jobs and reads they take" {
+  endings = ["\n", "\r\n", "\n\r\n\n", "\n"]
+  var text = copy "group,note\r\n".bytes
+  for record in 1..=6000 {
+    text.append(concat([record_text(record), endings[record % 4]]))
+  }
+
+  io.save("in", text)
+
+  input = Source.open("in")
+  survey = Survey { header: input.header(','), columns: [0] }
+  request = Request { sample_size: each(30, 3000), reserves: 1000, seed: 9 }
+  forecast = Forecast { request, margin: 5 }
+  counted = survey.take_census(input, forecast)
+  drawn = draw.draw(input, survey, forecast, counted, plan.demands(counted, request))
+  expect jobs_for(drawn).count(job => job.are_reserves) > 1
+  expect (jobs_for(drawn).count(job => not job.are_reserves) > 1) == (request.sample_size == 3000)
+
+  var expected = copy "pick,reserve_rank,record_number,random_number,group,note\r\n".bytes
+  for pick in drawn.sample.picks(0, request.sample_size) {
+    expected.append(row_of("sample,", pick.record))
+  }
+
+  for reserve in drawn.reserves {
+    expected.append(row_of("reserve,{reserve.rank}", reserve.pick.record))
+  }
+
+  write_sample(input, survey.header, drawn, request.seed, "out")
+  expect io.read("out") == expected
+}
