@@ -75,6 +75,30 @@ pub fn Census.covers(self, cutoffs: [Cutoffs]) -> Bool {
   true
 }
 
+// Lowers each ceiling to where its group begins to skip, and drops the records above it.
+pub fn Census.drop_skipped(edit self, cutoffs: [Cutoffs], seed: u64) {
+  proved require cutoffs.size == @groups.size and @covers(cutoffs) and seed == @population.seed
+  claim @population == old @population
+    and @records == old @records
+    and @groups.size == old @groups.size
+  claim every at, group in @groups {
+    group.size == (old @groups)[at].size and group.ceiling == cutoffs[at].skip_above
+  }
+
+  spec before = @groups
+  for at, edit group in @groups {
+    invariant every k in 0..before.size {
+      @groups[k].name == before[k].name
+        and @groups[k].size == before[k].size
+        and (k >= at or @groups[k].ceiling == cutoffs[k].skip_above)
+    }
+
+    group.ceiling = cutoffs[at].skip_above
+  }
+
+  @shortlist.retain((group, record) => numbers.of_record(seed, record) <= cutoffs[group].skip_above)
+}
+
 pub fn Census.into_groups(take self) -> List<Group> { take @groups }
 
 pub fn Census.into_shortlist(take self) -> Shortlist { take @shortlist }

@@ -106,6 +106,7 @@ pub fn draw(
     }
 
     seed = forecast.request.seed
+    counted.drop_skipped(cutoffs, seed)
     sifted = sifting.sift(counted.shortlist, cutoffs, seed)
     outcomes = parallel.filled_by(demands.size, group => {
       outcome.of_group(group, demands[group], cutoffs[group], sifted, counted, seed)
