@@ -123,8 +123,9 @@ test "a file that's rewritten between passes is refused" {
     margin: 0,
   })
 
-  // In turn: a new group, a group that has shrunk, and fewer records.
-  io.open_to_write("in").write_at(2, each("c", "b", "\n"))
+  // In turn: a new group, a group that has shrunk, fewer records, and the same sizes by other
+  // names.
+  io.open_to_write("in").write_at(2, each("c", "b", "\n", "c\nc"))
   demands = plan.demands(counted, request)
   expect draw(input, survey, Forecast { request, margin: 0 }, counted, demands) fails io.Error {
     reason: :changed,

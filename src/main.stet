@@ -102,6 +102,15 @@ fn write_result(input: Source, options: Options) {
     plan.are_for(demands, groups) and plan.meet(asked, demands)
   }
 
+  // Nothing is written until the file has been found unchanged since the passes.
+  claim before output.write_plan(_, _, _, _, _) {
+    after Survey.take_census(_, _, _) returned _ { Source.check_unchanged returned _ }
+  }
+
+  claim before output.write_sample(_, _, _, _, _) {
+    after draw.draw(_, _, _, _, _) returned _ { Source.check_unchanged returned _ }
+  }
+
   header = input.header(options.separator.byte)
   columns = options.by.map(name => column_named(name, header))
   survey = Survey { header, columns }

@@ -140,7 +140,11 @@ test "a file that's written to meanwhile gives an error, or one version's sample
     payments.replace("north", "NORTH").replace("3,NORTH", "3,south"),
   )
 
-  command = "in -n 4 -s 2027 -b region -b grant -r 2"
+  (command, earlier) = each(
+    ("in -n 4 -s 2027 -b region -b grant -r 2", payments_sample),
+    ("in -n 4 -s 2027 -b grant --plan", "grant,records,sample,reserves\narts,8,3,3\nsport,2,1,1\n"),
+  )
+
   with_input(payments, () => {
     (result, rewrite) = sim.pause_at_file_operation(
       operation,
@@ -151,7 +155,7 @@ test "a file that's written to meanwhile gives an error, or one version's sample
 
     if operation == 40 { expect rewrite is none }  // So no operation was left out.
     if result.exit_code == 0 {
-      expect read_file("out") == payments_sample or read_file("out") == run_command(command).stdout
+      expect read_file("out") == earlier or read_file("out") == run_command(command).stdout
     } else {
       expect result == refusal(3, `"in": it has changed since it was read`)
       expect read_file("out") is none
