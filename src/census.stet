@@ -85,16 +85,7 @@ pub fn Census.drop_skipped(edit self, cutoffs: [Cutoffs], seed: u64) {
     group.size == (old @groups)[at].size and group.ceiling == cutoffs[at].skip_above
   }
 
-  spec before = @groups
-  for at, edit group in @groups {
-    invariant every k in 0..before.size {
-      @groups[k].name == before[k].name
-        and @groups[k].size == before[k].size
-        and (k >= at or @groups[k].ceiling == cutoffs[k].skip_above)
-    }
-
-    group.ceiling = cutoffs[at].skip_above
-  }
+  for at, edit group in @groups { group.ceiling = cutoffs[at].skip_above }
 
   @shortlist.retain((group, record) => numbers.of_record(seed, record) <= cutoffs[group].skip_above)
 }
@@ -170,7 +161,6 @@ fn merge_by_name(take whole: Tally, take names: List<Name>) -> Census {
   ids = counted_ids(whole.counts, names)
   (merged, places) = merge_counts(whole.counts, ids, names)
 
-  prove have_high_ceilings(merged, whole.forecast)
   records = whole.records
   var kept = whole.into_shortlist()
   spec listed = kept.members
@@ -180,11 +170,6 @@ fn merge_by_name(take whole: Tally, take names: List<Name>) -> Census {
   prove every id in all.groups { counts[id].size > 0 and ids.has(id) }
   prove every at, group in merged { group.size == renumbered.size_of(at) } by {
     placed_records(at, ids, all.groups, counts, places)
-    count_same(
-      all.groups,
-      id => ids.has(id) and (places.get(id) else 0) == at,
-      id => (places.get(id) else 0) == at,
-    )
   }
 
   prove every record in 1..records + 1 {
@@ -220,16 +205,14 @@ fn merge_counts(counts: [Count], ids: [Id], take names: List<Name>) -> (List<Gro
   spec given = names
   var merged = List<Group>(), places = List.filled(counts.size, u32(0))
   for done, id in ids {
-    invariant places.size == counts.size and names.size == given.size
+    // The Ids so far are merged, and the rest still have their names.
+    invariant are_merged(merged, places, ids[..done], counts, given)
     invariant every later in done..ids.size { names[ids[later]] == given[ids[later]] }
     invariant if done == 0 {
       merged.size == 0
     } else {
       merged.size > 0 and merged[merged.size - 1].name == given[ids[done - 1]]
     }
-
-    invariant are_merged(merged, places, ids[..done], counts, given)
-    invariant have_counted_ceilings(merged, counts)
 
     spec before = places
     count = counts[id]
@@ -245,12 +228,7 @@ fn merge_counts(counts: [Count], ids: [Id], take names: List<Name>) -> (List<Gro
       size_placed(at, ids[..done + 1], places, counts)
         == size_placed(at, ids[..done], before, counts)
           + if at == merged.size - 1 { count.size } else { 0 }
-    } by {
-      placing_adds(at, ids[..done], id, before, places, counts)
     }
-
-    prove size_placed(merged.size - 1, ids[..done], before, counts)
-      == merged[merged.size - 1].size - count.size
   }
 
   (merged, places)

@@ -82,7 +82,6 @@ pub fn draw(
   claim count_again.calls.size <= sieve.most_widenings * demands.size + 1
 
   spec (first, records) = (counted.population, counted.records)
-  prove records == demands.sum(demand => demand.size)
   prove every demand in demands { plan.is_within(forecast.request, demand, records) }
   var margins = List.filled(demands.size, forecast.margin), passes: Size = 0
   loop {
@@ -140,7 +139,6 @@ fn widen(edit margins: [Margin], outcomes: [Outcome?]) {
 
   spec before = margins
   for group, found in outcomes {
-    invariant every later in group..margins.size { margins[later] == before[later] }
     invariant margins.sum(margin => sieve.widenings_left(margin))
         + outcomes[..group].count(each => each is none)
       == before.sum(margin => sieve.widenings_left(margin))
@@ -215,9 +213,7 @@ fn rank_reserves(
   claim are_the_next_lowest(result, all, demands)
 
   var reserves = List<Reserve>()
-  for group, each in outcomes {
-    invariant are_the_next_lowest(reserves, all, demands[..group])
-
+  for each in outcomes {
     some(found) = each else panic("no group has missed")
     spec before = reserves
     for place, pick in found.reserves {

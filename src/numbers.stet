@@ -19,8 +19,9 @@ pub proof fn no_two_share_a_number(seed: u64, a: Size, b: Size) {
   require a != b
   claim published(seed, a) != published(seed, b)
 
+  // A record can be worked out from its number.
   record_is_recovered(seed, a)
-  record_is_recovered(seed, b)
+  record_is_recovered(seed, b)  // And so can the other.
 }
 
 // Returns a record's random number, where the first record is 1. It's that output of SplitMix64, so
@@ -57,7 +58,6 @@ pub inline fn Run.next_eight(edit self) -> Lanes {
       and @states[k] +% 8 *% splitmix.increment == state_at(seed, record + 8 + k)
   } by {
     state_is_mixed(seed, record + k)
-    state_steps(seed, record + k)
   }
 
   states = @states

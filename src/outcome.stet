@@ -95,6 +95,6 @@ pub proof fn wide_margins_never_miss(all: Population, group: Int, demand: Demand
   require demand.size == all.size_of(group)
   claim if margin >= sieve.wide_margin { not misses(demand.cutoffs(margin), group, demand, all) }
 
+  // The widest cutoffs skip nothing.
   population.all_are_below_the_top(all, group)
-  prove all.count_below(group, 0) == 0
 }

@@ -132,11 +132,7 @@ pub fn Shortlist.picks(self, start: Size, end: Size) -> List<Pick> {
 
   var picks = List<Pick>(), cursor = Cursor()
   picks.reserve_exact(end - start)
-  for place in start..end {
-    invariant picks == @members[start..place].map(member => member.pick)
-
-    picks.push(@get(place, edit cursor).pick)
-  }
+  for place in start..end { picks.push(@get(place, edit cursor).pick) }
 
   picks
 }
@@ -150,13 +146,7 @@ pub inline fn Shortlist.retain(edit self, keep: fn(groups.Id, Size) -> Bool) {
   spec var left: List<Member> = []
   var kept: Int = 0
   for at in 0..@sections.size {
-    spec done = first_place_of(at, sections, packed)
-
-    invariant @sections.size == sections.size and @entries.size == packed.size and kept <= done
-    invariant every later in at..sections.size { @sections[later] == sections[later] }
-    invariant every s in 0..at { @sections[s].base == sections[s].base }
-    invariant every later in done..packed.size { @entries[later] == packed[later] }
-    invariant left == before[..done].filter(member => keep(member.group, member.pick.record))
+    // The sections so far, and the entries before `kept`, are a list of what's left of them.
     invariant kept == left.size and are_packed(left, @sections[..at], @entries[..kept])
     invariant at == sections.size
       or every member in left { member.pick.record < sections[at].base.record }
@@ -201,8 +191,6 @@ pub fn Shortlist.renumber_groups(edit self, new_numbers: [groups.Id]) {
       before[done].group < new_numbers.size
         and @entries[done] == Entry { ..before[done], group: new_numbers[before[done].group] }
     }
-
-    invariant every later in place..before.size { @entries[later] == before[later] }
 
     entry.group = new_numbers[entry.group]
   }

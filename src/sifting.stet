@@ -98,14 +98,7 @@ fn add_up(edit counts: [Size]) {
   claim counts[0] == (old counts)[0] and is_in_order(counts)
   claim every at in 1..counts.size { counts[at] == counts[at - 1] + (old counts)[at] }
 
-  spec before = counts
-  for at in 1..counts.size {
-    invariant counts[0] == before[0] and is_in_order(counts[..at])
-    invariant every done in 1..at { counts[done] == counts[done - 1] + before[done] }
-    invariant every later in at..counts.size { counts[later] == before[later] }
-
-    counts[at] += counts[at - 1]
-  }
+  for at in 1..counts.size { counts[at] += counts[at - 1] }
 }
 
 // `next` has where each group's waiting records go, and then how many there are in all.
@@ -121,7 +114,7 @@ fn list_waiting(kept: Shortlist, cutoffs: [Cutoffs], seed: u64, edit next: [Size
   spec starts = next
   var waiting = List<Size>.filled(next[cutoffs.size], 0), cursor = Cursor()
   for place in 0..kept.size() {
-    invariant waiting.size == starts[cutoffs.size]
+    // Each group's range has its waiting records so far.
     invariant are_filled(waiting, starts, next, kept.members[..place], cutoffs, seed)
 
     member = kept.get(place, edit cursor)

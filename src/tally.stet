@@ -82,16 +82,13 @@ pub fn Tally.add(edit self, stretch: Stretch, id_limit: Size) {
   @counts.grow_to(id_limit, Count {})
   low = count_and_find_low(stretch.ids, first_record, seed, edit @counts)
   spec counted = @counts
-  prove every id, count in @counts { count.size == @population.groups.count(other => other == id) }
   for done, at in low {
     spec next = first_record + (low.get(done) else stretch.ids.size)
 
-    invariant @counts.size == counted.size
     invariant every id, count in @counts {
       count.size == counted[id].size and count.ceiling <= counted[id].ceiling
     }
 
-    invariant every count in @counts { @forecast.is_high_enough(count.ceiling, count.size) }
     invariant @population.includes(@shortlist.members) and @shortlist.last_pushed < next
     invariant has_the_low_records(@shortlist.members, @population, @counts, next - 1)
 
@@ -123,8 +120,9 @@ simd fn count_and_find_low(ids: [Id], first: Size, seed: u64, edit counts: [Coun
   for batches in 0..ids.size.ceil_div(batch_size) {
     spec done = min(batches * batch_size, ids.size)
 
-    invariant are_counted(counts, before, ids[..done])
+    // The batches so far are counted, and their low records are listed.
     invariant lists_the_low(low, done, ids, first, seed, before)
+    invariant are_counted(counts, before, ids[..done])
     invariant run.next.seed == seed and (done == ids.size or run.next.record == first + done)
 
     start = batches * batch_size
@@ -145,9 +143,6 @@ simd fn count_and_find_low(ids: [Id], first: Size, seed: u64, edit counts: [Coun
       at = 64 * words
       found = next_under_ceilings(edit run, ceilings, at)
       count = min(64, batch.size - at)
-      prove every k in 0..count {
-        has_bit(found, k) == is_low(start + at + k, ids, first, seed, before)
-      }
 
       add_places(edit low, start + at, found, count)
     }
@@ -176,7 +171,6 @@ inline fn next_under_ceilings(edit run: numbers.Run, ceilings: [u64; batch_size]
 
     drawn = run.next_eight()
     are_low = lanes_where(k => drawn[k] <= ceilings[at + 8 * row + k])
-    proof byte_is_added(found, are_low, row)
     found |= u64(are_low) << (8 * row)
   }
 

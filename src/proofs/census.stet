@@ -53,13 +53,6 @@ spec fn size_placed(at: Int, ids: [Id], places: [Id], counts: [Count]) -> Int {
   })
 }
 
-proof fn placing_adds(at: Int, ids: [Id], id: Id, before: [Id], places: [Id], counts: [Count]) {
-  require not ids.has(id), id < places.size, places.size == counts.size, before.size == places.size
-  require every other in 0..places.size { other == id or places[other] == before[other] }
-  claim size_placed(at, ids + [id], places, counts)
-    == size_placed(at, ids, before, counts) + if places[id] == at { counts[id].size } else { 0 }
-}
-
 proof fn placed_records(at: Int, ids: [Id], records: [Id], counts: [Count], places: [Id]) {
   require ids.all_distinct(id => id), places.size == counts.size
   require every id in ids {
@@ -71,17 +64,7 @@ proof fn placed_records(at: Int, ids: [Id], records: [Id], counts: [Count], plac
 
   if ids.last() is some(last) {
     placed_records(at, ids[..ids.size - 1], records, counts, places)
-    one_more_id(at, ids, records, places)
   }
-}
-
-proof fn one_more_id(at: Int, ids: [Id], records: [Id], places: [Id]) {
-  require ids.size > 0, not ids[..ids.size - 1].has(ids[ids.size - 1])
-
-  spec last = ids[ids.size - 1]
-  claim records.count(id => ids.has(id) and (places.get(id) else 0) == at)
-    == records.count(id => ids[..ids.size - 1].has(id) and (places.get(id) else 0) == at)
-      + if (places.get(last) else 0) == at { records.count(other => other == last) } else { 0 }
 }
 
 // Up to a group's ceiling, counting on the shortlist is the same as counting in the file.

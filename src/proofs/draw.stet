@@ -28,9 +28,7 @@ proof fn the_lowest_are_chosen(counted: Census, demands: [Demand], outcomes: [Ou
     has_record(chosen, record) == is_among_the_lowest(record, all, demands)
   } by {
     limit = limit_of(all.group_of(record), outcomes)
-    prove all.group_of(record) < outcomes.size
     population.limit_is_a_rank(all, record, limit)
-    prove has_record(chosen, record) == (all.number_of(record) < limit)
   }
 }
 

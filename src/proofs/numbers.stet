@@ -7,12 +7,6 @@ const second_factor: u64 = 0x94d0_49bb_1331_11eb
 proof fn inverse_undoes(n: u64, factor: u64, inverse: u64) {
   require factor * inverse % (1 << 64) == 1
   claim (n *% factor) *% inverse == n
-
-  (carries, wraps) = (factor * inverse / (1 << 64), n * factor / (1 << 64))
-  prove n *% factor == n * factor - wraps * (1 << 64)
-  multiply_both_sides(n *% factor, n * factor - wraps * (1 << 64), inverse)
-  multiply_both_sides(factor * inverse, carries * (1 << 64) + 1, n)
-  division_is_unique((n *% factor) * inverse, 1 << 64, n * carries - wraps * inverse, n)
 }
 
 spec fn folded(n: u64, shift: Int) -> u64 {
@@ -38,7 +32,6 @@ proof fn mix_is_undone(n: u64) {
 
   a = folded(n, 30) *% first_factor
   b = folded(a, 27) *% second_factor
-  prove splitmix.mix(n) == folded(b, 31)
   folds_are_undone(b)
   inverse_undoes(folded(a, 27), second_factor, 0x3196_42b2_d24d_8ec3)
   folds_are_undone(a)
@@ -52,14 +45,11 @@ proof fn state_is_mixed(seed: u64, record: Int) {
   claim splitmix.mix(state_at(seed, record)) == published(seed, record)
 }
 
-proof fn state_steps(seed: u64, record: Int) {
-  claim state_at(seed, record) +% 8 *% splitmix.increment == state_at(seed, record + 8)
-}
-
 proof fn record_is_recovered(seed: u64, record: Size) {
   claim (unmixed(published(seed, record)) -% seed) *% 0xf1de_83e1_9937_733d == record
 
-  state_is_mixed(seed, record)
   mix_is_undone(state_at(seed, record))
+
+  // The increment is odd, so multiplying by it can be undone too.
   inverse_undoes(u64(record), splitmix.increment, 0xf1de_83e1_9937_733d)
 }

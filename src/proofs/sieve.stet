@@ -47,9 +47,6 @@ proof fn slack_shrinks(
   if 0 < least_size <= size and margin <= widest_margin and count * least_size <= most * size {
     (root, above) = (count.isqrt(), most.isqrt() + 1)
     root_shrinks(root, above, least_size, size, count, most)
-    mul_monotonic(margin, widest_margin, least_size)
-    mul_monotonic(least_size, size, widest_margin)
-    products_grow(margin, widest_margin, root * least_size, above * size)
     products_grow(margin, widest_margin, margin * least_size, widest_margin * size)
   }
 }
@@ -61,10 +58,6 @@ proof fn root_shrinks(root: Int, above: Int, small: Int, large: Int, count: Int,
 
   mul_monotonic(root * root, count, small)
   mul_monotonic(most + 1, above * above, large)
-  if root * small > above * large {
-    prove root >= above
-    products_grow(above, root, above * large, root * small)
-  }
 }
 
 proof fn products_grow(a: Int, larger_a: Int, b: Int, larger_b: Int) {
@@ -78,8 +71,6 @@ proof fn expected_number_grows(count: i128, size: Size, most: i128, other_size: 
   }
 
   if 0 < count and size > 0 and 0 < most < other_size and count * other_size <= most * size {
-    prove count < size
-    mul_monotonic(count * other_size, most * size, u64.max_value())
     quotients_grow(count * u64.max_value(), size, most * u64.max_value(), other_size)
   }
 }
@@ -89,5 +80,4 @@ proof fn quotients_grow(a: Int, b: Int, c: Int, d: Int) {
   claim a / b <= c / d
 
   mul_monotonic(a / b * b, a, d)
-  prove a / b * d <= c
 }

@@ -32,14 +32,6 @@ spec fn is_low(at: Int, ids: [Id], first: Int, seed: u64, counts: [Count]) -> Bo
     and numbers.published(seed, first + at) <= count.ceiling
 }
 
-proof fn byte_is_added(word: u64, byte: u8, row: Int) {
-  require 0 <= row < 8
-  claim every k in 0..64 {
-    has_bit(word | (u64(byte) <<% (8 * row)), k)
-      == (has_bit(word, k) or (8 * row <= k < 8 * row + 8 and has_bit(byte, k - 8 * row)))
-  }
-}
-
 spec fn is_rising(places: [Size]) -> Bool {
   every j in 0..places.size {
     every i in 0..j { places[i] < places[j] }
@@ -65,11 +57,4 @@ proof fn wants_no_more(demand: Demand, size: Int, share: Int, request: Request, 
   require plan.is_within(request, demand, records)
   claim (demand.quota + demand.reserves) * size
     <= min(share + 1 + request.reserves, size) * demand.size
-
-  mul_monotonic((demand.quota - 1) * records, demand.size * request.sample_size, size)
-  mul_monotonic(size * request.sample_size, share * records, demand.size)
-  prove (demand.quota - 1) * size <= share * demand.size
-  mul_monotonic(demand.reserves + 1, request.reserves + 1, size)
-  mul_monotonic(size, demand.size, request.reserves + 1)
-  mul_monotonic(demand.quota + demand.reserves, demand.size, size)
 }
