@@ -41,7 +41,7 @@ The input is CSV (RFC 4180) with a header row. It has to be a file and not a pip
 ## How it works
 One pass (src/census.stet) checks and counts every record, on all cores and 512 bytes at a time. Meanwhile it shortlists the records whose numbers are under a high estimate of their group's cutoff (src/tally.stet).
 
-Once the sample is apportioned, each group gets two cutoffs, `--margin` standard deviations either side of where its last record is expected, and the shortlist is sieved by those (src/draw.stet). If a group has too many records below the first or too few below the second, its margin is widened and the pass is repeated. `--margin 0 --verbose` shows that happening on a large file.
+Once the sample is apportioned, each group gets two cutoffs, `--margin` standard deviations either side of where its last record is expected, and the shortlist is sieved by those (src/sifting.stet and src/draw.stet). If a group has too many records below the first or too few below the second, its margin is widened and the pass is repeated. `--margin 0 --verbose` shows that happening on a large file.
 
 The pass is also repeated if an estimate turns out to have been too low, as it can be when a file's first records are much shorter or longer than the rest. That costs time, but doesn't change the sample, and `--verbose` doesn't count it.
 
@@ -57,10 +57,22 @@ These times are for 100 million records (8 GB, in the page cache), on four cores
 Each sampled record takes about 15 bytes. A group takes about 150, and up to 1,000 more for its share of the shortlist. The longest record has to fit in memory.
 
 ## What's proved
-- Given the groups' sizes, the quotas add up to exactly the requested size, and no group is asked for more than it holds. Each quota is the group's exact share rounded down or up, and those that are rounded up have the largest remainders.
-- Whatever a group's cutoffs are, the sieve either reports a miss or chooses precisely the group's lowest-numbered records, with the next lowest as its reserves, in order. That takes it as given that no two records share a number, which is a known property of SplitMix64.
-- For any group that has a place in the sample, a wide enough margin puts all of it on the waiting list, and then the sieve can't miss.
+The proofs begin once each record has been read and its group has been looked up. They end with the list of records to write. They hold for any number of records and groups, any seed and any margin, but don't rule out a crash.
 
-**Checked on every run:** the list of chosen records has exactly the requested size, no group's estimate fell below its cutoff, and the file's size and time of modification haven't changed.
+- **The numbers.** Each record's random number, and each group's lot, is the one that the formula above gives. No two records share a number.
+- **The counts.** Each record is counted once, in the group that has its name. The groups are in order of name.
+- **The shares.** A sample is too large exactly when the file has fewer records. Otherwise the quotas add up to the requested size, and no group is asked for more than it holds. Each quota is the group's exact share rounded down or up, and those that are rounded up have the largest remainders, and then the lowest lots.
+- **The sample** has exactly the size that `--size` asked for, and is in file order. A record is in it if and only if it's among its group's lowest-numbered, as many as the quota. That's so whatever the estimates and cutoffs were.
+- **The reserves** of a group are its next lowest, ranked from 1. It gets as many as `--reserves` asked for, or all that it has left, or none if it has no place in the sample.
+- **The passes come to an end.** A repeated pass never estimates too low, each miss widens a margin, and a margin that has been widened 29 times can't miss.
+- **Writing** doesn't begin until the file has been checked for changes since the passes. The rows are shared out among the cores with none lost, repeated or out of order.
 
-**Only tested:** reading CSV, counting the groups, shortlisting every record that's under its group's estimate, handing those to the group's sieve, gathering what the sieves choose, how many reserves a group gets, repeating a pass, and writing the records unchanged and in file order. These are compared with plain versions that sort everything: on generated files that are cut at arbitrary places, and by test/large.py on one core and on four. Saving is tested against kills, power cuts and a failing disk.
+**Checked on every run:** each stretch of the file begins where the one before it ended, and the last reaches the file's end. A repeated pass finds the same groups, with the same sizes. The file's size and time of modification haven't changed, which would miss an edit that kept both.
+
+**Only tested:**
+- Reading CSV, refusing a malformed file, finding each record's group from its cells, and handing the records to the count in order. These are compared with plain versions: on every short text, on generated files that are cut at arbitrary places, and by test/large.py on one core and on four.
+- Writing the plan's rows and the sample's, which takes finding each chosen record's bytes again, copying them unchanged and printing the cores' parts in order.
+- That a change to the file while the rows are being written gives an error, and that saving is all or nothing, despite kills, power cuts and a failing disk.
+- That the shortlist and the waiting lists are short, and that one pass is usually enough.
+
+The tests only run the vector instructions of the processor that they're on.

@@ -32,7 +32,7 @@ pub spec fn Population.has_rank(self, record: Int, group: Int, rank: Int) -> Boo
   1 <= record <= @size() and @group_of(record) == group and @rank_of(record) == rank
 }
 
-// Whether these are all its records, each with its own group.
+// Whether each member is one of its records, and has that record's group.
 pub spec fn Population.includes(self, members: [Member]) -> Bool {
   every member in members {
     1 <= member.pick.record <= @size() and member.group == @group_of(member.pick.record)

@@ -39,11 +39,16 @@ pub type Tally {
   prune_at: Size,
   pub readonly population: ProofOnly<Population>,  // the records so far
 }
+  // Every record so far is counted once, under its own Id.
   claim @population.seed == @forecast.request.seed and @population.size() == @records
   claim every id in @population.groups { id < @counts.size }
   claim every id, count in @counts { count.size == @population.groups.count(other => other == id) }
+
+  // The shortlist has every record that's under its ceiling, and none that isn't in the file.
   claim @population.includes(@shortlist.members) and @shortlist.last_pushed <= @records
   claim has_the_low_records(@shortlist.members, @population, @counts, @records)
+
+  // On a second pass, no ceiling is too low.
   claim every count in @counts { @forecast.is_high_enough(count.ceiling, count.size) }
 
 // Whether the members have every record up to `last` that's at or below its group's ceiling.
@@ -262,8 +267,8 @@ fn Forecast.sure_ceiling(self, size: Size, records: Size) -> u64 {
 // worth shortlisting every record for.
 const hopeless_rate = 2.0
 
-// Does the same faster, in floats, if the sample takes at most this share of the file. A ceiling
-// that's too low only costs a second pass.
+// Returns a ceiling that's meant to do if the sample takes at most this share of the file. Floats
+// are faster, and on a first pass a ceiling that's too low only costs a second.
 inline fn Forecast.likely_ceiling(self, size: Size, rate: F64) -> u64 {
   if @request.sample_size == 0 or rate > hopeless_rate { return 0 }
   (margin, rounding) = (F64(@margin), 1.000_000_001)
