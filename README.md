@@ -64,13 +64,13 @@ The proofs begin once each record has been read and its group has been looked up
 - **The shares.** A sample is too large exactly when the file has fewer records. Otherwise the quotas add up to the requested size, and no group is asked for more than it holds. Each quota is the group's exact share rounded down or up, and those that are rounded up have the largest remainders, and then the lowest lots.
 - **The sample** has exactly the size that `--size` asked for, and is in file order. A record is in it if and only if it's among its group's lowest-numbered, as many as the quota. That's so whatever the estimates and cutoffs were.
 - **The reserves** of a group are its next lowest, ranked from 1. It gets as many as `--reserves` asked for, or all that it has left, or none if it has no place in the sample.
-- **The passes come to an end.** A repeated pass never estimates too low, each miss widens a margin, and a margin that has been widened 29 times can't miss.
+- **There are only so many passes.** A repeated pass never estimates too low, each miss widens a margin, and a margin that has been widened 29 times can't miss.
 - **Writing** doesn't begin until the file has been checked for changes since the passes. The rows are shared out among the cores with none lost, repeated or out of order.
 
 **Checked on every run:** each stretch of the file begins where the one before it ended, and the last reaches the file's end. A repeated pass finds the same groups, with the same sizes. The file's size and time of modification haven't changed, which would miss an edit that kept both.
 
 **Only tested:**
-- Reading CSV, refusing a malformed file, finding each record's group from its cells, and handing the records to the count in order. These are compared with plain versions: on every short text, on generated files that are cut at arbitrary places, and by test/large.py on one core and on four.
+- Reading CSV, refusing a malformed file, finding each record's group from its cells, and handing the records to the count in order. These are compared with plain versions: on every very short mix of letters, quotes, commas and line endings, on generated files that are cut at arbitrary places, and by test/large.py on one core and on four.
 - Writing the plan's rows and the sample's, which takes finding each chosen record's bytes again, copying them unchanged and printing the cores' parts in order.
 - That a change to the file while the rows are being written gives an error, and that saving is all or nothing, despite kills, power cuts and a failing disk.
 - That the shortlist and the waiting lists are short, and that one pass is usually enough.
