@@ -97,14 +97,19 @@ for request in [
 assert b"pass 1 " in run(["region"], 100_000, 2, 1).stderr
 assert b"pass 1 " not in run(["region"], 100_000, 2, 1, "--margin=0").stderr
 
-# The full pipe holds the program up while it's printing, and one byte changes meanwhile.
+# The full pipe holds the program up while it's printing, and one byte changes meanwhile. The time
+# of modification may then be put back, as `cp -p` or `touch -r` would.
 pipes = dict(stdout=subprocess.PIPE, stderr=subprocess.PIPE)
-with subprocess.Popen(command(["region"], RECORDS, 0, 1), **pipes) as program:
-    program.stdout.read(1)
-    with open("in.csv", "r+b") as file:
-        file.write(b"I")
-    _, message = program.communicate()
-    assert program.returncode == 3 and b"it has changed" in message, message
+for byte, keeps_time in [(b"I", False), (b"i", True)]:
+    before = os.stat("in.csv")
+    with subprocess.Popen(command(["region"], RECORDS, 0, 1), **pipes) as program:
+        program.stdout.read(1)
+        with open("in.csv", "r+b") as file:
+            file.write(byte)
+        if keeps_time:
+            os.utime("in.csv", ns=(before.st_atime_ns, before.st_mtime_ns))
+        _, message = program.communicate()
+        assert program.returncode == 3 and b"it has changed" in message, (keeps_time, message)
 
 # Of two mistakes in different stretches, the first is reported, and nothing is printed.
 records[200_000].pop()
