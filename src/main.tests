@@ -1,5 +1,8 @@
 // These tests run the real main on a simulated machine.
+import file_details
+import io
 import sim
+import tasks
 import server/scenarios { CommandResult, check_all_or_nothing, read_file, run_command, write_file }
 
 const payments = """
@@ -130,6 +133,24 @@ test "whatever fails, the saved sample is the old one or the whole new one" with
   })
 }
 
+// Overwrites the input in place. It may then put its times back, as `cp -p` would.
+fn overwrite_input(text: [u8], keeps_time: Bool) {
+  _ = tasks.sleep(10ms)  // The disk's clock has to tick.
+  scenarios.main_host().run_function(() => {
+    {
+      file = io.open_to_write("in")
+      before = file_details.metadata_of(file)
+      file.resize(0)
+      file.write_at(0, text)
+      if keeps_time {
+        file_details.set_times("in", before.modified, before.accessed)
+      }
+    } catch e {
+      panic("the test can write its input: {e}")
+    }
+  })
+}
+
 test "a file that's written to meanwhile gives an error, or one version's sample" with scenarios {
   operation = each(1..=40)
 
@@ -140,6 +161,7 @@ test "a file that's written to meanwhile gives an error, or one version's sample
     payments.replace("north", "NORTH").replace("3,NORTH", "3,south"),
   )
 
+  keeps_time = each(false, true)
   (command, earlier) = each(
     ("in -n 4 -s 2027 -b region -b grant -r 2", payments_sample),
     ("in -n 4 -s 2027 -b grant --plan", "grant,records,sample,reserves\narts,8,3,3\nsport,2,1,1\n"),
@@ -150,7 +172,7 @@ test "a file that's written to meanwhile gives an error, or one version's sample
       operation,
       1m,
       () => run_command("{command} -o out"),
-      _ => write_file("in", later),
+      _ => overwrite_input(later, keeps_time),
     )
 
     if operation == 40 { expect rewrite is none }  // So no operation was left out.
