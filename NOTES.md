@@ -25,5 +25,5 @@
 - Blank lines are skipped, even in a file with one column. The last line needs no ending.
 - The text needn't be UTF-8, as long as its separators, quotes and line endings are ASCII.
 - The output has the input's separator and byte-order mark, and every row ends as the header does.
-- A change to the file is noticed by its size or time of modification. If it comes while the sample is being printed, some rows may already be out, and only the message and the exit code say so. `--out` keeps its old contents.
+- A change to the file is noticed by its size, its time of modification or its time of status change (ctime). So renaming, replacing or removing it during a run, or changing its permissions, is an error too. If a change comes while the sample is being printed, some rows may already be out, and only the message and the exit code say so. `--out` keeps its old contents.
 - `--out` can't be the input file.

@@ -67,7 +67,7 @@ The proofs begin once each record has been read and its group has been looked up
 - **There are only so many passes.** A repeated pass never estimates too low, each miss widens a margin, and a margin that has been widened 29 times can't miss.
 - **Writing** doesn't begin until the file has been checked for changes since the passes. The rows are shared out among the cores with none lost, repeated or out of order.
 
-**Checked on every run:** each stretch of the file begins where the one before it ended, and the last reaches the file's end. A repeated pass finds the same groups, with the same sizes. The file's size and time of modification haven't changed, which would miss an edit that kept both.
+**Checked on every run:** each stretch of the file begins where the one before it ended, and the last reaches the file's end. A repeated pass finds the same groups, with the same sizes. The file's size, time of modification and time of status change are the same. That would miss an edit that moves none of them, as one may within a tick of the disk's clock, or through a memory mapping.
 
 **Only tested:**
 - Reading CSV, refusing a malformed file, finding each record's group from its cells, and handing the records to the count in order. These are compared with plain versions: on every very short mix of letters, quotes, commas and line endings, on generated files that are cut at arbitrary places, and by test/large.py on one core and on four.

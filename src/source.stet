@@ -1,6 +1,9 @@
 // The input file, which every pass reads through.
 import csv
+import file_details
 import io
+import system { FileKind, FileTime }
+import unix { Metadata }
 import ./block { Block, BlockSize }
 import ./syntax { Layout, Lexer, Malformed }
 
@@ -11,7 +14,23 @@ const piece_size = 4096
 
 // The file is treated as ending with a line feed, whether or not it does, so that its last record
 // is like any other.
-pub type Source { path: Path, file: io.File, opened_as: io.Stat, pub readonly size: Size }
+pub type Source { path: Path, file: io.File, opened_as: Version, pub readonly size: Size }
+
+// What tells one file, or one state of it, from another. An edit can put `modified` back, as
+// `cp -p` does, but only the system sets `changed`.
+data Version {
+  kind: FileKind,
+  device: Int,
+  inode: Int,
+  size: Int,
+  modified: FileTime,
+  changed: FileTime,
+}
+
+fn version_of(file: io.File) -> Version {
+  Metadata { kind, device, inode, size, modified, changed, .. } = file_details.metadata_of(file)
+  Version { kind, device, inode, size, modified, changed }
+}
 
 pub data Header {
   layout: Layout,
@@ -27,7 +46,7 @@ pub data NoHeader {}
 // Refuses a pipe, which can't be read twice.
 pub fn Source.open(path: Path) -> Source {
   file = io.open(path)
-  opened_as = file.stat()
+  opened_as = version_of(file)
   if opened_as.kind is :folder { fail file.error(:is_folder) }
   if opened_as.kind is not :file { fail file.error(:not_file) }
   stored = opened_as.size
@@ -47,16 +66,16 @@ pub fn Source.with_own_handle<T: Owned, E>(self, work: fn(Source) -> T fails E) 
 fn Source.reopened(self) -> Source? {
   if @size < min_size_to_reopen { return none }
   file = io.open(@path) catch _ { return none }
-  stat = file.stat() catch _ { return none }
-  if stat != @opened_as { return none }
+  version = version_of(file) catch _ { return none }
+  if version != @opened_as { return none }
   Source { path: @path, file, opened_as: @opened_as, size: @size }
 }
 
 pub fn Source.changed(self) -> io.Error { @file.error(:changed) }
 
-// Fails if the file's size or time of modification isn't what it was when it was opened.
+// Fails if the file's size or times aren't what they were when it was opened.
 pub fn Source.check_unchanged(self) {
-  if @file.stat() != @opened_as { fail @changed() }
+  if version_of(@file) != @opened_as { fail @changed() }
 }
 
 // Fills `into` with the bytes at an offset.
