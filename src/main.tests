@@ -121,6 +121,7 @@ test "a malformed file is refused, with the line of the record" with scenarios {
     ("a,b\n\"1\n\",2\n\n3\n", "line 5: the record has fewer cells than the header"),
     ("a,b\n1,\"2\n3,4\n", "line 2: a quote is never closed"),
     ("a,b\r1,2\r", "line 1: a carriage return isn't followed by a line feed"),
+    ("a,b\r\n1,2\r", "line 2: a carriage return isn't followed by a line feed"),
   )
 
   with_input(text, () => { expect run_command("in -n 1 -s 1") == refusal(1, message) })
