@@ -84,3 +84,48 @@ test "cores that meet a new spelling at the same time agree on its Id" {
     }
   })
 }
+
+// RFC 4180's grammar, as NOTES.md amends it. Returns how many records follow the header, or none if
+// the file is malformed or has no header.
+fn records_by_grammar(file: Str) -> Int? {
+  var rest = file, widths = List<Int>()
+  while not rest.is_empty() {
+    if after_line_ending(rest) is none {
+      var width = 1
+      rest = try after_cell(rest)
+      while rest.starts_with(",") {
+        rest = try after_cell(rest[1..])
+        width += 1
+      }
+
+      widths.push(width)
+    }
+
+    if not rest.is_empty() { rest = try after_line_ending(rest) }
+  }
+
+  columns = try widths.first()
+  if widths.all(width => width == columns) { widths.size - 1 } else { none }
+}
+
+fn after_line_ending(text: Str) -> Str? { text.strip_prefix("\n") else text.strip_prefix("\r\n") }
+
+fn after_cell(text: Str) -> Str? {
+  if not text.starts_with("\"") {
+    return text[(text.find_in(ascii_set(",\"\r\n")) else text.size)..]
+  }
+
+  var rest = text
+  while rest.starts_with("\"") { rest = try rest[1..].cut('"').1 }
+  rest
+}
+
+test "a file is accepted exactly when it's well formed, whatever it ends with" {
+  var file: Text = each("", "a,b\n1,")
+  for _ in 0..each(0..=4) { file.add(each("a", ",", "\"", "\r", "\n")) }
+
+  for tuning in [Tuning {}, Tuning { stretch_size: 3, block_size: 2 }] {
+    records: Int? = { some(Int(census_of(file, [0], tuning).records)) } catch _ { none }
+    expect records == records_by_grammar(file)
+  }
+}
