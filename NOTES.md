@@ -22,7 +22,7 @@
 - A sample that's larger than the file is refused, and never shortened. A sample of 0 is just the header.
 - A `--by` column has to match exactly one name in the header.
 - Every record has as many cells as the header. A stray quote, or a carriage return outside quotes with no line feed after it, is an error. The message gives the line on which the first bad record begins.
-- Blank lines are skipped, even in a file with one column. The last line needs no ending.
+- Blank lines are skipped, even in a file with one column. The last line needs no ending, so a file that was cut off in its last column, or between records, can't be told from a whole one.
 - The text needn't be UTF-8, as long as its separators, quotes and line endings are ASCII.
 - The output has the input's separator and byte-order mark, and every row ends as the header does.
 - A change to the file is noticed by its size, its time of modification or its time of status change (ctime). So renaming, replacing or removing it during a run, or changing its permissions, is an error too. If a change comes while the sample is being printed, some rows may already be out, and only the message and the exit code say so. `--out` keeps its old contents.

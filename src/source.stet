@@ -5,7 +5,7 @@ import io
 import system { FileKind, FileTime }
 import unix { Metadata }
 import ./block { Block, BlockSize }
-import ./syntax { Layout, Lexer, Malformed }
+import ./syntax { Layout, Lexer }
 
 pub const byte_order_mark: [u8] = "\u{feff}".bytes
 
@@ -13,7 +13,7 @@ pub const byte_order_mark: [u8] = "\u{feff}".bytes
 const piece_size = 4096
 
 // The file is treated as ending with a line feed, whether or not it does, so that its last record
-// is like any other.
+// is like any other. A last carriage return gets none, since that would hide a mistake.
 pub type Source { path: Path, file: io.File, opened_as: Version, pub readonly size: Size }
 
 // What tells one file, or one state of it, from another. An edit can put `modified` back, as
@@ -50,8 +50,13 @@ pub fn Source.open(path: Path) -> Source {
   if opened_as.kind is :folder { fail file.error(:is_folder) }
   if opened_as.kind is not :file { fail file.error(:not_file) }
   stored = opened_as.size
-  is_ended = stored == 0 or file.read_exact(stored - 1, 1) == copy "\n".bytes
-  Source { path, file, opened_as, size: stored + Int(not is_ended) }
+  Source { path, file, opened_as, size: stored + Int(needs_line_feed(file, stored)) }
+}
+
+fn needs_line_feed(file: io.File, size: Int) -> Bool {
+  if size == 0 { return false }
+  last = file.read_exact(size - 1, 1) else fail file.error(:changed)
+  not syntax.line_breaks.has(last[0])
 }
 
 // Below this size, a file doesn't take enough reads to be worth opening again.
@@ -106,7 +111,7 @@ pub fn Source.end_of_record(self, start: Size, edit lexer: Lexer) -> Size {
     if lexer.feed(@read_up_to(at, piece_size)) is some(used) { return at + used }
   }
 
-  fail Malformed { offset: start, problem: :unclosed_quote }
+  fail lexer.cut_short()
 }
 
 // Reads the first record that isn't blank.

@@ -1,4 +1,5 @@
 import system { FakeDisk }
+import ./syntax { Malformed }
 
 with Fs, Disk, FileInfo, FileControl = FakeDisk.new()
 

@@ -84,6 +84,11 @@ fn Lexer.end_record(self) {
   }
 }
 
+// Says why the record is still open at the end of a source, which would have ended any other.
+pub fn Lexer.cut_short(self) -> Malformed {
+  @malformed(if @state is :after_return { :bare_return } else { :unclosed_quote })
+}
+
 fn Lexer.malformed(self, problem: Problem) -> Malformed { Malformed { offset: @offset, problem } }
 
 // Returns the first mistake in bytes that begin with a record, and are at this offset of the file.
