@@ -5,13 +5,16 @@ import ./plan { Request }
 
 with Fs, Disk, FileInfo, FileControl = FakeDisk.new()
 
+// A margin this wide puts every record on the shortlist.
+const keep_all = Forecast {
+  request: Request { sample_size: 1, reserves: 0, seed: 1 },
+  margin: 1 << 28,
+}
+
 fn census_of(text: [u8], columns: [Size], tuning: Tuning) -> Census {
   io.save("in", text)
   input = Source.open("in")
-
-  // A margin this wide puts every record on the shortlist.
-  forecast = Forecast { request: Request { sample_size: 1, reserves: 0, seed: 1 }, margin: 1 << 28 }
-  Survey { header: input.header(','), columns, tuning }.take_census(input, forecast)
+  Survey { header: input.header(','), columns, tuning }.take_census(input, keep_all)
 }
 
 fn Census.by_name(self) -> Map<List<Text>, Int> {
@@ -128,4 +131,20 @@ test "a file is accepted exactly when it's well formed, whatever it ends with" {
     records: Int? = { some(Int(census_of(file, [0], tuning).records)) } catch _ { none }
     expect records == records_by_grammar(file)
   }
+}
+
+// Returns how many records have each of the spellings that a pass keeps in its table.
+fn spelling_counts(text: [u8], tuning: Tuning) -> List<Int> {
+  io.save("in", text)
+  input = Source.open("in")
+  survey = Survey { header: input.header(','), columns: [0], tuning }
+  with Known = Groups(Grouping([0], ','), Salt.random()) {
+    counts = survey.count_file(input, keep_all).counts
+    List.filled_by(Known.id_limit() - 1, at => Int(counts[at + 1].size))
+  }
+}
+
+test "the lines of a long cell don't become groups" {
+  text = "a,b\nk,\"" + List.filled_by(100, line => "{line},x\n").join("") + "\"\n"
+  expect spelling_counts(text, Tuning { stretch_size: 50 }) == [1]
 }
