@@ -148,3 +148,16 @@ test "the lines of a long cell don't become groups" {
   text = "a,b\nk,\"" + List.filled_by(100, line => "{line},x\n").join("") + "\"\n"
   expect spelling_counts(text, Tuning { stretch_size: 50 }) == [1]
 }
+
+// At these sizes a whole stretch can fit inside a decoy, so guesses are often wrong.
+type TinySize = Size where 1 <= it <= 12
+
+test "the table has only the spellings of real records, wherever the file is cut" (
+  rows: List<Row>,
+  stretch_size: TinySize,
+  block_size: TinySize,
+) {
+  counts = spelling_counts(examples.file_of(rows, true), Tuning { stretch_size, block_size })
+  expect counts.sum() == rows.size
+  expect not counts.has(0)
+}
