@@ -49,8 +49,8 @@ These times are for 100 million records (8 GB, in the page cache), on four cores
 
 | Sample | Groups | Kept waiting | Time | Memory |
 |-:|-:|-:|-:|-:|
-| 2,000 | 110 | 6,322 | 0.5 s | 12 MB |
-| 50,000 | 110 | 20,926 | 0.5 s | 12 MB |
+| 2,000 | 110 | 6,322 | 0.5 s | 19 MB |
+| 50,000 | 110 | 20,926 | 0.5 s | 19 MB |
 | 1,000,000 | 110 | 76,574 | 0.8 s | 28 MB |
 | 50,000 | 30,030 | 622,600 | 1.0 s | 43 MB |
 

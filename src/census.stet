@@ -6,7 +6,7 @@
 import cores
 import ./block { Block }
 import ./grouping { Grouping, Name }
-import ./groups { Groups, Id, Salt }
+import ./groups { Groups, Id, Pending, Salt }
 import ./numbers
 import ./population { Population, has_record }
 import ./shortlist { Shortlist }
@@ -97,8 +97,16 @@ pub fn Census.into_shortlist(take self) -> Shortlist { take @shortlist }
 // How to read the file. The columns are the ones that make the groups.
 pub data Survey { header: Header, columns: List<Size>, tuning: Tuning = Tuning {} }
 
-// The cores share one table. Nearly every block only reads it, and those can do so side by side.
-locked port Known = Groups { find_all, add_unknown, add, id_limit, names }
+// The cores share one table, which they can read side by side.
+locked port Known = Groups { find_all, spell_unknown, add_unknown, id_limit, names }
+
+// A stretch that may have begun at a wrong guess, so its new spellings aren't in the table yet.
+data Draft { stretch: Stretch, pending: Pending }
+
+fn Draft.confirm(take self) -> Stretch {
+  if not @pending.is_empty() { Known.add_unknown(@pending, edit @stretch.ids) }
+  take @stretch
+}
 
 pub fn Survey.take_census(self, input: Source, forecast: Forecast) -> Census {
   claim if succeeds { result.population.seed == forecast.request.seed }
@@ -127,12 +135,13 @@ fn Survey.count_file(self, input: Source, forecast: Forecast) -> Tally {
     },
     (edit whole, take result) => {
       (limit, guessed) = take result
-      stretch = if take guessed is some(found) and found.start == whole.end {
+      draft = if take guessed is some(found) and found.stretch.start == whole.end {
         found
       } else {
         @read_stretch(input, whole.end, limit)
       }
 
+      stretch = draft.confirm()
       whole.add(stretch, Known.id_limit())
     },
   )
@@ -180,7 +189,7 @@ fn merge_by_name(take whole: Tally, take names: List<Name>) -> Census {
   Census { records, groups: merged, shortlist: kept, population: renumbered }
 }
 
-// Returns the Ids that have any records, in order of name. A wrong guess may have added others.
+// Returns the Ids that have any records, in order of name. That leaves out `unknown`.
 fn counted_ids(counts: [Count], names: [Name]) -> List<Id> {
   require counts.size <= names.size
   claim are_the_counted(result, counts) and are_sorted_by_name(result, names)
@@ -236,7 +245,7 @@ fn merge_counts(counts: [Count], ids: [Id], take names: List<Name>) -> (List<Gro
 
 // Returns none for a stretch that seems malformed, as it may after a wrong guess. If it really is,
 // reading it again will say so.
-fn Survey.read_from_guess(self, input: Source, from: Size, limit: Size) -> Stretch? {
+fn Survey.read_from_guess(self, input: Source, from: Size, limit: Size) -> Draft? {
   start =
     try (@guess_start(input, from, first_window) else @guess_start(input, from, block.capacity))
   @read_stretch(input, start, limit) catch Malformed(_) { return none }
@@ -262,13 +271,13 @@ fn likely_record_start(window: [u8], layout: Layout) -> Size? {
 }
 
 // Reads the records that begin from `start` up to `limit`. The last may end after it.
-fn Survey.read_stretch(self, input: Source, start: Size, limit: Size) -> Stretch {
-  var stretch = Stretch { start, end: start }, rows = Block(@header.layout)
+fn Survey.read_stretch(self, input: Source, start: Size, limit: Size) -> Draft {
+  var stretch = Stretch { start, end: start }, pending = Pending(), rows = Block(@header.layout)
   while stretch.end < limit {
     at = stretch.end
     input.load(at, min(@tuning.block_size, limit - at), edit rows)
     if rows.size == 0 {
-      @add_cut_record(edit stretch, input, edit rows)
+      @add_cut_record(edit stretch, edit pending, input, edit rows)
       continue
     }
 
@@ -279,21 +288,27 @@ fn Survey.read_stretch(self, input: Source, start: Size, limit: Size) -> Stretch
       stretch.starts.reserve(likely)
     }
 
-    add_block(edit stretch, rows)
+    add_block(edit stretch, edit pending, rows)
   }
 
-  stretch
+  Draft { stretch, pending }
 }
 
 // Adds a record or a blank line that goes past the end of its stretch, or is too long for a block.
-fn Survey.add_cut_record(self, edit stretch: Stretch, input: Source, edit rows: Block) {
+fn Survey.add_cut_record(
+  self,
+  edit stretch: Stretch,
+  edit pending: Pending,
+  input: Source,
+  edit rows: Block,
+) {
   (at, layout) = (stretch.end, @header.layout)
   var lexer = Lexer.for_record(layout, at)
   size = input.end_of_record(at, edit lexer) - at
   if size <= @tuning.block_size {
     input.load(at, size, edit rows)
     if rows.size == 0 { fail input.changed() }
-    add_block(edit stretch, rows)
+    add_block(edit stretch, edit pending, rows)
     return
   }
 
@@ -302,18 +317,19 @@ fn Survey.add_cut_record(self, edit stretch: Stretch, input: Source, edit rows: 
     input.check_unchanged()  // Otherwise this may not be the text that the lexer checked.
     cells = syntax.cells(text, layout.separator)
     if cells.size != layout.columns { fail input.changed() }
-    stretch.ids.push(Known.add(Grouping(@columns, layout.separator).spelling_of(cells)))
+    pending.push(Grouping(@columns, layout.separator).spelling_of(cells))
+    stretch.ids.push(groups.unknown)
     stretch.starts.push(u32(at - stretch.start))
   }
 
   stretch.end += size
 }
 
-fn add_block(edit stretch: Stretch, rows: Block) {
+fn add_block(edit stretch: Stretch, edit pending: Pending, rows: Block) {
   first = stretch.ids.size
   stretch.ids.grow_by(rows.records, groups.unknown)
   if not Known.find_all(rows, edit stretch.ids[first..]) {
-    Known.add_unknown(rows, edit stretch.ids[first..])
+    Known.spell_unknown(rows, stretch.ids[first..], edit pending)
   }
 
   add_starts(edit stretch.starts, rows.starts, stretch.end - stretch.start)

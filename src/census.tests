@@ -73,10 +73,10 @@ test "cores that meet a new spelling at the same time agree on its Id" {
   texts = ["a\nb\n{long}\n", "{long}\na\nb\n", "b\nc\na\n"]
   simulate(only: [], () => with Known = Groups(Grouping([0], ','), Salt.random()) {
     found = cores.map(texts, text => {
-      var stretch = Stretch { start: 0, end: 0 }, rows = Block(layout)
+      var stretch = Stretch { start: 0, end: 0 }, pending = Pending(), rows = Block(layout)
       rows.load(0, text.size, (edit into) => into.copy_from(text))
-      add_block(edit stretch, rows)
-      take stretch.ids
+      add_block(edit stretch, edit pending, rows)
+      Draft { stretch, pending }.confirm().ids
     })
 
     names = Known.names()

@@ -59,19 +59,41 @@ pub fn Groups.names(self) -> List<Name> {
   names
 }
 
-// Gives an Id to each of a block's records that `find_all` left unknown.
-pub fn Groups.add_unknown(edit self, from: Block, edit ids: [Id]) {
+// The spellings of the records that `find_all` left unknown, in order.
+pub type Pending { bytes: List<u8> = [], ends: List<Size> = [] }
+
+pub fn Pending.new() -> Pending { Pending {} }
+
+pub fn Pending.is_empty(self) -> Bool { @ends.is_empty() }
+
+pub fn Pending.push(edit self, spelling: [u8]) {
+  @bytes.extend(spelling)
+  @ends.push(@bytes.size)
+}
+
+// Keeps the spelling of each of a block's records that `find_all` left unknown.
+pub fn Groups.spell_unknown(self, from: Block, ids: [Id], edit pending: Pending) {
   var spelling = List<u8>()
-  for record in 0..ids.size {
-    if ids[record] == unknown {
+  for record, id in ids {
+    if id == unknown {
       @by.spell(from, record, edit spelling)
-      ids[record] = @add(spelling)
+      pending.push(spelling)
     }
   }
 }
 
+// Replaces each `unknown` with the Id of the next pending spelling.
+pub fn Groups.add_unknown(edit self, pending: Pending, edit ids: [Id]) {
+  var start: Size = 0, record: Size = 0
+  for end in pending.ends {
+    while ids[record] != unknown { record += 1 }
+    ids[record] = @add(pending.bytes[start..end])
+    start = end
+  }
+}
+
 // Returns a spelling's Id, and adds it if it's new.
-pub fn Groups.add(edit self, spelling: [u8]) -> Id {
+fn Groups.add(edit self, spelling: [u8]) -> Id {
   new_id = Id(@keys.size)
   if spelling.size > key_size {
     id = @long.get_or_insert(spelling, new_id)

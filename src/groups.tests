@@ -7,8 +7,9 @@ fn block_of(text: [u8], columns: syntax.Columns = 3) -> Block {
 }
 
 fn Groups.add_all(edit self, from: Block) -> List<Id> {
-  var ids = List.filled(from.records, unknown)
-  if not @find_all(from, edit ids) { @add_unknown(from, edit ids) }
+  var ids = List.filled(from.records, unknown), pending = Pending()
+  if not @find_all(from, edit ids) { @spell_unknown(from, ids, edit pending) }
+  @add_unknown(pending, edit ids)
   ids
 }
 
