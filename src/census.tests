@@ -161,3 +161,14 @@ test "the table has only the spellings of real records, wherever the file is cut
   expect counts.sum() == rows.size
   expect not counts.has(0)
 }
+
+fn largest_read() -> Int {
+  Disk.read_at_yielding.calls.map(call => if call.result is :ok(size) { size } else { 0 }).max()
+    else panic("a source reads by this operation")
+}
+
+test "a closing quote that's taken for an opening one doesn't make the file one record" {
+  text = "a,b\n1,\"note\n\"\n" + "2,x\n".repeat(2000) + "\",y\nz\",3\n"
+  expect census_of(text, [0], Tuning { stretch_size: 8 }).records == 2002
+  expect largest_read() <= first_window
+}
