@@ -172,3 +172,22 @@ test "a closing quote that's taken for an opening one doesn't make the file one 
   expect census_of(text, [0], Tuning { stretch_size: 8 }).records == 2002
   expect largest_read() <= first_window
 }
+
+test "no guess reads far past its own stretch" (
+  rows: [Row; 3],
+  stretch_size: SmallSize,
+  block_size: SmallSize,
+) {
+  beginning = examples.file_of(rows, true)
+  io.save("in", beginning + "x,y,z\n".repeat(first_window))
+  input = Source.open("in")
+  tuning = Tuning { stretch_size, block_size }
+  survey = Survey { header: input.header(','), columns: [0], tuning }
+  for from in survey.header.end..beginning.size by stretch_size {
+    _ = survey.read_from_guess(input, from, from + stretch_size)
+  }
+
+  for call in Disk.read_at_yielding.calls {
+    expect call.args.at <= beginning.size + stretch_size + first_window
+  }
+}
