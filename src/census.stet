@@ -138,7 +138,7 @@ fn Survey.count_file(self, input: Source, forecast: Forecast) -> Tally {
       draft = if take guessed is some(found) and found.stretch.start == whole.end {
         found
       } else {
-        @read_stretch(input, whole.end, limit)
+        @read_stretch(input, whole.end, limit, input.size)
       }
 
       stretch = draft.confirm()
@@ -243,12 +243,13 @@ fn merge_counts(counts: [Count], ids: [Id], take names: List<Name>) -> (List<Gro
   (merged, places)
 }
 
-// Returns none for a stretch that seems malformed, as it may after a wrong guess. If it really is,
-// reading it again will say so.
+// Returns none for a stretch that seems malformed, or whose last record seems to go on for another
+// stretch. A wrong guess can cause either, and reading it again will settle it.
 fn Survey.read_from_guess(self, input: Source, from: Size, limit: Size) -> Draft? {
   start =
     try (@guess_start(input, from, first_window) else @guess_start(input, from, block.capacity))
-  @read_stretch(input, start, limit) catch Malformed(_) { return none }
+  horizon = min(limit + max(@tuning.stretch_size, first_window), input.size)
+  @read_stretch(input, start, limit, horizon) catch Malformed(_) { return none }
 }
 
 fn Survey.guess_start(self, input: Source, from: Size, window_size: Size) -> Size? {
@@ -270,14 +271,15 @@ fn likely_record_start(window: [u8], layout: Layout) -> Size? {
   none
 }
 
-// Reads the records that begin from `start` up to `limit`. The last may end after it.
-fn Survey.read_stretch(self, input: Source, start: Size, limit: Size) -> Draft {
+// Reads the records that begin from `start` up to `limit`. The last is followed as far as
+// `horizon`.
+fn Survey.read_stretch(self, input: Source, start: Size, limit: Size, horizon: Size) -> Draft {
   var stretch = Stretch { start, end: start }, pending = Pending(), rows = Block(@header.layout)
   while stretch.end < limit {
     at = stretch.end
     input.load(at, min(@tuning.block_size, limit - at), edit rows)
     if rows.size == 0 {
-      @add_cut_record(edit stretch, edit pending, input, edit rows)
+      @add_cut_record(edit stretch, edit pending, input, horizon, edit rows)
       continue
     }
 
@@ -300,11 +302,12 @@ fn Survey.add_cut_record(
   edit stretch: Stretch,
   edit pending: Pending,
   input: Source,
+  horizon: Size,
   edit rows: Block,
 ) {
   (at, layout) = (stretch.end, @header.layout)
   var lexer = Lexer.for_record(layout, at)
-  size = input.end_of_record(at, edit lexer) - at
+  size = input.end_of_record(at, horizon, edit lexer) - at
   if size <= @tuning.block_size {
     input.load(at, size, edit rows)
     if rows.size == 0 { fail input.changed() }

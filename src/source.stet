@@ -105,10 +105,13 @@ pub fn Source.load(self, offset: Size, size: BlockSize, edit into: Block) {
   into.load(offset, size, (edit bytes) => @read(offset, edit bytes))
 }
 
-// Returns the offset just after the record or blank line that begins at `start`.
-pub fn Source.end_of_record(self, start: Size, edit lexer: Lexer) -> Size {
-  for at in start..@size by piece_size {
-    if lexer.feed(@read_up_to(at, piece_size)) is some(used) { return at + used }
+// Returns the offset just after the record or blank line that begins at `start`. It fails at
+// `horizon` as if the file ended there.
+pub fn Source.end_of_record(self, start: Size, horizon: Size, edit lexer: Lexer) -> Size {
+  require horizon <= @size
+
+  for at in start..horizon by piece_size {
+    if lexer.feed(@read_up_to(at, min(piece_size, horizon - at))) is some(used) { return at + used }
   }
 
   fail lexer.cut_short()
@@ -120,7 +123,7 @@ pub fn Source.header(self, separator: csv.Separator) -> Header {
   var start: Size = if has_byte_order_mark { byte_order_mark.size } else { 0 }
   while start < @size {
     var lexer = Lexer.for_header(separator, start)
-    end = @end_of_record(start, edit lexer)
+    end = @end_of_record(start, @size, edit lexer)
     if not lexer.is_blank {
       return @header_at(start, end, Layout { separator, columns: lexer.cells }, has_byte_order_mark)
     }
