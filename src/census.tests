@@ -183,8 +183,10 @@ test "no guess reads far past its own stretch" (
   input = Source.open("in")
   tuning = Tuning { stretch_size, block_size }
   survey = Survey { header: input.header(','), columns: [0], tuning }
-  for from in survey.header.end..beginning.size by stretch_size {
-    _ = survey.read_from_guess(input, from, from + stretch_size)
+  with Known = Groups(Grouping([0], ','), Salt.random()) {
+    for from in survey.header.end..beginning.size by stretch_size {
+      _ = survey.read_from_guess(input, from, from + stretch_size)
+    }
   }
 
   for call in Disk.read_at_yielding.calls {
