@@ -4,6 +4,10 @@
 - **Should every group get at least one record?** The auditors want to cover "every region and grant type", but largest remainders can give a very small group nothing. The program follows largest remainders, and warns when a group is left out.
 - **Are reserves ranked within each group, or across the file?** Here it's within each group, so that a replacement keeps the sample even. A group with nothing in the sample has nothing to replace, and gets no reserves.
 - **What format is the file?** The spec doesn't say. The program reads CSV with a header row.
+- **Should a run check the file's contents, and not just its size and times?** Rule 7 can miss an edit that moves none of those (see README.md). A checksum would catch it, and could tie a sample to its file, but would take another whole read.
+- **Should `--verbose` count every reading of the file?** It counts the sieve's passes, so it says "pass 1" even if a low estimate had the file read twice.
+- **Should printing onto the input be refused?** `--out` refuses it, but `>> FILE` appends to the input. A sample then ends with the error for a changed file, and a plan ends with no error.
+- **What if the input has a column called `pick`, `reserve_rank`, `record_number` or `random_number`,** as an earlier sample does? The output then has that name twice, with the added column first. It could be refused or renamed instead.
 
 ## Rules that must always hold
 1. The sample has exactly as many records as I asked for.
@@ -27,3 +31,4 @@
 - The output has the input's separator and byte-order mark, and every row ends as the header does.
 - A change to the file is noticed by its size, its time of modification or its time of status change (ctime). So renaming, replacing or removing it during a run, or changing its permissions, is an error too. If a change comes while the sample is being printed, some rows may already be out, and only the message and the exit code say so. `--out` keeps its old contents.
 - `--out` can't be the input file.
+- A run that's interrupted while it saves may leave part of the sample in a hidden file beside `--out`. The next save to that name removes it.

@@ -22,7 +22,7 @@ The sample comes first, in file order. Then come each group's reserves: if a sam
     north,sport,2,1,1
     south,arts,3,1,2
 
-`--help` lists the other options. The exit code is 1 for a file that's malformed or has too few records, 2 for a wrong command line, and 3 for a file that can't be read or written, or that changed during the run.
+`--help` lists the other options. The exit code is 1 for a file that's malformed or has too few records, 2 for a wrong command line, and 3 for a file that can't be read or written, or that changed during the run. A closed pipe ends it quietly with 141.
 
 The input is CSV (RFC 4180) with a header row. It has to be a file and not a pipe, since the chosen records are read again.
 
@@ -54,10 +54,10 @@ These times are for 100 million records (8 GB, in the page cache), on four cores
 | 1,000,000 | 110 | 76,574 | 0.8 s | 28 MB |
 | 50,000 | 30,030 | 622,600 | 1.0 s | 43 MB |
 
-Each sampled record takes about 15 bytes. A group takes about 150, and up to 1,000 more for its share of the shortlist. The longest record has to fit in memory.
+Each sampled record takes about 15 bytes, and a reserve about 75. A group takes about 150, and up to 1,000 more for its share of the shortlist. That's for each way that the file spells it: with or without quotes, say, or after blank lines. The longest record has to fit in memory several times over, and up to 32 chosen records are held at once however long they are.
 
 ## What's proved
-The proofs begin once each record has been read and its group has been looked up. They end with the list of records to write. They hold for any number of records and groups, any seed and any margin, but don't rule out a crash.
+The proofs begin once each record has been read and its group has been looked up. They end with the list of records to write. They hold for any number of records and groups, any seed and any margin, but don't rule out a crash, or an error for a good file.
 
 - **The numbers.** Each record's random number, and each group's lot, is the one that the formula above gives. No two records share a number.
 - **The counts.** Each record is counted once, in the group that has its name. The groups are in order of name.
@@ -71,8 +71,9 @@ The proofs begin once each record has been read and its group has been looked up
 
 **Only tested:**
 - Reading CSV, refusing a malformed file, finding each record's group from its cells, and handing the records to the count in order. These are compared with plain versions: on every very short mix of letters, quotes, commas and line endings, on generated files that are cut at arbitrary places, and by test/large.py on one core and on four.
+- That a good file gets a sample, that the groups are made from the `--by` columns, and that names sort as their cells' bytes do, which decides each group's lot.
 - Writing the plan's rows and the sample's, which takes finding each chosen record's bytes again, copying them unchanged and printing the cores' parts in order.
-- That a change to the file while the rows are being written gives an error, and that saving is all or nothing, despite kills, power cuts and a failing disk.
+- That the check for changes notices one, that it's made again once the rows are written, and that saving is all or nothing, despite kills, power cuts and a failing disk.
 - That the shortlist and the waiting lists are short, and that one pass is usually enough.
 
 The tests only run the vector instructions of the processor that they're on.
