@@ -30,3 +30,8 @@ expect_refusal 3 "/dev/full" "$PROGRAM" in -n 1 -s 1 -o /dev/full
 ln -s in link
 expect_refusal 2 "--out is the input file" "$PROGRAM" in -n 1 -s 1 -o link
 cmp in original
+
+# Printing onto the input would add rows that the next run takes for records.
+expect_refusal 2 "standard output is the input file" "$PROGRAM" in -n 2 -s 1 -b region --plan >> in
+expect_refusal 2 "standard output is the input file" "$PROGRAM" in -n 2 -s 1 -b region >> in
+cmp in original
