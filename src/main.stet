@@ -48,6 +48,24 @@ table Separator | byte: csv.Separator {
 // The ways that a run can fail. Each holds the message for the user.
 type Failure = bad_data(Text) | bad_request(Text)
 
+const standard_output: Path = "/dev/stdout"
+
+// No result is saved or printed until the place where it goes has been found not to be the input.
+claim before io.save_or_print(out, _) {
+  every Source.open(path) returned _ {
+    io.is_same_file(path, out else standard_output) returned false
+  }
+}
+
+// A printed sample's rows go straight to Stdout, so that has to wait for the check too.
+claim before Stdout.write(_) inside run {
+  every Source.open(path) returned _ { io.is_same_file(path, _) returned false }
+}
+
+// There's no other way to write, apart from the help.
+claim never uses Stdout except [cli.read, cli.report, io.save_or_print, Stdout.write]
+claim never uses files except [files.read, io.save_or_print]
+
 fn main() -> u8 {
   options = cli.read<Options>("evensample") catch e { return cli.report(e) }
   run(options) catch e {

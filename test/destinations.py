@@ -1,0 +1,97 @@
+#!/usr/bin/env python3
+"""Sends the built program's output everywhere that it can go, and checks that the input survives.
+
+A simulated machine can't redirect standard output, so this has to be a script.
+"""
+import itertools
+import os
+import pty
+import socket
+import subprocess
+import tempfile
+import tty
+from pathlib import Path
+
+GOOD = b"id,region\n1,north\n2,south\n"
+SAMPLE = ["-n2", "-bregion"]
+PLAN = SAMPLE + ["--plan"]
+INPUT = Path("in")
+
+INPUT.write_bytes(GOOD)
+os.symlink("in", "soft")
+os.link("in", "hard")
+os.symlink(".", "here")
+NAMES = ["in", "soft", "hard", "here/soft", INPUT.absolute()]
+
+
+def run(name, options, stdout):
+    """Returns the exit code and the messages. No run may change the input."""
+    before = INPUT.read_bytes()
+    words = [os.environ["PROGRAM"], name, "-s1", *options]
+    with open(INPUT, "rb") as stdin:
+        result = subprocess.run(words, stdin=stdin, stdout=stdout, stderr=subprocess.PIPE)
+    assert INPUT.read_bytes() == before, f"{words[1:]} wrote into its input"
+    return result.returncode, result.stderr.decode()
+
+
+def printed(options):
+    return subprocess.check_output([os.environ["PROGRAM"], "in", "-s1", *options])
+
+
+# The input is refused under any two names, and opened as by `>>`, `1<>` or `>`. That comes before
+# any warning, or any complaint about the request or the file.
+REFUSAL = (2, "evensample: standard output is the input file\n")
+for name, target, mode, (text, options) in itertools.product(
+    NAMES + ["/dev/stdin"],
+    NAMES,
+    ["ab", "r+b", "wb"],
+    [
+        (GOOD, SAMPLE),
+        (GOOD, PLAN),
+        (GOOD, ["-n1", "-bregion", "-v"]),
+        (GOOD, ["-n3"]),
+        (GOOD, ["-n1", "-bgrant"]),
+        (GOOD + b"3\n", SAMPLE),
+        (b'"id\n', PLAN),
+    ],
+):
+    INPUT.write_bytes(text)
+    with open(target, mode) as stdout:
+        assert run(name, options, stdout) == REFUSAL, (name, target, mode, text, options)
+
+INPUT.write_bytes(GOOD)
+for options in [SAMPLE, PLAN]:
+    expected = printed(options)
+
+    # The link that was opened may be gone by now.
+    os.link("in", "gone")
+    with open("gone", "ab") as stdout:
+        os.remove("gone")
+        assert run("in", options, stdout) == REFUSAL, options
+
+    # With --out, only that has to be another file.
+    with open(INPUT, "ab") as stdout:
+        for out in NAMES + ["/dev/stdout", "/dev/fd/1"]:
+            result = run("in", options + ["-o", out], stdout)
+            assert result == (2, "evensample: --out is the input file\n"), (options, out)
+        assert run("in", options + ["-o", "out"], stdout) == (0, ""), options
+        assert Path("out").read_bytes() == expected, options
+
+    # Any other file is printed to, even a copy of the input or one with no name.
+    for stdout in [open("copy", "w+b"), tempfile.TemporaryFile()]:
+        with stdout:
+            stdout.write(GOOD)
+            stdout.flush()
+            assert run("in", options, stdout) == (0, ""), options
+            stdout.seek(0)
+            assert stdout.read() == GOOD + expected, options
+
+    # So are a pipe, a socket, a terminal and a device.
+    terminal = pty.openpty()
+    tty.setraw(terminal[1])
+    for reader, writer in [os.pipe(), [end.detach() for end in socket.socketpair()], terminal]:
+        assert run("in", options, writer) == (0, ""), options
+        with open(reader, "rb") as received:
+            assert received.read(len(expected)) == expected, options
+        os.close(writer)
+    assert run("in", options, subprocess.DEVNULL) == (0, ""), options
