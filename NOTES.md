@@ -6,7 +6,6 @@
 - **What format is the file?** The spec doesn't say. The program reads CSV with a header row.
 - **Should a run check the file's contents, and not just its size and times?** Rule 7 can miss an edit that moves none of those (see README.md). A checksum would catch it, and could tie a sample to its file, but would take another whole read.
 - **Should `--verbose` count every reading of the file?** It counts the sieve's passes, so it says "pass 1" even if a low estimate had the file read twice.
-- **Should printing onto the input be refused?** `--out` refuses it, but `>> FILE` appends to the input. A sample then ends with the error for a changed file, and a plan ends with no error.
 - **What if the input has a column called `pick`, `reserve_rank`, `record_number` or `random_number`,** as an earlier sample does? The output then has that name twice, with the added column first. It could be refused or renamed instead.
 
 ## Rules that must always hold
@@ -17,6 +16,7 @@
 5. The same file, options and seed give the same output, on any machine and any number of cores.
 6. The sample is in file order, and each record in it is exactly as the file has it.
 7. A file that's malformed, or that changes while it's read, gives an error and not a sample.
+8. Neither a sample nor a plan is ever written into the input file.
 
 ## Other rules
 - Groups are told apart by their cells' exact values. Case and spaces matter, quotes around a cell don't, and an empty cell is a value like any other.
@@ -30,5 +30,5 @@
 - The text needn't be UTF-8, as long as its separators, quotes and line endings are ASCII.
 - The output has the input's separator and byte-order mark, and every row ends as the header does.
 - A change to the file is noticed by its size, its time of modification or its time of status change (ctime). So renaming, replacing or removing it during a run, or changing its permissions, is an error too. If a change comes while the sample is being printed, some rows may already be out, and only the message and the exit code say so. `--out` keeps its old contents.
-- `--out` can't be the input file.
+- The refusal of an `--out` or a standard output that's the input file comes before any complaint about the file's contents, the `--by` columns or the sample's size. With `--out`, standard output isn't checked.
 - A run that's interrupted while it saves may leave part of the sample in a hidden file beside `--out`. The next save to that name removes it.

@@ -26,6 +26,11 @@ The sample comes first, in file order. Then come each group's reserves: if a sam
 
 The input is CSV (RFC 4180) with a header row. It has to be a file and not a pipe, since the chosen records are read again.
 
+A run is refused, with exit code 2, if its result would go into the input file under any name or link. That's so for `--out`, and without it for standard output, as after `>> FILE`. There are limits:
+- `> FILE` empties the file before the program starts, so the refusal comes too late.
+- Standard error isn't checked, so `2>> FILE` adds any message to the file, even the refusal.
+- Standard output is looked up as /dev/stdout, and isn't checked on a system that lacks that. If the lookup fails, as it does for a file whose full path is over 4,095 bytes long, nothing is printed and the exit code is 3.
+
 ## Checking a sample without this program
 1. Number the records from 1, leaving out the header and blank lines. Record `i` gets the `i`th output of SplitMix64 for the seed, which in unsigned 64-bit arithmetic is:
 
@@ -66,6 +71,7 @@ The proofs begin once each record has been read and its group has been looked up
 - **The reserves** of a group are its next lowest, ranked from 1. It gets as many as `--reserves` asked for, or all that it has left, or none if it has no place in the sample.
 - **There are only so many passes.** A repeated pass never estimates too low, each miss widens a margin, and a margin that has been widened 29 times can't miss.
 - **Writing** doesn't begin until the file has been checked for changes since the passes. The rows are shared out among the cores with none lost, repeated or out of order.
+- **The input is spared.** No sample or plan is saved or printed until the system has said that `--out`, or else standard output, isn't the input file. The program writes no other file.
 
 **Checked on every run:** each stretch of the file begins where the one before it ended, and the last reaches the file's end. A repeated pass finds the same groups, with the same sizes. The file's size, time of modification and time of status change are the same. That would miss an edit that moves none of them, as one may within a tick of the disk's clock, or through a memory mapping.
 
@@ -74,6 +80,7 @@ The proofs begin once each record has been read and its group has been looked up
 - That a good file gets a sample, that the groups are made from the `--by` columns, and that names sort as their cells' bytes do, which decides each group's lot.
 - Writing the plan's rows and the sample's, which takes finding each chosen record's bytes again, copying them unchanged and printing the cores' parts in order.
 - That the check for changes notices one, that it's made again once the rows are written, and that saving is all or nothing, despite kills, power cuts and a failing disk.
+- That the system knows the input through any link or redirection, that other places can still be printed to, and that a run with `--out` prints nothing.
 - That the shortlist and the waiting lists are short, and that one pass is usually enough.
 
 The tests only run the vector instructions of the processor that they're on.

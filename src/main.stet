@@ -85,8 +85,9 @@ fn report(exit_code: u8, message: Str) -> u8 {
 
 fn run(options: Options) {
   input = Source.open(options.file.path())
-  if options.out is some(out) and io.is_same_file(options.file.path(), out.path()) {
-    fail Failure.bad_request("--out is the input file")
+  if io.is_same_file(options.file.path(), options.out?.path() else standard_output) {
+    destination = if options.out is none { "standard output" } else { "--out" }
+    fail Failure.bad_request("{destination} is the input file")
   }
 
   write_result(input, options) catch e {
