@@ -94,6 +94,91 @@ test "the plan keeps the input's style, and quotes what needs it" with scenarios
   })
 }
 
+test "a sample of a sample gets new names for its added columns, each time" with scenarios {
+  first = """
+    pick,reserve_rank,record_number,random_number,id,region,grant,amount
+    sample,,1,10451216379200822465,1,north,arts,100
+    sample,,4,8196980753821780235,4,north,sport,900
+    sample,,5,8195237237126968761,5,south,arts,40
+    sample,,6,14072917602864530048,6,north,arts,"1,200"
+    sample,,8,9648886400068060533,8,south,arts,60
+    sample,,9,5266705631892356520,9,north,arts,310
+
+    """
+  second = """
+    pick_2,reserve_rank_2,record_number_2,random_number_2,pick,reserve_rank,record_number,random_number,id,region,grant,amount
+    sample,,5,5747796768693156649,sample,,8,9648886400068060533,8,south,arts,60
+    sample,,6,6394052312532759219,sample,,9,5266705631892356520,9,north,arts,310
+    reserve,1,1,10905525725756348110,sample,,1,10451216379200822465,1,north,arts,100
+    reserve,1,3,10987583248141275951,sample,,5,8195237237126968761,5,south,arts,40
+
+    """
+  third = """
+    pick_3,reserve_rank_3,record_number_3,random_number_3,pick_2,reserve_rank_2,record_number_2,random_number_2,pick,reserve_rank,record_number,random_number,id,region,grant,amount
+    sample,,1,2092789425003139053,sample,,5,5747796768693156649,sample,,8,9648886400068060533,8,south,arts,60
+    sample,,4,1344154044715485647,reserve,1,3,10987583248141275951,sample,,5,8195237237126968761,5,south,arts,40
+
+    """
+  with_input(first, () => {
+    expect run_command("in -n 2 -s 2 -b region -r 1") == CommandResult { stdout: second }
+    write_file("in", second)
+    expect run_command("in -n 2 -s 3 -b pick_2 -r 0").stdout == third
+  })
+}
+
+test "the sample's added names share the first suffix that the header leaves free" with scenarios {
+  (text, options, expected) = each(
+    (
+      "id;\"random_number\";reserve_rank_2;pick_4\r\n1;a;b;c\r\n2;d;e;f\r\n",
+      "-n 1 --separator semicolon",
+      "pick_3;reserve_rank_3;record_number_3;random_number_3;"
+        + "id;\"random_number\";reserve_rank_2;pick_4\r\n"
+        + "sample;;1;7134611160154358618;1;a;b;c\r\n"
+        + "reserve;1;2;13877614986023876344;2;d;e;f\r\n",
+    ),
+    (
+      "Pick,pick ,pick_2,sample,x,x\n1,2,3,4,5,6\n",
+      "-n 1",
+      "pick,reserve_rank,record_number,random_number,Pick,pick ,pick_2,sample,x,x\n"
+        + "sample,,1,7134611160154358618,1,2,3,4,5,6\n",
+    ),
+    (
+      "\u{feff}pick,id\nyes,1\n",
+      "-n 0",
+      "\u{feff}pick_2,reserve_rank_2,record_number_2,random_number_2,pick,id\n",
+    ),
+  )
+
+  with_input(text, () => {
+    result = run_command("in -s 5 {options}")
+    expect result.exit_code == 0 and result.stdout == expected
+  })
+}
+
+test "the plan's added names are only compared with the --by columns" with scenarios {
+  (text, options, expected) = each(
+    (
+      "sample,amount\na,1\nb,2\na,3\na,4\nb,5\na,6\n",
+      "-n 3 -b sample",
+      "sample,records_2,sample_2,reserves_2\na,4,2,2\nb,2,1,1\n",
+    ),
+    (
+      "reserves,records_2,sample_3\na,x,1\nb,x,2\n",
+      "-n 2 -b records_2 -b reserves",
+      "records_2,reserves,records_3,sample_3,reserves_3\nx,a,1,1,0\nx,b,1,1,0\n",
+    ),
+    (
+      "pick,records,sample\na,1,2\na,3,4\n",
+      "-n 1 -b pick",
+      "pick,records,sample,reserves\na,2,1,1\n",
+    ),
+  )
+
+  with_input(text, () => {
+    expect run_command("in -s 1 --plan {options}") == CommandResult { stdout: expected }
+  })
+}
+
 test "a group that's left out gets a warning" with scenarios {
   with_input(payments, () => {
     expect run_command("in -n 2 -s 1 -b region -b grant --plan -o out")
