@@ -179,6 +179,75 @@ test "the plan's added names are only compared with the --by columns" with scena
   })
 }
 
+// Names that are the same as an added one, or nearly.
+table Stem      | text: Str {
+  pick          | "pick"
+  reserve_rank  | "reserve_rank"
+  record_number | "record_number"
+  random_number | "random_number"
+  records       | "records"
+  sample        | "sample"
+  reserves      | "reserves"
+  capital_pick  | "Pick"
+  spaced_sample | " sample"
+}
+
+data Column { stem: Stem, number: Int where 1 <= it <= 4, is_quoted: Bool, is_grouped_by: Bool }
+
+fn numbered(stem: Str, number: Int) -> Text {
+  if number == 1 { stem } else { "{stem}_{number}" }
+}
+
+fn Column.name(self) -> Text { numbered(@stem.text, @number) }
+
+fn Column.cell(self) -> Text {
+  if @is_quoted { "\"{@name()}\"" } else { @name() }
+}
+
+test "no added column has another's name, and nothing else depends on the names" (
+  first: Column,
+  more: List<Column>,
+  is_plan: Bool,
+) with scenarios {
+  columns = [first] + more.first_items(12)
+  names = columns.map(column => column.name())
+  header = columns.map(column => column.cell()).join(",")
+  records = ["x", "y", "x", "x"].map(cell => columns.map(_ => cell).join(",") + "\n").join("")
+  var by = List<Text>(), by_place = ""
+  for at, column in columns {
+    if column.is_grouped_by and names.count(name => name == names[at]) == 1 {
+      by.push(names[at])
+      by_place.add(" -b {at}")
+    }
+  }
+
+  command = if is_plan { "in -n 2 -s 1 --plan" } else { "in -n 2 -s 1" }
+  with_input("{header}\n{records}", () => {
+    result = run_command(command + by.map(name => " -b '{name}'").join(""))
+    expect result.exit_code == 0
+    (first_row, rows) = result.stdout.cut('\n')
+    cells = first_row.split(',').list()
+    added = if is_plan { cells.last_items(3) } else { cells.first_items(4) }
+    others = if is_plan { by } else { names }
+    expect added.all(name => not others.has(name))
+
+    stems = if is_plan {
+      ["records", "sample", "reserves"].list()
+    } else {
+      ["pick", "reserve_rank", "record_number", "random_number"].list()
+    }
+
+    free =
+      [1, 2, 3, 4, 5].filter(number => stems.all(stem => not others.has(numbered(stem, number))))
+    expected = stems.map(stem => numbered(stem, free[0]))
+    expect first_row == (if is_plan { by + expected } else { expected + [header] }).join(",")
+
+    // The rows are those of a file whose columns are called by their places.
+    write_file("in", List.filled_by(columns.size, at => "{at}").join(",") + "\n" + records)
+    expect run_command(command + by_place).stdout.cut('\n').1 == rows
+  })
+}
+
 test "a group that's left out gets a warning" with scenarios {
   with_input(payments, () => {
     expect run_command("in -n 2 -s 1 -b region -b grant --plan -o out")
