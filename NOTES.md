@@ -6,7 +6,6 @@
 - **What format is the file?** The spec doesn't say. The program reads CSV with a header row.
 - **Should a run check the file's contents, and not just its size and times?** Rule 7 can miss an edit that moves none of those (see README.md). A checksum would catch it, and could tie a sample to its file, but would take another whole read.
 - **Should `--verbose` count every reading of the file?** It counts the sieve's passes, so it says "pass 1" even if a low estimate had the file read twice.
-- **What if the input has a column called `pick`, `reserve_rank`, `record_number` or `random_number`,** as an earlier sample does? The output then has that name twice, with the added column first. It could be refused or renamed instead.
 
 ## Rules that must always hold
 1. The sample has exactly as many records as I asked for.
@@ -17,6 +16,7 @@
 6. The sample is in file order, and each record in it is exactly as the file has it.
 7. A file that's malformed, or that changes while it's read, gives an error and not a sample.
 8. Neither a sample nor a plan is ever written into the input file.
+9. No added column has the name of another column in the same output.
 
 ## Other rules
 - Groups are told apart by their cells' exact values. Case and spaces matter, quotes around a cell don't, and an empty cell is a value like any other.
@@ -25,6 +25,7 @@
 - A group gets 3 reserves unless `--reserves` says otherwise, and fewer if it runs out of records. Groups' reserves, and the plan's rows, are in the order of the groups' names.
 - A sample that's larger than the file is refused, and never shortened. A sample of 0 is just the header.
 - A `--by` column has to match exactly one name in the header.
+- Column names are compared in the same way for `--by` and for an added column's suffix: case and spaces matter, and quotes around a name don't. The input's own names never change, even if they repeat.
 - Every record has as many cells as the header. A stray quote, or a carriage return outside quotes with no line feed after it, is an error. The message gives the line on which the first bad record begins.
 - Blank lines are skipped, even in a file with one column. The last line needs no ending, so a file that was cut off in its last column, or between records, can't be told from a whole one.
 - The text needn't be UTF-8, as long as its separators, quotes and line endings are ASCII.

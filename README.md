@@ -22,6 +22,8 @@ The sample comes first, in file order. Then come each group's reserves: if a sam
     north,sport,2,1,1
     south,arts,3,1,2
 
+If the input's header already has one of the sample's four added names, as an earlier sample's does, all four get the same suffix. It's the first of `_2`, `_3` and so on with which none of them is in the header. The plan's three added names follow the same rule, but are only compared with the `--by` columns, so `--by sample --plan` begins `sample,records_2,sample_2,reserves_2`.
+
 `--help` lists the other options. The exit code is 1 for a file that's malformed or has too few records, 2 for a wrong command line, and 3 for a file that can't be read or written, or that changed during the run. A closed pipe ends it quietly with 141.
 
 The input is CSV (RFC 4180) with a header row. It has to be a file and not a pipe, since the chosen records are read again.
@@ -62,7 +64,7 @@ These times are for 100 million records (8 GB, in the page cache), on four cores
 Each sampled record takes about 15 bytes, and a reserve about 75. A group takes about 150, and up to 1,000 more for its share of the shortlist. That's for each way that the file spells it: with or without quotes, say, or after blank lines. The longest record has to fit in memory several times over, and up to 32 chosen records are held at once however long they are.
 
 ## What's proved
-The proofs begin once each record has been read and its group has been looked up. They end with the list of records to write. They hold for any number of records and groups, any seed and any margin, but don't rule out a crash, or an error for a good file.
+The proofs begin once each record has been read and its group has been looked up. They end with the list of records to write, and the checks before writing. They hold for any number of records and groups, any seed and any margin, but don't rule out a crash, or an error for a good file.
 
 - **The numbers.** Each record's random number, and each group's lot, is the one that the formula above gives. No two records share a number.
 - **The counts.** Each record is counted once, in the group that has its name. The groups are in order of name.
@@ -71,6 +73,7 @@ The proofs begin once each record has been read and its group has been looked up
 - **The reserves** of a group are its next lowest, ranked from 1. It gets as many as `--reserves` asked for, or all that it has left, or none if it has no place in the sample.
 - **There are only so many passes.** A repeated pass never estimates too low, each miss widens a margin, and a margin that has been widened 29 times can't miss.
 - **Writing** doesn't begin until the file has been checked for changes since the passes. The rows are shared out among the cores with none lost, repeated or out of order.
+- **The added columns' names** are none of the names that they're compared with.
 - **The input is spared.** No sample or plan is saved or printed until the system has said that `--out`, or else standard output, isn't the input file. The program writes no other file.
 
 **Checked on every run:** each stretch of the file begins where the one before it ended, and the last reaches the file's end. A repeated pass finds the same groups, with the same sizes. The file's size, time of modification and time of status change are the same. That would miss an edit that moves none of them, as one may within a tick of the disk's clock, or through a memory mapping.
@@ -79,6 +82,7 @@ The proofs begin once each record has been read and its group has been looked up
 - Reading CSV, refusing a malformed file, finding each record's group from its cells, and handing the records to the count in order. These are compared with plain versions: on every very short mix of letters, quotes, commas and line endings, on generated files that are cut at arbitrary places, and by test/large.py on one core and on four.
 - That a good file gets a sample, that the groups are made from the `--by` columns, and that names sort as their cells' bytes do, which decides each group's lot.
 - Writing the plan's rows and the sample's, which takes finding each chosen record's bytes again, copying them unchanged and printing the cores' parts in order.
+- That the added names are compared with the right columns and written as they were chosen, and that they share the first free suffix.
 - That the check for changes notices one, that it's made again once the rows are written, and that saving is all or nothing, despite kills, power cuts and a failing disk.
 - That the system knows the input through any link or redirection, that other places can still be printed to, and that a run with `--out` prints nothing.
 - That the shortlist and the waiting lists are short, and that one pass is usually enough.

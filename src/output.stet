@@ -24,7 +24,10 @@ const max_gap = 2048
 // own.
 pub fn write_sample(input: Source, header: Header, drawn: Drawn, seed: u64, out: Path?) {
   var first_row = start_of_file(header)
-  for name in added_columns { add_cell(edit first_row, name, header.layout.separator) }
+  for name in free_names(added_columns, header.names) {
+    add_cell(edit first_row, name, header.layout.separator)
+  }
+
   first_row.extend(header.text)
   first_row.extend(header.line_ending)
 
@@ -174,11 +177,9 @@ pub fn write_plan(
 ) {
   separator = header.layout.separator
   var row = start_of_file(header)
-  for column in columns {
-    add_cell(edit row, header.names[column].replace("\"", "\"\""), separator)
-  }
-
-  row.extend(["records", "sample", "reserves"].join("{Char(separator)}"))
+  names = columns.map(column => header.names[column])
+  for name in names { add_cell(edit row, name.replace("\"", "\"\""), separator) }
+  row.extend(free_names(["records", "sample", "reserves"], names).join("{Char(separator)}"))
   row.extend(header.line_ending)
   add(row)
 
@@ -190,6 +191,21 @@ pub fn write_plan(
     row.extend(header.line_ending)
     add(row)
   }
+}
+
+// Returns the names for added columns. If one is taken, they all get the first suffix, from _2 on,
+// with which none is.
+fn free_names(wanted: [Str], taken: [List<u8>]) -> List<Text> {
+  claim result.size == wanted.size and every name in result { not taken.has(name.bytes) }
+
+  in_use = Set.of(taken)
+  var names = wanted.map(name => "{name}"), suffix = 1
+  while names.any(name => in_use.has(name.bytes)) {
+    suffix += 1
+    names = wanted.map(name => "{name}_{suffix}")
+  }
+
+  names
 }
 
 fn start_of_file(header: Header) -> List<u8> {

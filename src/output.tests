@@ -54,3 +54,8 @@ test "rows have their records' own bytes, however many jobs and reads they take"
   write_sample(input, survey.header, drawn, request.seed, "out")
   expect io.read("out") == expected
 }
+
+test "a suffix can be as large as it has to be" {
+  taken = List.filled_by(1000, at => concat([if at == 0 { "b" } else { "a_{at + 1}" }]))
+  expect free_names(["a", "b"], taken) == ["a_1001", "b_1001"]
+}
