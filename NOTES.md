@@ -1,11 +1,7 @@
 # Notes
 
 ## Open questions about the spec
-- **Should every group get at least one record?** The auditors want to cover "every region and grant type", but largest remainders can give a very small group nothing. The program follows largest remainders, and warns when a group is left out.
-- **Are reserves ranked within each group, or across the file?** Here it's within each group, so that a replacement keeps the sample even. A group with nothing in the sample has nothing to replace, and gets no reserves.
-- **What format is the file?** The spec doesn't say. The program reads CSV with a header row.
-- **Should a run check the file's contents, and not just its size and times?** Rule 7 can miss an edit that moves none of those (see README.md). A checksum would catch it, and could tie a sample to its file, but would take another whole read.
-- **Should `--verbose` count every reading of the file?** It counts the sieve's passes, so it says "pass 1" even if a low estimate had the file read twice.
+None.
 
 ## Rules that must always hold
 1. The sample has exactly as many records as I asked for.
@@ -22,7 +18,8 @@
 - Groups are told apart by their cells' exact values. Case and spaces matter, quotes around a cell don't, and an empty cell is a value like any other.
 - Groups are numbered in 32 bits, so a file with over 4 billion of them stops the program. It would need some 600 GB of memory to get that far.
 - With no `--by`, the whole file is one group.
-- A group gets 3 reserves unless `--reserves` says otherwise, and fewer if it runs out of records. Groups' reserves, and the plan's rows, are in the order of the groups' names.
+- Largest remainders can give a very small group nothing. The program then warns that groups were left out, and such a group gets no reserves.
+- Reserves are ranked within each group. A group gets 3 unless `--reserves` says otherwise, and fewer if it runs out of records. Groups' reserves, and the plan's rows, are in the order of the groups' names.
 - A sample that's larger than the file is refused, and never shortened. A sample of 0 is just the header.
 - A `--by` column has to match exactly one name in the header.
 - Column names are compared in the same way for `--by` and for an added column's suffix: case and spaces matter, and quotes around a name don't. The input's own names never change, even if they repeat.
@@ -30,6 +27,6 @@
 - Blank lines are skipped, even in a file with one column. The last line needs no ending, so a file that was cut off in its last column, or between records, can't be told from a whole one.
 - The text needn't be UTF-8, as long as its separators, quotes and line endings are ASCII.
 - The output has the input's separator and byte-order mark, and every row ends as the header does.
-- A change to the file is noticed by its size, its time of modification or its time of status change (ctime). So renaming, replacing or removing it during a run, or changing its permissions, is an error too. If a change comes while the sample is being printed, some rows may already be out, and only the message and the exit code say so. `--out` keeps its old contents.
+- A change to the file is noticed by its size, its time of modification or its time of status change (ctime). So renaming, linking, replacing or removing it during a run, or changing its permissions, is an error too. If a change comes while the sample is being printed, some rows may already be out, and only the message and the exit code say so. `--out` keeps its old contents.
 - The refusal of an `--out` or a standard output that's the input file comes before any complaint about the file's contents, the `--by` columns or the sample's size. With `--out`, standard output isn't checked.
 - A run that's interrupted while it saves may leave part of the sample in a hidden file beside `--out`. The next save to that name removes it.
