@@ -5,7 +5,7 @@ None.
 
 ## Rules that must always hold
 1. The sample has exactly as many records as I asked for.
-2. Each group gets its share by largest remainders, and is never asked for more than it holds.
+2. Each group gets at least its floor, and is never asked for more than it holds. A group that's raised gets exactly its floor, and the others share the rest by largest remainders.
 3. Each group contributes precisely its lowest-numbered records, and its reserves are the next lowest, in order.
 4. A cutoff that misses, or an estimate that was too low, costs another pass, and never changes the sample.
 5. The same file, options and seed give the same output, on any machine and any number of cores.
@@ -13,16 +13,20 @@ None.
 7. A file that's malformed, or that changes while it's read, gives an error and not a sample.
 8. Neither a sample nor a plan is ever written into the input file.
 9. No added column has the name of another column in the same output.
+10. If no group is raised, the records and reserves are the same as without `--minimum`.
+11. Every row's `group_records` and `group_sample` are its own group's true counts.
 
 ## Other rules
 - Groups are told apart by their cells' exact values. Case and spaces matter, quotes around a cell don't, and an empty cell is a value like any other.
 - Groups are numbered in 32 bits, so a file with over 4 billion of them stops the program. It would need some 600 GB of memory to get that far.
 - With no `--by`, the whole file is one group.
-- Largest remainders can give a very small group nothing. The program then warns that groups were left out, and such a group gets no reserves.
+- Largest remainders can give nothing to a very small group that has no floor. The program then warns that groups were left out, and such a group gets no reserves.
 - Reserves are ranked within each group. A group gets 3 unless `--reserves` says otherwise, and fewer if it runs out of records. Groups' reserves, and the plan's rows, are in the order of the groups' names.
 - A sample that's larger than the file is refused, and never shortened. A sample of 0 is just the header.
 - A `--by` column has to match exactly one name in the header.
-- Column names are compared in the same way for `--by` and for an added column's suffix: case and spaces matter, and quotes around a name don't. The input's own names never change, even if they repeat.
+- A `--minimum`'s VALUE is a cell's value and not CSV, so a quote in it stands for itself: `5" nail` matches the cell `"5"" nail"`.
+- A `--minimum` of the wrong form, or for a column that isn't in `--by`, is refused before the file is even opened. A VALUE that no group has is refused even if its N is 0, and of several the first is reported.
+- Column names are compared in the same way for `--by`, for `--minimum` and for an added column's suffix: case and spaces matter, and quotes around a name don't. The input's own names never change, even if they repeat.
 - Every record has as many cells as the header. A stray quote, or a carriage return outside quotes with no line feed after it, is an error. The message gives the line on which the first bad record begins.
 - Blank lines are skipped, even in a file with one column. The last line needs no ending, so a file that was cut off in its last column, or between records, can't be told from a whole one.
 - The text needn't be UTF-8, as long as its separators, quotes and line endings are ASCII.
