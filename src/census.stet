@@ -60,7 +60,13 @@ spec fn are_in_name_order(groups: [Group]) -> Bool {
 }
 
 pub spec fn have_high_ceilings(groups: [Group], forecast: Forecast) -> Bool {
-  every group in groups { forecast.is_high_enough(group.ceiling, group.size) }
+  every group in groups {
+    forecast.is_high_enough(
+      group.ceiling,
+      group.size,
+      forecast.request.minimums.for_group(group.name),
+    )
+  }
 }
 
 // Whether the shortlist has every record that these cutoffs wouldn't skip.
@@ -114,7 +120,7 @@ pub fn Survey.take_census(self, input: Source, forecast: Forecast) -> Census {
 
   by = Grouping(@columns, @header.layout.separator)
   (whole, names) = with Known = Groups(by, Salt.random()) {
-    (@count_file(input, forecast), Known.names())
+    (@count_file(input, forecast), Known.names(0))
   }
 
   if whole.end != input.size { panic("the stretches go on to the end of the file") }
@@ -142,6 +148,10 @@ fn Survey.count_file(self, input: Source, forecast: Forecast) -> Tally {
       }
 
       stretch = draft.confirm()
+      if forecast.request.minimums.depend_on_names() {
+        whole.introduce(Known.names(whole.counts.size))
+      }
+
       whole.add(stretch, Known.id_limit())
     },
   )
@@ -158,6 +168,11 @@ const lines_per_stretch = 64 << 10
 
 // Puts together the Ids that have the same name.
 fn merge_by_name(take whole: Tally, take names: List<Name>) -> Census {
+  // A second pass relies on having had the right minimum for each Id.
+  require whole.forecast.records is none or every id in 0..whole.counts.size {
+    whole.minimum_of(id) == whole.forecast.request.minimums.for_group(names[id])
+  }
+
   claim result.records == whole.records and result.population.seed == whole.population.seed
   claim have_high_ceilings(result.groups, whole.forecast)
 
@@ -209,7 +224,7 @@ fn counted_ids(counts: [Count], names: [Name]) -> List<Id> {
 fn merge_counts(counts: [Count], ids: [Id], take names: List<Name>) -> (List<Group>, List<Id>) {
   proved require are_the_counted(ids, counts) and are_sorted_by_name(ids, names)
   claim result.1.size == counts.size and are_merged(result.0, result.1, ids, counts, names)
-  claim have_counted_ceilings(result.0, counts)
+  claim have_counted_ceilings(result.0, counts, names)
 
   spec given = names
   var merged = List<Group>(), places = List.filled(counts.size, u32(0))

@@ -79,7 +79,7 @@ test "cores that meet a new spelling at the same time agree on its Id" {
       Draft { stretch, pending }.confirm().ids
     })
 
-    names = Known.names()
+    names = Known.names(0)
     expect names.size == 1 + 4
     for at, ids in found {
       expect ids.map(id => grouping.cells_of(names[id])[0].utf8_lossy() + "\n").join("")

@@ -82,7 +82,11 @@ pub fn draw(
   claim count_again.calls.size <= sieve.most_widenings * demands.size + 1
 
   spec (first, records) = (counted.population, counted.records)
-  prove every demand in demands { plan.is_within(forecast.request, demand, records) }
+  spec minimums = counted.groups.map(group => forecast.request.minimums.for_group(group.name))
+  prove every at, demand in demands {
+    plan.is_within(forecast.request, demand, minimums[at], records)
+  }
+
   var margins = List.filled(demands.size, forecast.margin), passes: Size = 0
   loop {
     invariant plan.are_for(demands, counted.groups) and margins.size == demands.size
@@ -96,11 +100,12 @@ pub fn draw(
     cutoffs = List.filled_by(demands.size, at => demands[at].cutoffs(margins[at]))
     if passes > 1 or not counted.covers(cutoffs) {
       margin = margins.max() else forecast.margin
-      counted = count_again(input, survey, Forecast { ..forecast, margin }, counted)
+      counted = count_again(input, survey, Forecast { ..copy forecast, margin }, counted)
       prove every group in 0..demands.size {
         cutoffs[group].skip_above <= counted.groups[group].ceiling
       } by {
-        prove margins[group] <= margin and plan.is_within(forecast.request, demands[group], records)
+        prove margins[group] <= margin
+          and plan.is_within(forecast.request, demands[group], minimums[group], records)
       }
     }
 

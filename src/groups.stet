@@ -49,13 +49,19 @@ pub fn Groups.new(take by: Grouping, salt: Salt) -> Groups { Groups { by, salt }
 // Every Id is less than this.
 pub fn Groups.id_limit(self) -> Size { @keys.size }
 
-// Returns each Id's name. That of `unknown` means nothing.
-pub fn Groups.names(self) -> List<Name> {
-  var names = @keys.map(key => {
+// Returns the name of each Id from `first` on. That of `unknown` means nothing.
+pub fn Groups.names(self, first: Size) -> List<Name> {
+  var names = @keys[first..].map(key => {
     if key == no_key { Name() } else { @by.name(key[..].trim_end_chars("\u{0}")) }
   })
 
-  for spelling, id in @long { names[id] = @by.name(spelling) }
+  // The long spellings are in order of Id, so this visits none that's earlier.
+  for at in reverse 0..@long.size {
+    id = @long.value_at(at)
+    if id < first { break }
+    names[id - first] = @by.name(@long.key_at(at))
+  }
+
   names
 }
 

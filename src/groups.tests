@@ -41,7 +41,8 @@ test "records share an Id exactly when their cells have the same spelling" {
     if each(true, false) { Salt.random() } else { no_salt },
   )
   ids = groups.add_all(records)
-  names = groups.names()
+  names = groups.names(0)
+  for first in [1, names.size / 2, names.size] { expect groups.names(first) == names[first..] }
   expect groups.found(records) == ids
   for at, id in ids {
     expect grouping.cells_of(names[id]) == values[at % pairs.size]
@@ -66,7 +67,7 @@ test "with no columns, every record is in one group" {
   records = block_of("a,b,c\nd,e,f\n")
   expect groups.add_all(records) == [1, 1]
   expect groups.found(records) == [1, 1].map(id => Id(id))
-  expect groups.names()[1].is_empty()
+  expect groups.names(0)[1].is_empty()
 }
 
 test "a key can be gathered from any number of runs" {

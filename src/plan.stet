@@ -1,11 +1,12 @@
 // Decides what to take from each group.
 import ./apportion { Claimant, deserves_more, shortfall }
 import ./census { Census, Group }
+import ./minimums { Minimums }
 import ./numbers
 import ./sieve { Demand }
 
 // What the auditor asked for. The reserves are for each group.
-pub data Request { sample_size: Size, reserves: Size, seed: u64 }
+pub data Request { sample_size: Size, reserves: Size, seed: u64, minimums: Minimums = Minimums([]) }
 
 pub data TooFewRecords { records: Size }
 
@@ -67,9 +68,9 @@ pub spec fn meet(request: Request, demands: [Demand]) -> Bool {
     }
 }
 
-// Whether a demand takes no more than the request allows a group of its size.
-pub spec fn is_within(request: Request, demand: Demand, records: Int) -> Bool {
-  (demand.quota - 1) * records <= demand.size * request.sample_size
+// Whether a demand takes no more than the request allows a group of its size and minimum.
+pub spec fn is_within(request: Request, demand: Demand, minimum: Int, records: Int) -> Bool {
+  (demand.quota <= minimum or (demand.quota - 1) * records <= demand.size * request.sample_size)
     and demand.reserves <= request.reserves
 }
 

@@ -5,6 +5,7 @@
 // is a high estimate of where it will begin to skip, and which only falls. Every record whose
 // number is at or below its group's ceiling is on the shortlist.
 import masks
+import ./grouping { Name }
 import ./groups { Id }
 import ./lanes { lanes_where }
 import ./numbers
@@ -35,6 +36,7 @@ pub type Tally {
   file_size: Size,
   pub readonly records: Size = 0,
   pub readonly counts: List<Count> = [],  // by Id
+  minimums: List<Size> = [],              // by Id, or empty if every group has the same
   pub readonly shortlist: Shortlist = Shortlist(),
   prune_at: Size,
   pub readonly population: ProofOnly<Population>,  // the records so far
@@ -49,7 +51,14 @@ pub type Tally {
   claim has_the_low_records(@shortlist.members, @population, @counts, @records)
 
   // On a second pass, no ceiling is too low.
-  claim every count in @counts { @forecast.is_high_enough(count.ceiling, count.size) }
+  claim @minimums.size <= @counts.size
+  claim every id, count in @counts {
+    @forecast.is_high_enough(
+      count.ceiling,
+      count.size,
+      @minimums.get(id) else @forecast.request.minimums.for_all,
+    )
+  }
 
 // Whether the members have every record up to `last` that's at or below its group's ceiling.
 pub spec fn has_the_low_records(
@@ -71,6 +80,20 @@ pub fn Tally.new(forecast: Forecast, start: Size, file_size: Size, prune_at: Siz
 
   nobody: ProofOnly<Population> = proof_only(Population { seed: forecast.request.seed, groups: [] })
   Tally { forecast, start, end: start, file_size, prune_at, population: nobody }
+}
+
+// Takes the names of the next Ids, before any of their records. It only needs them if the minimums
+// depend on names.
+pub fn Tally.introduce(edit self, names: [Name]) {
+  require @minimums.size == @counts.size
+  claim @population == old @population and @end == old @end and @forecast == old @forecast
+
+  @minimums.append(names.map(name => @forecast.request.minimums.for_group(name)))
+  @counts.grow_by(names.size, Count {})
+}
+
+pub inline fn Tally.minimum_of(self, id: Size) -> Size {
+  @minimums.get(id) else @forecast.request.minimums.for_all
 }
 
 // Counts the next stretch, whose Ids are all below `id_limit`.
@@ -97,8 +120,9 @@ pub fn Tally.add(edit self, stretch: Stretch, id_limit: Size) {
     invariant @population.includes(@shortlist.members) and @shortlist.last_pushed < next
     invariant has_the_low_records(@shortlist.members, @population, @counts, next - 1)
 
+    minimum = @minimum_of(stretch.ids[at])
     edit count = @counts[stretch.ids[at]]
-    count.ceiling = min(count.ceiling, @forecast.ceiling(Size(count.size), rate))
+    count.ceiling = min(count.ceiling, @forecast.ceiling(Size(count.size), minimum, rate))
     @shortlist.push(stretch.ids[at], stretch.pick(at, first_record))
   }
 
@@ -224,19 +248,25 @@ fn Tally.highest_likely_rate(self, records: Size, end: Size) -> F64 {
 }
 
 // Returns a ceiling for a group that has this many records so far.
-inline fn Forecast.ceiling(self, size: Size, rate: F64) -> u64 {
-  claim @is_high_enough(result, size)
+inline fn Forecast.ceiling(self, size: Size, minimum: Size, rate: F64) -> u64 {
+  claim @is_high_enough(result, size, minimum)
 
-  if @records is some(known) { @sure_ceiling(size, known) } else { @likely_ceiling(size, rate) }
+  if @records is some(known) {
+    @sure_ceiling(size, minimum, known)
+  } else {
+    @likely_ceiling(size, minimum, rate)
+  }
 }
 
 // Whether the ceiling will do for a group that ends up with at least this size. Nothing is promised
 // until the number of records is known.
-pub spec fn Forecast.is_high_enough(self, ceiling: u64, size: Int) -> Bool {
+pub spec fn Forecast.is_high_enough(self, ceiling: u64, size: Int, minimum: Int) -> Bool {
   known = @records else return true
   every demand: Demand {
     every margin: Margin {
-      if demand.size >= size and margin <= @margin and plan.is_within(@request, demand, known) {
+      if demand.size >= size
+          and margin <= @margin
+          and plan.is_within(@request, demand, minimum, known) {
         demand.cutoffs(margin).skip_above <= ceiling
       }
     }
@@ -244,20 +274,20 @@ pub spec fn Forecast.is_high_enough(self, ceiling: u64, size: Int) -> Bool {
 }
 
 // A second pass has no third to fall back on, so it works in whole numbers, which can be proved.
-fn Forecast.sure_ceiling(self, size: Size, records: Size) -> u64 {
+fn Forecast.sure_ceiling(self, size: Size, minimum: Size, records: Size) -> u64 {
   proved require @records == records
   claim never panics
-  claim @is_high_enough(result, size)
+  claim @is_high_enough(result, size, minimum)
 
   if size == 0 or records == 0 { return u64.max_value() }
   share = (i128(size) * @request.sample_size + records - 1) / records
-  wanted = min(share + 1 + @request.reserves, size)
+  wanted = min(max(share + 1, minimum) + @request.reserves, size)
   prove every demand: Demand {
-    if demand.size >= size and plan.is_within(@request, demand, records) {
+    if demand.size >= size and plan.is_within(@request, demand, minimum, records) {
       (demand.quota + demand.reserves) * size <= wanted * demand.size
     }
   } by {
-    wants_no_more(demand, size, share, @request, records)
+    wants_no_more(demand, size, share, minimum, @request, records)
   }
 
   sieve.highest_cutoff(size, Size(wanted), @margin)
@@ -269,10 +299,13 @@ const hopeless_rate = 2.0
 
 // Returns a ceiling that's meant to do if the sample takes at most this share of the file. Floats
 // are faster, and on a first pass a ceiling that's too low only costs a second.
-inline fn Forecast.likely_ceiling(self, size: Size, rate: F64) -> u64 {
+inline fn Forecast.likely_ceiling(self, size: Size, minimum: Size, rate: F64) -> u64 {
   if @request.sample_size == 0 or rate > hopeless_rate { return 0 }
   (margin, rounding) = (F64(@margin), 1.000_000_001)
-  wanted = F64(size) * rate + 1.0 + F64(@request.reserves)
+
+  // A floor that's above the sample's size will be refused, so it isn't worth shortlisting for.
+  quota = max(F64(size) * rate + 1.0, F64(min(minimum, @request.sample_size)))
+  wanted = quota + F64(@request.reserves)
   share = (wanted + margin * (wanted.sqrt() + 1.0 + margin)) * rounding / F64(size)
   top = (share * F64(1 << 56)).to_int(0, (1 << 56) - 1) else return u64.max_value()
   (u64(top) << 8) | 0xff

@@ -37,10 +37,15 @@ spec fn are_merged(
     and every at, group in merged { group.size == size_placed(at, ids, places, counts) }
 }
 
-// Whether each group's ceiling is that of an Id with no more records than the group has.
-spec fn have_counted_ceilings(merged: [Group], counts: [Count]) -> Bool {
+// Whether each group's ceiling is that of an Id with its name, and no more records than it has.
+spec fn have_counted_ceilings(merged: [Group], counts: [Count], names: [Name]) -> Bool {
   every group in merged {
-    any count in counts { count.ceiling == group.ceiling and count.size <= group.size }
+    any id, count in counts {
+      count.ceiling == group.ceiling
+        and count.size <= group.size
+        and id < names.size
+        and names[id] == group.name
+    }
   }
 }
 

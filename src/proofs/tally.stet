@@ -49,12 +49,19 @@ spec fn has_added(places: [Size], before: [Size], start: Int, mask: u64, count: 
 }
 
 // A larger group wants a smaller share of its records.
-proof fn wants_no_more(demand: Demand, size: Int, share: Int, request: Request, records: Int) {
+proof fn wants_no_more(
+  demand: Demand,
+  size: Int,
+  share: Int,
+  minimum: Int,
+  request: Request,
+  records: Int,
+) {
   require 0 < size <= demand.size,
     0 < records,
     0 <= share,
     size * request.sample_size <= share * records
-  require plan.is_within(request, demand, records)
+  require plan.is_within(request, demand, minimum, records)
   claim (demand.quota + demand.reserves) * size
-    <= min(share + 1 + request.reserves, size) * demand.size
+    <= min(max(share + 1, minimum) + request.reserves, size) * demand.size
 }
