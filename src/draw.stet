@@ -61,7 +61,7 @@ pub fn draw(
   take counted: Census,
   demands: [Demand],
 ) -> Drawn {
-  proved require plan.are_for(demands, counted.groups) and plan.meet(forecast.request, demands)
+  proved require plan.are_within(forecast.request, demands, counted.groups, counted.records)
   proved require counted.population.seed == forecast.request.seed
   claim if succeeds {
     result.demands == demands and result.population.seed == forecast.request.seed
@@ -82,14 +82,10 @@ pub fn draw(
   claim count_again.calls.size <= sieve.most_widenings * demands.size + 1
 
   spec (first, records) = (counted.population, counted.records)
-  spec minimums = counted.groups.map(group => forecast.request.minimums.for_group(group.name))
-  prove every at, demand in demands {
-    plan.is_within(forecast.request, demand, minimums[at], records)
-  }
-
   var margins = List.filled(demands.size, forecast.margin), passes: Size = 0
   loop {
-    invariant plan.are_for(demands, counted.groups) and margins.size == demands.size
+    invariant plan.are_within(forecast.request, demands, counted.groups, records)
+      and margins.size == demands.size
     invariant counted.population.seed == forecast.request.seed and counted.records == records
     invariant passes > 0 or (count_again never called and counted.population == first)
     invariant count_again.calls.size <= passes
@@ -105,7 +101,6 @@ pub fn draw(
         cutoffs[group].skip_above <= counted.groups[group].ceiling
       } by {
         prove margins[group] <= margin
-          and plan.is_within(forecast.request, demands[group], minimums[group], records)
       }
     }
 

@@ -4,6 +4,7 @@ import system { FakeDisk }
 import ./census { Tuning }
 import ./examples { Row }
 import ./grouping
+import ./minimums { Minimums }
 import ./plan { Request }
 
 with Fs, Disk, FileInfo, FileControl = FakeDisk.new()
@@ -24,7 +25,7 @@ fn plain_draw(rows: [Row], counted: Census, request: Request) -> (List<Int>, Lis
   numbered = List.filled_by(rows.size, at => (splitmix.next(edit state), at + 1))
 
   var sample = List<Int>(), reserves = List<(Int, Int)>()
-  for at, demand in plan.demands(counted, request) {
+  for at, demand in plan.divide(counted, request).demands {
     region = grouping.cells_of(counted.groups[at].name)[0].replace("\"\"", "\"")
     members = numbered.filter(((_, record)) => rows[record - 1].region.value.bytes == region)
     quota = demand.quota
@@ -45,7 +46,7 @@ fn check_against_plain(rows: [Row], request: Request, margin: Margin, tuning: Tu
   input = open_with(text)
   (survey, forecast) = (by_region(input, tuning), Forecast { request, margin })
   counted = survey.take_census(input, forecast)
-  drawn = draw(input, survey, forecast, counted, plan.demands(counted, request))
+  drawn = draw(input, survey, forecast, counted, plan.divide(counted, request).demands)
 
   (sample, reserves) = plain_draw(rows, counted, request)
   picks = drawn.sample.picks(0, drawn.sample.size())
@@ -108,7 +109,7 @@ test "a file whose first records mislead the ceilings is read again" {
 
   input = open_with(examples.file_of(rows, true))
   counted = by_region(input, tuning).take_census(input, Forecast { request, margin: 3 })
-  expect not counted.covers(plan.demands(counted, request).map(demand => demand.cutoffs(3)))
+  expect not counted.covers(plan.divide(counted, request).demands.map(demand => demand.cutoffs(3)))
   expect check_against_plain(rows, request, 3, tuning).passes == 1
 }
 
@@ -126,7 +127,7 @@ test "a file that's rewritten between passes is refused" {
   // In turn: a new group, a group that has shrunk, fewer records, and the same sizes by other
   // names.
   io.open_to_write("in").write_at(2, each("c", "b", "\n", "c\nc"))
-  demands = plan.demands(counted, request)
+  demands = plan.divide(counted, request).demands
   expect draw(input, survey, Forecast { request, margin: 0 }, counted, demands) fails io.Error {
     reason: :changed,
     ..,
@@ -146,4 +147,71 @@ test "a sample that seemed too large for the file is drawn by a second pass" {
       .size()
     == 0
   _ = check_against_plain(rows, request, 3, tuning)
+}
+
+fn minimums_of(texts: [Text]) -> Minimums {
+  Minimums(texts.map(text => minimums.parse(text, ["region"])))
+}
+
+test "with minimums it matches a full sort too, and every group has its floor" (
+  rows: List<Row>,
+  for_all: Few,
+  for_one: SmallSize,
+  one: examples.Cell,
+  spare: u16,
+  reserves: Few,
+  seed: u64,
+  margin: Few,
+  stretch_size: SmallSize,
+) {
+  var sizes = Map<Text, Int>()
+  for row in rows { sizes.increment(row.region.value) }
+  floors = sizes.map((region, size) => {
+    min(size, if region == one.value { max(for_all, for_one) } else { for_all })
+  })
+
+  request = Request {
+    sample_size: floors.sum() + Int(spare) % (rows.size - floors.sum() + 1),
+    reserves,
+    seed,
+    minimums: minimums_of(["{for_all}", "{for_one}:region={one.value}"]),
+  }
+
+  _ = check_against_plain(rows, request, u32(margin), Tuning { stretch_size, first_prune: 0 })
+
+  input = open_with(examples.file_of(rows, true))
+  (survey, forecast) = (by_region(input, Tuning {}), Forecast { request, margin: 5 })
+  counted = survey.take_census(input, forecast)
+  drawn = draw(input, survey, forecast, counted, plan.divide(counted, request).demands)
+  regions = drawn.sample.picks(0, drawn.sample.size()).map(pick => rows[pick.record - 1].region)
+  for at, region in sizes.keys() {
+    expect regions.count(cell => cell.value == region) >= floors[at]
+  }
+}
+
+test "a group that's raised far above its share needs no second pass, and gets through one" {
+  request = Request {
+    sample_size: 420,
+    reserves: 2,
+    seed: u64(each(0..3)),
+    minimums: minimums_of(["2", "400:region=north"]),
+  }
+
+  // The group is met late, and has two spellings.
+  late = List.filled_by(1200, at => Row {
+    region: if at % 2 == 0 { :north } else { :quoted_north },
+    note: :empty,
+    kind: :south,
+    ending: :feed,
+  })
+
+  rows = many_rows(6000).filter(row => row.region.value != "north") + late
+  tuning = Tuning { stretch_size: 2000, first_prune: 0 }
+  input = open_with(examples.file_of(rows, true))
+  counted = by_region(input, tuning).take_census(input, Forecast { request, margin: 3 })
+  division = plan.divide(counted, request)
+  expect division.raised.has(true)
+  expect counted.covers(division.demands.map(demand => demand.cutoffs(3)))
+  expect check_against_plain(rows, request, 3, tuning).passes == 1
+  expect check_against_plain(rows, request, 0, tuning).passes > 1
 }

@@ -6,7 +6,7 @@ import system
 import ./census { Survey }
 import ./draw
 import ./output
-import ./plan { Request, TooFewRecords }
+import ./plan { Request, TooFewPlaces, TooFewRecords }
 import ./sieve
 import ./source { Header, NoHeader, Source }
 import ./syntax { Malformed }
@@ -101,6 +101,9 @@ fn run(options: Options) {
         held = few.records.with_noun("record", "records")
         fail Failure.bad_data("can't draw {options.size.with_commas()} from a file of {held}")
       }
+      TooFewPlaces(few) => {
+        fail Failure.bad_data("the minimums need a sample of at least {few.needed.with_commas()}")
+      }
       Failure(failure) => fail failure
       io.Error(reason) => fail reason
     }
@@ -112,14 +115,14 @@ fn write_result(input: Source, options: Options) {
   spec asked = Request { sample_size: options.size, reserves: options.reserves, seed: options.seed }
   claim before output.write_sample(_, _, drawn, seed, _) {
     drawn.sample.size() == options.size
-      and plan.meet(asked, drawn.demands)
       and drawn.population.seed == options.seed
       and seed == options.seed
+      and last plan.divide(counted, _) returned division
+      and plan.meets(asked, counted.groups, division)
+      and drawn.demands == division.demands
   }
 
-  claim before output.write_plan(_, _, groups, demands, _) {
-    plan.are_for(demands, groups) and plan.meet(asked, demands)
-  }
+  claim before output.write_plan(_, _, groups, division, _) { plan.meets(asked, groups, division) }
 
   // Nothing is written until the file has been found unchanged since the passes.
   claim before output.write_plan(_, _, _, _, _) {
@@ -141,16 +144,16 @@ fn write_result(input: Source, options: Options) {
   counted = survey.take_census(input, forecast)
   input.check_unchanged()
 
-  demands = plan.demands(counted, request)
-  warn_of_uncovered(demands)
+  division = plan.divide(counted, request)
+  warn_of_uncovered(division.demands)
   out = options.out?.path()
   if options.plan {
-    io.save_or_print(out, add => output.write_plan(header, columns, counted.groups, demands, add))
+    io.save_or_print(out, add => output.write_plan(header, columns, counted.groups, division, add))
     return
   }
 
   records = counted.records
-  drawn = draw.draw(input, survey, forecast, counted, demands)
+  drawn = draw.draw(input, survey, forecast, counted, division.demands)
   input.check_unchanged()
   if options.verbose { log_effort(records, drawn.effort) }
   output.write_sample(input, header, drawn, options.seed, out)

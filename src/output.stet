@@ -5,8 +5,8 @@ import ./census { Group }
 import ./draw { Drawn }
 import ./grouping
 import ./numbers
+import ./plan { Division }
 import ./shortlist { Cursor, Pick }
-import ./sieve { Demand }
 import ./source { Header, Source }
 import ./syntax
 
@@ -172,7 +172,7 @@ pub fn write_plan(
   header: Header,
   columns: [Size],
   groups: [Group],
-  demands: [Demand],
+  division: Division,
   add: fn([u8]) fails io.Error,
 ) {
   separator = header.layout.separator
@@ -183,7 +183,7 @@ pub fn write_plan(
   row.extend(header.line_ending)
   add(row)
 
-  for at, demand in demands {
+  for at, demand in division.demands {
     row.clear()
     for cell in grouping.cells_of(groups[at].name) { add_cell(edit row, cell, separator) }
     counts = [demand.size, demand.quota, demand.reserves]

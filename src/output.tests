@@ -38,7 +38,7 @@ test "rows have their records' own bytes, however many jobs and reads they take"
   request = Request { sample_size: each(30, 3000), reserves: 1000, seed: 9 }
   forecast = Forecast { request, margin: 5 }
   counted = survey.take_census(input, forecast)
-  drawn = draw.draw(input, survey, forecast, counted, plan.demands(counted, request))
+  drawn = draw.draw(input, survey, forecast, counted, plan.divide(counted, request).demands)
   expect jobs_for(drawn).count(job => job.are_reserves) > 1
   expect (jobs_for(drawn).count(job => not job.are_reserves) > 1) == (request.sample_size == 3000)
 

@@ -1,6 +1,7 @@
 // Decides what to take from each group.
 import ./apportion { Claimant, deserves_more, shortfall }
 import ./census { Census, Group }
+import ./floors { Pool, Stake }
 import ./minimums { Minimums }
 import ./numbers
 import ./sieve { Demand }
@@ -9,63 +10,109 @@ import ./sieve { Demand }
 pub data Request { sample_size: Size, reserves: Size, seed: u64, minimums: Minimums = Minimums([]) }
 
 pub data TooFewRecords { records: Size }
+pub data TooFewPlaces { needed: Size }
 
-// Returns a demand for each of the census's groups.
-pub fn demands(counted: Census, request: Request) -> List<Demand> {
-  claim fails == (request.sample_size > counted.records)
-  claim if succeeds { result.sum(demand => demand.quota) == request.sample_size }
-  claim if succeeds { are_for(result, counted.groups) and meet(request, result) }
+// A demand for each group, whether it was raised, and what the groups that weren't have shared.
+pub data Division { demands: List<Demand>, raised: List<Bool>, pool: Pool }
+
+pub fn divide(counted: Census, request: Request) -> Division {
+  spec least = stakes_of(counted.groups, request.minimums).sum(stake => stake.floor)
+  claim fails == not (least <= request.sample_size <= counted.records)
+  claim if succeeds { meets(request, counted.groups, result) }
+  claim if succeeds {
+    are_within(request, result.demands, counted.groups, counted.records)
+  }
 
   if request.sample_size > counted.records { fail TooFewRecords { records: counted.records } }
+  stakes = counted.groups.map(group => stake_of(group, request.minimums))
+  needed: Size = stakes.sum(stake => stake.floor)
+  if needed > request.sample_size { fail TooFewPlaces { needed } }
 
-  claimants = List.filled_by(counted.groups.size, at => {
-    Claimant { size: counted.groups[at].size, lot: numbers.of_group(request.seed, at) }
+  // allow(slow-guard): it's checked once in a run.
+  pool = floors.settle(stakes, request.sample_size)
+  raised = stakes.map(stake => pool.raises(stake))
+
+  // A raised group stays in the list with no records, so that the others keep their lots.
+  claimants = List.filled_by(stakes.size, at => {
+    Claimant {
+      size: if raised[at] { 0 } else { stakes[at].size },
+      lot: numbers.of_group(request.seed, at),
+    }
   })
 
   // allow(slow-guard): it's checked once in a run.
-  quotas = apportion.quotas(claimants, request.sample_size)
-  var planned = List<Demand>()
-  for at, group in counted.groups {
-    invariant planned.size == at and planned.sum(demand => demand.quota) == quotas[..at].sum()
-    invariant every k, demand in planned {
-      demand.size == counted.groups[k].size
-        and demand.quota == quotas[k]
-        and demand.has_reserves(request.reserves)
-    }
+  quotas = apportion.quotas(claimants, pool.places)
+  demands = List.filled_by(stakes.size, at => {
+    Demand(
+      stakes[at].size,
+      if raised[at] { stakes[at].floor } else { quotas[at] },
+      request.reserves,
+    )
+  })
 
-    planned.push(Demand(group.size, quotas[at], request.reserves))
-  }
+  Division { demands, raised, pool }
+}
 
-  prove planned.sum(demand => demand.size) == counted.records
-  prove claimants.sum(group => group.size) == counted.records
-  prove every at in 0..planned.size { claimant(planned[at], at, request.seed) == claimants[at] }
-  planned
+fn stake_of(group: Group, asked: Minimums) -> Stake {
+  Stake { size: group.size, floor: min(asked.for_group(group.name), group.size) }
 }
 
 pub spec fn are_for(demands: [Demand], groups: [Group]) -> Bool {
   demands.size == groups.size and every at, group in groups { demands[at].size == group.size }
 }
 
-// Whether the demands divide the sample as README.md says, and have the reserves that were asked
-// for.
-pub spec fn meet(request: Request, demands: [Demand]) -> Bool {
-  (wanted, records) = (request.sample_size, demands.sum(demand => demand.size))
-  demands.sum(demand => demand.quota) == wanted
+spec fn stakes_of(groups: [Group], asked: Minimums) -> [Stake] {
+  groups.map(group => Stake {
+    size: group.size,
+    floor: min(asked.for_group(group.name), group.size),
+  })
+}
+
+// Whether it divides the sample as README.md says, and has the reserves that were asked for.
+pub spec fn meets(request: Request, groups: [Group], division: Division) -> Bool {
+  Division { demands, raised, pool } = division
+  stakes = stakes_of(groups, request.minimums)
+  are_for(demands, groups)
+    and raised.size == groups.size
+    and demands.sum(demand => demand.quota) == request.sample_size
     and (every demand in demands { demand.has_reserves(request.reserves) })
-    and (every demand in demands {
-      records == 0 or -records < demand.size * wanted - demand.quota * records < records
+    and (every at, stake in stakes { stake.floor <= demands[at].quota <= stake.size })
+    and floors.is_settled(pool, stakes, request.sample_size)
+    and (every at, stake in stakes {
+      raised[at] == floors.is_below_floor(stake, pool)
+        and (not raised[at] or demands[at].quota == stake.floor)
+    })
+    and go_by_largest_remainders(demands, raised, pool, request.seed)
+}
+
+// Whether the groups that weren't raised share the pool by largest remainders.
+spec fn go_by_largest_remainders(demands: [Demand], raised: [Bool], pool: Pool, seed: u64) -> Bool {
+  Pool { places, records } = pool
+  raised.size == demands.size
+    and (every at, demand in demands {
+      raised[at]
+        or records == 0
+        or -records < demand.size * places - demand.quota * records < records
     })
     and every i in 0..demands.size {
       every j in 0..demands.size {
-        a = claimant(demands[i], i, request.seed)
-        b = claimant(demands[j], j, request.seed)
+        a = claimant(demands[i], i, seed)
+        b = claimant(demands[j], j, seed)
         if records > 0
-            and shortfall(a, demands[i].quota, wanted, records) < 0
-            and shortfall(b, demands[j].quota, wanted, records) >= 0 {
-          not deserves_more(b, a, wanted, records)
+            and not raised[i]
+            and not raised[j]
+            and shortfall(a, demands[i].quota, places, records) < 0
+            and shortfall(b, demands[j].quota, places, records) >= 0 {
+          not deserves_more(b, a, places, records)
         }
       }
     }
+}
+
+pub spec fn are_within(request: Request, demands: [Demand], groups: [Group], records: Int) -> Bool {
+  are_for(demands, groups) and every at, group in groups {
+    is_within(request, demands[at], request.minimums.for_group(group.name), records)
+  }
 }
 
 // Whether a demand takes no more than the request allows a group of its size and minimum.
