@@ -5,6 +5,7 @@ import io
 import system
 import ./census { Survey }
 import ./draw
+import ./minimums { Minimum, Minimums }
 import ./output
 import ./plan { Request, TooFewPlaces, TooFewRecords }
 import ./sieve
@@ -18,6 +19,7 @@ data Options {
   size: Size,  // how many records the sample has
   seed: u64,  // the same seed gives the same sample
   by: List<Text>,  // a column to group by
+  minimum: List<Text>,  // the fewest to take from every group, or from those with that value
   reserves: Size = 3,  // how many reserves to rank in each group
   separator: Separator = :comma,  // what's between the cells
   out: cli.File?,  // where to save the result, instead of printing it
@@ -31,6 +33,7 @@ Options is cli.Cli {
   size as "-n --size N",
   seed as "-s --seed N",
   by as "-b --by COLUMN",
+  minimum as "--minimum N[:COLUMN=VALUE]",
   reserves as "-r --reserves N",
   separator as "--separator",
   out as "-o --out FILE",
@@ -84,13 +87,14 @@ fn report(exit_code: u8, message: Str) -> u8 {
 }
 
 fn run(options: Options) {
+  least = Minimums(options.minimum.map(text => read_minimum(text, options.by)))
   input = Source.open(options.file.path())
   if io.is_same_file(options.file.path(), options.out?.path() else standard_output) {
     destination = if options.out is none { "standard output" } else { "--out" }
     fail Failure.bad_request("{destination} is the input file")
   }
 
-  write_result(input, options) catch e {
+  write_result(input, options, least) catch e {
     match e {
       Malformed(mistake) => {
         input.check_unchanged()  // A file that's still being written is likely to look malformed.
@@ -110,9 +114,15 @@ fn run(options: Options) {
   }
 }
 
-fn write_result(input: Source, options: Options) {
+fn write_result(input: Source, options: Options, least: Minimums) {
   // What's written is the sample that the command line asked for.
-  spec asked = Request { sample_size: options.size, reserves: options.reserves, seed: options.seed }
+  spec asked = Request {
+    sample_size: options.size,
+    reserves: options.reserves,
+    seed: options.seed,
+    minimums: least,
+  }
+
   claim before output.write_sample(_, _, drawn, seed, _) {
     drawn.sample.size() == options.size
       and drawn.population.seed == options.seed
@@ -122,10 +132,12 @@ fn write_result(input: Source, options: Options) {
       and drawn.demands == division.demands
   }
 
-  claim before output.write_plan(_, _, groups, division, _) { plan.meets(asked, groups, division) }
+  claim before output.write_plan(_, _, groups, division, _, _) {
+    plan.meets(asked, groups, division)
+  }
 
   // Nothing is written until the file has been found unchanged since the passes.
-  claim before output.write_plan(_, _, _, _, _) {
+  claim before output.write_plan(_, _, _, _, _, _) {
     after Survey.take_census(_, _, _) returned _ { Source.check_unchanged returned _ }
   }
 
@@ -136,19 +148,36 @@ fn write_result(input: Source, options: Options) {
   header = input.header(options.separator.byte)
   columns = options.by.map(name => column_named(name, header))
   survey = Survey { header, columns }
-  request = Request { sample_size: options.size, reserves: options.reserves, seed: options.seed }
+  request = Request {
+    sample_size: options.size,
+    reserves: options.reserves,
+    seed: options.seed,
+    minimums: least,
+  }
 
   // A plan needs no records on the shortlist.
-  wanted = if options.plan { Request { ..request, sample_size: 0 } } else { request }
+  wanted = if options.plan {
+    Request { ..request, sample_size: 0, minimums: Minimums([]) }
+  } else {
+    request
+  }
+
   forecast = Forecast { request: wanted, margin: options.margin }
   counted = survey.take_census(input, forecast)
   input.check_unchanged()
+
+  if least.first_unmatched(counted.groups) is some(cell) {
+    fail Failure.bad_request("no group has {cell.describe(options.by)}")
+  }
 
   division = plan.divide(counted, request)
   warn_of_uncovered(division.demands)
   out = options.out?.path()
   if options.plan {
-    io.save_or_print(out, add => output.write_plan(header, columns, counted.groups, division, add))
+    io.save_or_print(
+      out,
+      add => output.write_plan(header, columns, counted.groups, division, least.are_given(), add),
+    )
     return
   }
 
@@ -164,6 +193,15 @@ fn log_effort(records: Size, effort: draw.Effort) {
   Log.line(
     "evensample: pass {effort.passes} of the sieve accepted {effort.accepted}, kept {effort.waiting} waiting and skipped {skipped}"
   )
+}
+
+fn read_minimum(text: Str, by: [Text]) -> Minimum {
+  minimums.parse(text, by) catch mistake {
+    fail Failure.bad_request(match mistake {
+      :wrong_form => "--minimum has to be N or N:COLUMN=VALUE, and not \"{text}\""
+      :not_grouped_by(name) => "--minimum names \"{name}\", which isn't a --by column"
+    })
+  }
 }
 
 fn column_named(name: Str, header: Header) -> Size {

@@ -346,3 +346,163 @@ test "a random number can have a single digit" with scenarios {
     expect scenarios.holds(run_command("in -n 1 -s 7046029254386353131").stdout, "sample,,1,0,x\n")
   })
 }
+
+// Returns a file whose first column numbers its records.
+fn with_ids(header: Str, records: [Str]) -> Text {
+  "id,{header}\n" + List.filled_by(records.size, at => "{at + 1},{records[at]}\n").join("")
+}
+
+const three_regions = with_ids("region", [
+  "north", "isle", "north", "south", "north", "north", "north", "north", "north", "south",
+  "south", "north", "south", "south", "isle", "north",
+])
+
+const four_regions = with_ids("region", [
+  "west", "south", "north", "north", "west", "north", "north", "west", "north", "west", "north",
+  "west", "south", "north", "east", "south", "west", "north", "north", "west", "south", "south",
+  "north", "north", "north", "west", "west", "west", "south", "north",
+])
+
+const grants = with_ids("region,grant", [
+  "south,",
+  "north,a=b:c",
+  "north,capital",
+  "north,capital",
+  "south,",
+  "north,arts",
+  "north,arts",
+  "north,Capital",
+  "south,arts",
+  `north,"capital"`,
+  "north,arts",
+  "south,arts",
+  "south,arts",
+  "north,arts",
+  "north,arts",
+  "south,capital",
+  "north,arts",
+  "north,capital",
+  "south,capital",
+  "south,arts",
+  "south,arts",
+  "north,arts",
+  "north,arts",
+  "north,arts",
+  "north,a=b:c",
+  "south,arts",
+  "north,arts",
+])
+
+test "the plan says which groups were raised, in any round" with scenarios {
+  expected = """
+    region,records,sample,reserves,raised
+    east,1,1,0,yes
+    north,13,4,3,no
+    south,6,2,3,yes
+    west,10,3,3,no
+
+    """
+  with_input(four_regions, () => {
+    expect run_command("in -n 10 -s 1 -b region --minimum 2 --plan")
+      == CommandResult { stdout: expected }
+  })
+}
+
+test "a group's floor is the largest minimum that applies to it" with scenarios {
+  expected = """
+    region,grant,records,sample,reserves,raised
+    north,Capital,1,0,0,no
+    north,a=b:c,2,1,1,yes
+    north,arts,10,2,1,no
+    north,capital,4,3,1,yes
+    south,,2,2,0,yes
+    south,arts,6,2,1,no
+    south,capital,2,2,0,yes
+
+    """
+  options =
+    "--minimum 3:grant=capital --minimum 1:region=south --minimum 2:grant= --minimum 1:grant=a=b:c"
+  with_input(grants, () => {
+    expect run_command("in -n 12 -s 5 -b region -b grant -r 1 {options} --plan") == CommandResult {
+      ..refusal(0, "warning: the sample leaves out 1 of the 7 groups"),
+      stdout: expected,
+    }
+  })
+}
+
+test "groups keep their lots when one before them is raised" with scenarios {
+  expected = """
+    region,records,sample,reserves,raised
+    isle,1,1,0,yes
+    north,4,2,2,no
+    south,4,1,3,no
+
+    """
+  regions = with_ids("region", [
+    "south", "south", "south", "north", "north", "isle", "south", "north", "north",
+  ])
+  with_input(regions, () => {
+    expect run_command("in -n 4 -s 1 -b region --minimum 1 --plan")
+      == CommandResult { stdout: expected }
+  })
+}
+
+test "`raised` shares the plan's suffix, and counts for nothing without --minimum" with scenarios {
+  with_input("raised;b\r\nx;1\r\n", () => {
+    command = "in -n 1 -s 1 --separator semicolon --plan"
+    expect run_command("{command} -b raised --minimum 0").stdout
+      == "raised;records_2;sample_2;reserves_2;raised_2\r\nx;1;1;0;no\r\n"
+    expect run_command("{command} -b raised").stdout
+      == "raised;records;sample;reserves\r\nx;1;1;0\r\n"
+    expect run_command("{command} --minimum 5").stdout
+      == "records;sample;reserves;raised\r\n1;1;0;no\r\n"
+  })
+}
+
+test "minimums that can't be met are refused, and nothing is printed or saved" with scenarios {
+  (text, options, exit_code, message) = each(
+    (four_regions, "-n 6 -b region --minimum 2", 1, "the minimums need a sample of at least 7"),
+    (four_regions, "-n 0 --minimum 1", 1, "the minimums need a sample of at least 1"),
+    (
+      "a\n" + "x\n".repeat(1234),
+      "-n 9 --minimum 5000",
+      1,
+      "the minimums need a sample of at least 1,234",
+    ),
+    (three_regions, "-n 99 -b region --minimum 99", 1, "can't draw 99 from a file of 16 records"),
+    (
+      three_regions,
+      "-n 99 -b region --minimum 1 --minimum 2:region=Isle",
+      2,
+      "no group has region=Isle",
+    ),
+    (three_regions, "-n 1 -b region --minimum 1 --minimum 0:region=", 2, "no group has region="),
+    ("a\n", "-n 0 -b a --minimum 1:a=x", 2, "no group has a=x"),
+    (
+      "a,b\n1\n",
+      "-n 1 -b a --minimum 1:a=x",
+      1,
+      "line 2: the record has fewer cells than the header",
+    ),
+    (
+      grants,
+      "-n 12 -b region --minimum 3:grant=capital",
+      2,
+      `--minimum names "grant", which isn't a --by column`,
+    ),
+  )
+
+  with_input(text, () => {
+    expect run_command("in -s 1 {options} {each("", "--plan", "-o out", "--plan -o out")}")
+      == refusal(exit_code, message)
+    expect read_file("out") is none
+  })
+}
+
+test "a wrong --minimum is refused before the file is opened" with scenarios {
+  with_input("", () => {
+    expect run_command("x -n 1 -s 1 -b a --minimum 1:a")
+      == refusal(2, `--minimum has to be N or N:COLUMN=VALUE, and not "1:a"`)
+    expect run_command("x -n 1 -s 1 --minimum {each("-1", "two", "1:a=b")}").exit_code == 2
+  })
+}

@@ -63,6 +63,8 @@ pub fn Minimums.new(given: [Minimum]) -> Minimums {
   Minimums { given, for_all, by_cell }
 }
 
+pub fn Minimums.are_given(self) -> Bool { not @given.is_empty() }
+
 pub fn Minimums.depend_on_names(self) -> Bool { not @by_cell.is_empty() }
 
 // Returns the largest N that applies to a group, or 0 if none does.

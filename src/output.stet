@@ -173,13 +173,16 @@ pub fn write_plan(
   columns: [Size],
   groups: [Group],
   division: Division,
+  shows_raised: Bool,
   add: fn([u8]) fails io.Error,
 ) {
   separator = header.layout.separator
   var row = start_of_file(header)
   names = columns.map(column => header.names[column])
   for name in names { add_cell(edit row, name.replace("\"", "\"\""), separator) }
-  row.extend(free_names(["records", "sample", "reserves"], names).join("{Char(separator)}"))
+  var added: List<Str> = ["records", "sample", "reserves"]
+  if shows_raised { added.push("raised") }
+  row.extend(free_names(added, names).join("{Char(separator)}"))
   row.extend(header.line_ending)
   add(row)
 
@@ -188,6 +191,11 @@ pub fn write_plan(
     for cell in grouping.cells_of(groups[at].name) { add_cell(edit row, cell, separator) }
     counts = [demand.size, demand.quota, demand.reserves]
     row.extend(counts.map(count => "{count}").join("{Char(separator)}"))
+    if shows_raised {
+      row.push(separator)
+      row.extend(if division.raised[at] { "yes" } else { "no" })
+    }
+
     row.extend(header.line_ending)
     add(row)
   }
