@@ -33,6 +33,10 @@ pub type Drawn {
     has_record(@sample.members, record) == is_among_the_lowest(record, @population, @demands)
   }
 
+  claim every group, demand in @demands {
+    demand.quota == @sample.members.count(member => member.group == group)
+  }
+
   // The reserves are each group's next lowest, by group and then by rank.
   claim are_the_next_lowest(@reserves, @population, @demands)
 

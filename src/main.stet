@@ -123,7 +123,7 @@ fn write_result(input: Source, options: Options, least: Minimums) {
     minimums: least,
   }
 
-  claim before output.write_sample(_, _, drawn, seed, _) {
+  claim before output.write_sample(_, _, drawn, _, seed, _) {
     drawn.sample.size() == options.size
       and drawn.population.seed == options.seed
       and seed == options.seed
@@ -141,7 +141,7 @@ fn write_result(input: Source, options: Options, least: Minimums) {
     after Survey.take_census(_, _, _) returned _ { Source.check_unchanged returned _ }
   }
 
-  claim before output.write_sample(_, _, _, _, _) {
+  claim before output.write_sample(_, _, _, _, _, _) {
     after draw.draw(_, _, _, _, _) returned _ { Source.check_unchanged returned _ }
   }
 
@@ -185,7 +185,8 @@ fn write_result(input: Source, options: Options, least: Minimums) {
   drawn = draw.draw(input, survey, forecast, counted, division.demands)
   input.check_unchanged()
   if options.verbose { log_effort(records, drawn.effort) }
-  output.write_sample(input, header, drawn, options.seed, out)
+  shown: [sieve.Demand]? = if least.are_given() { division.demands } else { none }
+  output.write_sample(input, header, drawn, shown, options.seed, out)
 }
 
 fn log_effort(records: Size, effort: draw.Effort) {

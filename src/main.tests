@@ -506,3 +506,66 @@ test "a wrong --minimum is refused before the file is opened" with scenarios {
     expect run_command("x -n 1 -s 1 --minimum {each("-1", "two", "1:a=b")}").exit_code == 2
   })
 }
+
+test "with --minimum, each row has its group's size and places" with scenarios {
+  expected = """
+    pick,reserve_rank,record_number,random_number,group_records,group_sample,id,region
+    sample,,2,16238661600416281737,2,1,2,isle
+    sample,,6,3314690955962000765,9,1,6,north
+    sample,,13,3484468864403395710,5,1,13,south
+    reserve,1,15,17071448966771205427,2,1,15,isle
+    reserve,1,12,3542687796073075162,9,1,12,north
+    reserve,1,14,9042140772578387595,5,1,14,south
+
+    """
+  with_input(three_regions, () => {
+    command = "in -n 3 -s 2027 -b region -r 1 --minimum 1"
+    expect run_command(command) == CommandResult { stdout: expected }
+    expect run_command("{command} -o out") == CommandResult {}
+    expect read_file("out") == expected
+  })
+}
+
+test "all six added names share a suffix, and two count for nothing without --minimum"
+    with scenarios {
+  expected = """
+    pick_2;reserve_rank_2;record_number_2;random_number_2;group_records_2;group_sample_2;region;group_sample
+    sample;;4;1344154044715485647;3;1;north;d
+    reserve;1;1;2092789425003139053;3;1;north;a
+
+    """
+  with_input("region;group_sample\nnorth;a\nsouth;b\nnorth;c\nnorth;d\n", () => {
+    command = "in -n 1 -s 3 -b region -r 1 --separator semicolon"
+    result = run_command("{command} --minimum 0")
+    expect result.exit_code == 0 and result.stdout == expected
+    expect run_command(command).stdout.cut('\n').0
+      == "pick;reserve_rank;record_number;random_number;region;group_sample"
+  })
+}
+
+type Region = Int where 0 <= it <= 3
+
+test "if no group is raised, --minimum only adds its columns" (
+  regions: List<Region>,
+  share: u8,
+  seed: u64,
+) with scenarios {
+  size = Int(share) % (regions.size + 1)
+  command = "in -n {size} -s {seed} -b region"
+  var options = "--minimum 0"
+
+  // Each is the highest minimum that doesn't raise its group.
+  for region in Set.of(regions) {
+    options.add(
+      " --minimum {regions.count(other => other == region) * size / regions.size}:region={region}"
+    )
+  }
+
+  cells = regions.map(region => "{region}")
+  with_input(with_ids("region", cells.map(cell => cell[..])), () => {
+    (plain, floored) = (run_command(command), run_command("{command} {options}"))
+    rows = floored.stdout.lines().map(line => line.split(',').list())
+    expect plain.exit_code == 0 and floored.stderr == plain.stderr
+    expect rows.map(row => (row[..4] + row[6..]).join(",") + "\n").join("") == plain.stdout
+  })
+}

@@ -7,11 +7,16 @@ import ./grouping
 import ./numbers
 import ./plan { Division }
 import ./shortlist { Cursor, Pick }
+import ./sieve { Demand }
 import ./source { Header, Source }
 import ./syntax
+import ./weights { Weight, Weights }
 
 const added_columns = ["pick", "reserve_rank", "record_number", "random_number"]
 const added_size = 48  // how many bytes they add to a row, which is seldom more
+
+const weight_columns = ["group_records", "group_sample"]
+const weight_size = 16  // the same for these
 
 // A job is the rows that one core puts together, and a batch is the jobs that a save holds at once.
 const job_size = 128 << 10
@@ -21,10 +26,21 @@ const jobs_per_batch = 32
 const max_gap = 2048
 
 // Saves or prints the sample and then the reserves, with the added columns before each record's
-// own.
-pub fn write_sample(input: Source, header: Header, drawn: Drawn, seed: u64, out: Path?) {
+// own. If it's given the groups' demands, those columns include each row's weight.
+pub fn write_sample(
+  input: Source,
+  header: Header,
+  drawn: Drawn,
+  demands: [Demand]?,
+  seed: u64,
+  out: Path?,
+) {
+  proved require demands is none or demands == drawn.demands
+
+  var added = added_columns.list()
+  if demands is not none { added.extend(weight_columns) }
   var first_row = start_of_file(header)
-  for name in free_names(added_columns, header.names) {
+  for name in free_names(added, header.names) {
     add_cell(edit first_row, name, header.layout.separator)
   }
 
@@ -32,7 +48,7 @@ pub fn write_sample(input: Source, header: Header, drawn: Drawn, seed: u64, out:
   first_row.extend(header.line_ending)
 
   jobs = jobs_for(drawn)
-  rows = Rows { header, drawn, seed }
+  rows = Rows { header, drawn, seed, weights: demands.map(all => Weights(drawn, all)) }
   io.save_or_print(out, add => {
     add(first_row)
     if out is none {
@@ -108,7 +124,7 @@ inline fn add_row(edit jobs: List<Job>, are_reserves: Bool, pick: Pick) {
 }
 
 // What the rows are made from.
-data Rows { header: read Header, drawn: read Drawn, seed: u64 }
+data Rows { header: read Header, drawn: read Drawn, seed: u64, weights: Weights? }
 
 fn Rows.text(self, job: Job, input: Source) -> List<u8> {
   picks = if job.are_reserves {
@@ -117,9 +133,10 @@ fn Rows.text(self, job: Job, input: Source) -> List<u8> {
     @drawn.sample.picks(job.start, job.end)
   }
 
+  row_weights = @weights_in(job)
   input.with_own_handle(own => {
     var text = List<u8>(), window = List<u8>(), window_start: Size = 0, window_end: Size = 0
-    text.reserve_exact(job.size)
+    text.reserve_exact(job.size + weight_size * row_weights.size)
     for at, pick in picks {
       if pick.offset < window_start or pick.offset + pick.size > window_end {
         (window_start, window_end) = (pick.offset, end_of_run(picks[at..]))
@@ -129,12 +146,33 @@ fn Rows.text(self, job: Job, input: Source) -> List<u8> {
 
       rank: Size? = if job.are_reserves { @drawn.reserves[job.start + at].rank } else { none }
       @add_columns(edit text, pick.record, rank)
+      if @weights is not none { @add_weight(edit text, row_weights[at]) }
       text.extend(window[pick.offset - window_start..][..pick.size].trim_chars(syntax.line_breaks))
       text.extend(@header.line_ending)
     }
 
     text
   })
+}
+
+// Returns each row's weight, or nothing if the rows don't show theirs.
+fn Rows.weights_in(self, job: Job) -> List<Weight> {
+  some(known) = @weights else return []
+  var found = List<Weight>(), cursor = Cursor()
+  for place in job.start..job.end {
+    found.push(
+      if job.are_reserves { known.of_reserve(place) } else { known.of_sampled(place, edit cursor) }
+    )
+  }
+
+  found
+}
+
+inline fn Rows.add_weight(self, edit text: List<u8>, weight: Weight) {
+  text.extend_number(weight.group_records, 10)
+  text.push(@header.layout.separator)
+  text.extend_number(weight.group_sample, 10)
+  text.push(@header.layout.separator)
 }
 
 // Only a reserve has a rank.

@@ -1,5 +1,6 @@
 import system { FakeDisk }
 import ./census { Survey }
+import ./minimums
 import ./plan { Request }
 import ./tally { Forecast }
 
@@ -38,7 +39,8 @@ test "rows have their records' own bytes, however many jobs and reads they take"
   request = Request { sample_size: each(30, 3000), reserves: 1000, seed: 9 }
   forecast = Forecast { request, margin: 5 }
   counted = survey.take_census(input, forecast)
-  drawn = draw.draw(input, survey, forecast, counted, plan.divide(counted, request).demands)
+  demands = plan.divide(counted, request).demands
+  drawn = draw.draw(input, survey, forecast, counted, demands)
   expect jobs_for(drawn).count(job => job.are_reserves) > 1
   expect (jobs_for(drawn).count(job => not job.are_reserves) > 1) == (request.sample_size == 3000)
 
@@ -51,11 +53,42 @@ test "rows have their records' own bytes, however many jobs and reads they take"
     expected.append(row_of("reserve,{reserve.rank}", reserve.pick.record))
   }
 
-  write_sample(input, survey.header, drawn, request.seed, "out")
+  write_sample(input, survey.header, drawn, none, request.seed, "out")
   expect io.read("out") == expected
 }
 
 test "a suffix can be as large as it has to be" {
   taken = List.filled_by(1000, at => concat([if at == 0 { "b" } else { "a_{at + 1}" }]))
   expect free_names(["a", "b"], taken) == ["a_1001", "b_1001"]
+}
+
+test "rows have their own groups' counts, however many jobs they take" {
+  // Some groups get no place, and some no reserves, so there are gaps among the reserves' groups.
+  groups =
+    List.filled_by(9000, at => if at % 1000 == 0 { at } else { (at * at % 17).isqrt() * 1000 + 1 })
+  io.save("in", "g\n" + groups.map(group => "{group}\n").join(""))
+
+  input = Source.open("in")
+  survey = Survey { header: input.header(','), columns: [0] }
+  least = minimums.Minimums([minimums.parse("1:g=2000", ["g"])])
+  request = Request { sample_size: 3000, reserves: 1000, seed: 9, minimums: least }
+  forecast = Forecast { request, margin: 5 }
+  counted = survey.take_census(input, forecast)
+  demands = plan.divide(counted, request).demands
+  drawn = draw.draw(input, survey, forecast, counted, demands)
+  expect jobs_for(drawn).count(job => job.are_reserves) > 1
+  expect jobs_for(drawn).count(job => not job.are_reserves) > 1
+
+  write_sample(input, survey.header, drawn, demands, request.seed, "out")
+  text = io.read_text("out")
+  rows = text.lines()[1..].map(line => line.split(',').list())
+  var sizes = Map<Text, Int>(), sampled = Map<Text, Int>()
+  for group in groups { sizes.increment("{group}") }
+  for row in rows {
+    if row[0] == "sample" { sampled.increment(row[6]) }
+  }
+
+  for row in rows {
+    expect row[4] == "{sizes[row[6]]}" and row[5] == "{sampled[row[6]]}"
+  }
 }
