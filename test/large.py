@@ -22,21 +22,49 @@ def splitmix(seed, position):
     return z ^ z >> 31
 
 
-def plain_sample(records, by, size, reserves, seed):
+def largest_minimum(name, by, minimums):
+    largest = 0
+    for minimum in minimums:
+        count, colon, condition = minimum.partition(":")
+        column, _, value = condition.partition("=")
+        if not colon or name[by.index(column)] == value.encode():
+            largest = max(largest, int(count))
+    return largest
+
+
+def plain_quotas(sizes, floors, size, seed):
+    quotas, others = list(floors), range(len(sizes))
+    while True:
+        records = sum(sizes[i] for i in others)
+        shares = {i: Fraction(sizes[i] * size, records) for i in others}
+        raised = {i for i in others if shares[i] < floors[i]}
+        if not raised:
+            break
+        size -= sum(floors[i] for i in raised)
+        others = [i for i in others if i not in raised]
+
+    for i in others:
+        quotas[i] = int(shares[i])
+    order = sorted(others, key=lambda i: (-(shares[i] % 1), splitmix(seed, -1 - i)))
+    for i in order[: size - sum(quotas[i] for i in others)]:
+        quotas[i] += 1
+    return quotas
+
+
+def plain_sample(records, by, size, reserves, seed, minimums):
     groups = {}
     for record, cells in enumerate(records, 1):
         name = tuple(cells[HEADER.index(column)].encode() for column in by)
         groups.setdefault(name, []).append((splitmix(seed, record), record))
 
     members = [sorted(groups[name]) for name in sorted(groups)]
-    shares = [Fraction(len(group) * size, len(records)) for group in members]
-    quotas = [int(share) for share in shares]
-    order = sorted(range(len(shares)), key=lambda i: (-(shares[i] % 1), splitmix(seed, -1 - i)))
-    for i in order[: size - sum(quotas)]:
-        quotas[i] += 1
+    sizes = [len(group) for group in members]
+    asked = [largest_minimum(name, by, minimums) for name in sorted(groups)]
+    quotas = plain_quotas(sizes, list(map(min, asked, sizes)), size, seed)
 
     def row(pick, rank, number, record):
-        return [pick, str(rank), str(record), str(number)] + records[record - 1]
+        weight = [str(len(group)), str(quota)] if minimums else []
+        return [pick, str(rank), str(record), str(number)] + weight + records[record - 1]
 
     sample, spare = [], []
     for group, quota in zip(members, quotas):
@@ -46,7 +74,10 @@ def plain_sample(records, by, size, reserves, seed):
             spare += [row("reserve", rank, *member) for rank, member in enumerate(following, 1)]
 
     sample.sort(key=lambda cells: int(cells[2]))
-    return [["pick", "reserve_rank", "record_number", "random_number"] + HEADER] + sample + spare
+    added = ["pick", "reserve_rank", "record_number", "random_number"]
+    if minimums:
+        added += ["group_records", "group_sample"]
+    return [added + HEADER] + sample + spare
 
 
 def make_records():
@@ -64,8 +95,9 @@ def make_records():
     return records
 
 
-def command(by, size, reserves, seed, *more):
+def command(by, size, reserves, seed, minimums=(), *more):
     words = [os.environ["PROGRAM"], "in.csv", f"-n{size}", f"-r{reserves}", f"-s{seed}", "-v"]
+    words += [f"--minimum={minimum}" for minimum in minimums]
     return words + [f"--by={column}" for column in by] + list(more)
 
 
@@ -80,11 +112,14 @@ with open("in.csv", "w", newline="", encoding="utf-8") as file:
     csv.writer(file).writerows([HEADER] + records)
 
 for request in [
-    (["region", "grant"], 500, 3, 2027),
-    (["grant", "region"], 100_000, 2, 2**64 - 1),
-    (["region"], RECORDS, 1, 0),
-    (["id"], 1000, 1, 5),  # Every group has one record, so lots decide everything.
-    ([], 1, 0, 9),
+    (["region", "grant"], 500, 3, 2027, []),
+    (["grant", "region"], 100_000, 2, 2**64 - 1, []),
+    (["region"], RECORDS, 1, 0, []),
+    (["id"], 1000, 1, 5, []),  # Every group has one record, so lots decide everything.
+    ([], 1, 0, 9, []),
+    (["region", "grant"], 4000, 3, 2027, ["2", "25:grant=g9", '5:region=the "far" west']),
+    (["grant", "region"], 100_000, 2, 1, ["40:region=", "9999999:region=Ynys Môn", "3:grant=g50"]),
+    (["id"], 1000, 1, 5, ["1:id=0", "7:id=249999"]),
 ]:
     output = run(*request).stdout
     rows = list(csv.reader(io.StringIO(output.decode(), newline="")))
@@ -95,7 +130,7 @@ for request in [
     assert run(*request, "--margin=0").stdout == output, request
 
 assert b"pass 1 " in run(["region"], 100_000, 2, 1).stderr
-assert b"pass 1 " not in run(["region"], 100_000, 2, 1, "--margin=0").stderr
+assert b"pass 1 " not in run(["region"], 100_000, 2, 1, [], "--margin=0").stderr
 
 # The full pipe holds the program up while it's printing, and one byte changes meanwhile. The time
 # of modification may then be put back, as `cp -p` or `touch -r` would.
