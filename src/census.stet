@@ -170,7 +170,7 @@ const lines_per_stretch = 64 << 10
 fn merge_by_name(take whole: Tally, take names: List<Name>) -> Census {
   // A second pass relies on having had the right minimum for each Id.
   require whole.forecast.records is none or every id in 0..whole.counts.size {
-    whole.minimum_of(id) == whole.forecast.request.minimums.for_group(names[id])
+    whole.minimums.of(id) == whole.forecast.request.minimums.for_group(names[id])
   }
 
   claim result.records == whole.records and result.population.seed == whole.population.seed

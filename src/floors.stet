@@ -46,7 +46,11 @@ pub fn settle(groups: [Stake], sample_size: Size) -> Pool {
   var pool = Pool { places: sample_size, records: groups.sum(group => group.size) }
   loop {
     next = pool.after_round(groups, sample_size)
-    if next == pool { return pool }
+    if next == pool {
+      proof shares_only_fall(pool, groups)
+      return pool
+    }
+
     pool = next
   }
 }
@@ -61,4 +65,13 @@ fn Pool.after_round(self, groups: [Stake], sample_size: Size) -> Pool {
   }
 
   left
+}
+
+// A raised group takes more places than its records would have had in the pool.
+proof fn shares_only_fall(pool: Pool, groups: [Stake]) {
+  claim pool.places
+      * (groups.sum(group => group.size) - groups.sum(group => records_left(group, pool)))
+    <= pool.records * groups.sum(group => places_set_aside(group, pool))
+
+  if groups.size > 0 { shares_only_fall(pool, groups[..groups.size - 1]) }
 }

@@ -6,6 +6,8 @@ import ./minimums { Minimums }
 import ./numbers
 import ./sieve { Demand }
 
+part proofs/plan
+
 // What the auditor asked for. The reserves are for each group.
 pub data Request { sample_size: Size, reserves: Size, seed: u64, minimums: Minimums = Minimums([]) }
 
@@ -30,26 +32,59 @@ pub fn divide(counted: Census, request: Request) -> Division {
 
   // allow(slow-guard): it's checked once in a run.
   pool = floors.settle(stakes, request.sample_size)
+  division = share_out(stakes, pool, request)
+  prove stakes == stakes_of(counted.groups, request.minimums)
+  prove stakes.sum(stake => stake.size) == counted.records
+  prove every at, group in counted.groups {
+    is_within(
+      request,
+      division.demands[at],
+      request.minimums.for_group(group.name),
+      counted.records,
+    )
+  } by {
+    prove floors.records_left(stakes[at], pool) <= pool.records
+    pool_gives_no_more(division.demands[at], pool, request.sample_size, counted.records)
+  }
+
+  division
+}
+
+// Gives the raised groups their floors, and shares the pool among the others.
+fn share_out(stakes: [Stake], pool: Pool, request: Request) -> Division {
+  proved require floors.is_settled(pool, stakes, request.sample_size)
+  claim result.pool == pool and divides(request, stakes, result)
+
   raised = stakes.map(stake => pool.raises(stake))
 
   // A raised group stays in the list with no records, so that the others keep their lots.
-  claimants = List.filled_by(stakes.size, at => {
-    Claimant {
-      size: if raised[at] { 0 } else { stakes[at].size },
-      lot: numbers.of_group(request.seed, at),
-    }
+  claimants = List.filled_by(stakes.size, at => Claimant {
+    size: if raised[at] { 0 } else { stakes[at].size },
+    lot: numbers.of_group(request.seed, at),
   })
+
+  proof claimants_are_the_pool(claimants, stakes, pool)
 
   // allow(slow-guard): it's checked once in a run.
   quotas = apportion.quotas(claimants, pool.places)
   demands = List.filled_by(stakes.size, at => {
-    Demand(
-      stakes[at].size,
-      if raised[at] { stakes[at].floor } else { quotas[at] },
-      request.reserves,
-    )
+    quota = if raised[at] { stakes[at].floor } else { quotas[at] }
+    Demand(stakes[at].size, quota, request.reserves)
   })
 
+  proof quotas_add_up(demands, quotas, stakes, pool)
+  prove every at in 0..stakes.size {
+    raised[at]
+      or (claimant(demands[at], at, request.seed) == claimants[at]
+        and demands[at].quota == quotas[at])
+  }
+
+  prove every at, stake in stakes { stake.floor <= demands[at].quota } by {
+    prove claimants[at].size <= pool.records
+    if not raised[at] { rounding_keeps_the_floor(stake, quotas[at], pool) }
+  }
+
+  prove go_by_largest_remainders(demands, raised, pool, request.seed)
   Division { demands, raised, pool }
 }
 
@@ -70,13 +105,19 @@ spec fn stakes_of(groups: [Group], asked: Minimums) -> [Stake] {
 
 // Whether it divides the sample as README.md says, and has the reserves that were asked for.
 pub spec fn meets(request: Request, groups: [Group], division: Division) -> Bool {
+  are_for(division.demands, groups)
+    and divides(request, stakes_of(groups, request.minimums), division)
+}
+
+spec fn divides(request: Request, stakes: [Stake], division: Division) -> Bool {
   Division { demands, raised, pool } = division
-  stakes = stakes_of(groups, request.minimums)
-  are_for(demands, groups)
-    and raised.size == groups.size
+  demands.size == stakes.size
+    and raised.size == stakes.size
     and demands.sum(demand => demand.quota) == request.sample_size
     and (every demand in demands { demand.has_reserves(request.reserves) })
-    and (every at, stake in stakes { stake.floor <= demands[at].quota <= stake.size })
+    and (every at, stake in stakes {
+      demands[at].size == stake.size and stake.floor <= demands[at].quota <= stake.size
+    })
     and floors.is_settled(pool, stakes, request.sample_size)
     and (every at, stake in stakes {
       raised[at] == floors.is_below_floor(stake, pool)

@@ -29,6 +29,11 @@ pub data Stretch {
 
 pub data Count { size: u64 = 0, ceiling: u64 = u64.max_value() }
 
+// `each` stays empty if every group has the same minimum.
+pub data MinimumsById { for_all: Size, each: List<Size> = [] }
+
+pub inline fn MinimumsById.of(self, id: Int) -> Size { @each.get(id) else @for_all }
+
 pub type Tally {
   pub readonly forecast: Forecast,
   start: Size,
@@ -36,7 +41,7 @@ pub type Tally {
   file_size: Size,
   pub readonly records: Size = 0,
   pub readonly counts: List<Count> = [],  // by Id
-  minimums: List<Size> = [],              // by Id, or empty if every group has the same
+  pub readonly minimums: MinimumsById,
   pub readonly shortlist: Shortlist = Shortlist(),
   prune_at: Size,
   pub readonly population: ProofOnly<Population>,  // the records so far
@@ -51,13 +56,9 @@ pub type Tally {
   claim has_the_low_records(@shortlist.members, @population, @counts, @records)
 
   // On a second pass, no ceiling is too low.
-  claim @minimums.size <= @counts.size
+  claim @minimums.each.size <= @counts.size
   claim every id, count in @counts {
-    @forecast.is_high_enough(
-      count.ceiling,
-      count.size,
-      @minimums.get(id) else @forecast.request.minimums.for_all,
-    )
+    @forecast.is_high_enough(count.ceiling, count.size, @minimums.of(id))
   }
 
 // Whether the members have every record up to `last` that's at or below its group's ceiling.
@@ -79,21 +80,18 @@ pub fn Tally.new(forecast: Forecast, start: Size, file_size: Size, prune_at: Siz
   claim result.forecast == forecast and result.records == 0 and result.end == start
 
   nobody: ProofOnly<Population> = proof_only(Population { seed: forecast.request.seed, groups: [] })
-  Tally { forecast, start, end: start, file_size, prune_at, population: nobody }
+  minimums = MinimumsById { for_all: forecast.request.minimums.for_all }
+  Tally { forecast, start, end: start, file_size, minimums, prune_at, population: nobody }
 }
 
 // Takes the names of the next Ids, before any of their records. It only needs them if the minimums
 // depend on names.
 pub fn Tally.introduce(edit self, names: [Name]) {
-  require @minimums.size == @counts.size
+  require @minimums.each.size == @counts.size
   claim @population == old @population and @end == old @end and @forecast == old @forecast
 
-  @minimums.append(names.map(name => @forecast.request.minimums.for_group(name)))
+  @minimums.each.append(names.map(name => @forecast.request.minimums.for_group(name)))
   @counts.grow_by(names.size, Count {})
-}
-
-pub inline fn Tally.minimum_of(self, id: Size) -> Size {
-  @minimums.get(id) else @forecast.request.minimums.for_all
 }
 
 // Counts the next stretch, whose Ids are all below `id_limit`.
@@ -120,7 +118,7 @@ pub fn Tally.add(edit self, stretch: Stretch, id_limit: Size) {
     invariant @population.includes(@shortlist.members) and @shortlist.last_pushed < next
     invariant has_the_low_records(@shortlist.members, @population, @counts, next - 1)
 
-    minimum = @minimum_of(stretch.ids[at])
+    minimum = @minimums.of(stretch.ids[at])
     edit count = @counts[stretch.ids[at]]
     count.ceiling = min(count.ceiling, @forecast.ceiling(Size(count.size), minimum, rate))
     @shortlist.push(stretch.ids[at], stretch.pick(at, first_record))

@@ -39,6 +39,9 @@ proof fn every_quota_is_filled(counted: Census, demands: [Demand], outcomes: [Ou
   require plan.are_for(demands, counted.groups), are_right(outcomes, demands, counted)
 
   claim chosen.size == demands.sum(demand => demand.quota)
+  claim every group, demand in demands {
+    demand.quota == chosen.count(member => member.group == group)
+  }
 
   groups = chosen.map(member => member.group)
   prove every group, demand in demands { demand.quota == groups.count(id => id == group) } by {
