@@ -25,6 +25,13 @@ pub fn divide(counted: Census, request: Request) -> Division {
     are_within(request, result.demands, counted.groups, counted.records)
   }
 
+  // Minimums that raise no group change no quota, and having none raises none.
+  claim if succeeds and not request.minimums.are_given() { not result.raised.has(true) }
+  claim if succeeds and not result.raised.has(true) {
+    result.demands.map(demand => demand.quota)
+      == apportion.quotas(claimants_of(result.demands, request.seed), request.sample_size)
+  }
+
   if request.sample_size > counted.records { fail TooFewRecords { records: counted.records } }
   stakes = counted.groups.map(group => stake_of(group, request.minimums))
   needed: Size = stakes.sum(stake => stake.floor)
@@ -47,6 +54,7 @@ pub fn divide(counted: Census, request: Request) -> Division {
     pool_gives_no_more(division.demands[at], pool, request.sample_size, counted.records)
   }
 
+  proof sizes_agree(claimants_of(division.demands, request.seed), counted.groups)
   division
 }
 
@@ -54,6 +62,10 @@ pub fn divide(counted: Census, request: Request) -> Division {
 fn share_out(stakes: [Stake], pool: Pool, request: Request) -> Division {
   proved require floors.is_settled(pool, stakes, request.sample_size)
   claim result.pool == pool and divides(request, stakes, result)
+  claim if not result.raised.has(true) {
+    result.demands.map(demand => demand.quota)
+      == apportion.quotas(claimants_of(result.demands, request.seed), request.sample_size)
+  }
 
   raised = stakes.map(stake => pool.raises(stake))
 
@@ -82,6 +94,10 @@ fn share_out(stakes: [Stake], pool: Pool, request: Request) -> Division {
   prove every at, stake in stakes { stake.floor <= demands[at].quota } by {
     prove claimants[at].size <= pool.records
     if not raised[at] { rounding_keeps_the_floor(stake, quotas[at], pool) }
+  }
+
+  prove if not raised.has(true) {
+    pool.places == request.sample_size and claimants == claimants_of(demands, request.seed)
   }
 
   prove go_by_largest_remainders(demands, raised, pool, request.seed)
@@ -164,4 +180,8 @@ pub spec fn is_within(request: Request, demand: Demand, minimum: Int, records: I
 
 spec fn claimant(demand: Demand, at: Int, seed: u64) -> Claimant {
   Claimant { size: demand.size, lot: numbers.published(seed, -1 - at) }
+}
+
+spec fn claimants_of(demands: [Demand], seed: u64) -> [Claimant] {
+  range_list(0, demands.size).map(at => claimant(demands[at], at, seed))
 }

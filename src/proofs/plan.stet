@@ -42,3 +42,9 @@ proof fn pool_gives_no_more(demand: Demand, pool: Pool, sample_size: Size, recor
     (demand.quota - 1) * records <= demand.size * sample_size
   }
 }
+
+proof fn sizes_agree(claimants: [Claimant], groups: [Group]) {
+  require claimants.size == groups.size
+  require every at, group in groups { claimants[at].size == group.size }
+  claim claimants.sum(each => each.size) == groups.sum(group => group.size)
+}
