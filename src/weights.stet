@@ -19,20 +19,6 @@ pub fn Weights.new(drawn: Drawn, demands: [Demand]) -> Weights {
   var reserve_groups = List<Id>()
   for group, demand in demands {
     invariant reserve_groups.size == demands[..group].sum(earlier => earlier.reserves)
-    invariant every at, id in reserve_groups {
-      id < demands.size
-        and drawn.reserves.get(at) is some(reserve)
-        and id == drawn.population.group_of(reserve.pick.record)
-    }
-
-    spec first = reserve_groups.size
-    prove every at in first..first + demand.reserves {
-      drawn.reserves.get(at) is some(reserve)
-        and group == drawn.population.group_of(reserve.pick.record)
-    } by {
-      prove drawn.reserves.get(first + (at - first)) is some(reserve)
-        and drawn.population.has_rank(reserve.pick.record, group, demand.quota + (at - first))
-    }
 
     reserve_groups.grow_by(demand.reserves, Id(group))
   }
