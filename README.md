@@ -22,9 +22,9 @@ The sample comes first, in file order. Then come each group's reserves: if a sam
     north,sport,2,1,1
     south,arts,3,1,2
 
-If the input's header already has one of the sample's four added names, as an earlier sample's does, all four get the same suffix. It's the first of `_2`, `_3` and so on with which none of them is in the header. The plan's three added names follow the same rule, but are only compared with the `--by` columns, so `--by sample --plan` begins `sample,records_2,sample_2,reserves_2`.
+If the input's header already has one of the sample's four added names, as an earlier sample's does, all four get the same suffix. It's the first of `_2`, `_3` and so on with which none of them is in the header. The plan's three added names follow the same rule, but are only compared with the `--by` columns, so `--by sample --plan` begins `sample,records_2,sample_2,reserves_2`. With `--minimum` there are six names, or four in a plan, and they all share the suffix.
 
-`--help` lists the other options. The exit code is 1 for a file that's malformed or has too few records, 2 for a wrong command line, and 3 for a file that can't be read or written, or that changed during the run. A closed pipe ends it quietly with 141.
+`--help` lists the other options. The exit code is 1 for a file that's malformed or has too few records, or a sample that's too small for its minimums, 2 for a wrong command line, and 3 for a file that can't be read or written, or that changed during the run. A closed pipe ends it quietly with 141.
 
 The input is CSV (RFC 4180) with a header row. It has to be a file and not a pipe, since the chosen records are read again.
 
@@ -32,6 +32,34 @@ A run is refused, with exit code 2, if its result would go into the input file u
 - `> FILE` empties the file before the program starts, so the refusal comes too late.
 - Standard error isn't checked, so `2>> FILE` adds any message to the file, even the refusal.
 - Standard output is looked up as /dev/stdout, and isn't checked on a system that lacks that. If the lookup fails, as it does for a file whose full path is over 4,095 bytes long, nothing is printed and the exit code is 3.
+
+## Minimums
+`--minimum N` takes at least N records from every group, and `--minimum N:COLUMN=VALUE` from every group with that value in that `--by` column. COLUMN ends at the first `=`, and VALUE may be empty. Give as many as you like. A group's *floor* is the largest N that applies to it, or its size if that's less.
+
+A group whose share would be below its floor is *raised*: it gets exactly its floor, and the others share what's left. The plan says which were:
+
+    $ tmp/main examples/payments.csv --size 5 --seed 2027 --by region --by grant --minimum 1 --minimum 2:grant=sport --plan
+    region,grant,records,sample,reserves,raised
+    north,arts,5,2,3,no
+    north,sport,2,2,0,yes
+    south,arts,3,1,2,no
+
+The sample is never enlarged. If the floors add up to more than `--size`, the run is refused, and says how large a sample they need. A VALUE that no group has is refused as a wrong command line.
+
+### Projecting a total
+Such a sample isn't proportional, so **don't scale up its plain average.** Whenever `--minimum` is given, even as 0, each row says how many records its group has, and how many of them are in the sample:
+
+    $ tmp/main examples/payments.csv --size 5 --seed 2027 --by region --by grant --minimum 1 --minimum 2:grant=sport --reserves 0
+    pick,reserve_rank,record_number,random_number,group_records,group_sample,id,region,grant,amount
+    sample,,3,4155810409083174737,5,2,3,north,"arts",75
+    sample,,4,17139832275046864706,2,2,4,north,sport,900
+    sample,,6,3314690955962000765,5,2,6,north,arts,"1,200"
+    sample,,7,13122263677089504245,2,2,7,north,sport,15
+    sample,,8,10253933861629282056,3,1,8,south,arts,60
+
+A sampled record stands for `group_records / group_sample` records. Multiply each `sample` row's amount by that, and add them up. Here that's (75 + 1,200) × 5/2 + (900 + 15) × 2/2 + 60 × 3/1 = 4,282.50.
+
+Count a reserve only in place of the record that it replaces, which has the same two numbers. A group that gets nothing is missing from the total, so heed the warning, or use `--minimum 1`.
 
 ## Checking a sample without this program
 1. Number the records from 1, leaving out the header and blank lines. Record `i` gets the `i`th output of SplitMix64 for the seed, which in unsigned 64-bit arithmetic is:
@@ -45,8 +73,19 @@ A run is refused, with exit code 2, if its result would go into the input file u
 3. Equal remainders are settled by lot. Sort the groups by the bytes of their cells, in the order of the `--by` options. The `k`th gets the number for `i = -k`, and the lower number wins.
 4. Sort each group by random number. Its first records are in the sample, and the next are its reserves.
 
+With `--minimum`, do this before step 2. Give each group whose exact share, unrounded, is below its floor exactly that floor, and set it aside. Work out the others' shares again, from the places and records that are left, and repeat until none is below its floor. Then round those last shares by steps 2 and 3. The raised groups still count in the order for the lots.
+
+For example, these are the shares for `--size 10 --minimum 2`:
+
+| Group | Records | Floor | 10 places, 30 records | 9 places, 29 records | 7 places, 23 records | Sample |
+|-|-:|-:|-:|-:|-:|-:|
+| east | 1 | 1 | 0.33, raised | | | 1 |
+| north | 13 | 2 | 4.33 | 4.03 | 3.96 | 4 |
+| south | 6 | 2 | 2 | 1.86, raised | | 2 |
+| west | 10 | 2 | 3.33 | 3.10 | 3.04 | 3 |
+
 ## How it works
-One pass (src/census.stet) checks and counts every record, on all cores and 512 bytes at a time. Meanwhile it shortlists the records whose numbers are under a high estimate of their group's cutoff (src/tally.stet).
+One pass (src/census.stet) checks and counts every record, on all cores and 512 bytes at a time. Meanwhile it shortlists the records whose numbers are under a high estimate of their group's cutoff, which allows for its minimum (src/tally.stet).
 
 Once the sample is apportioned, each group gets two cutoffs, `--margin` standard deviations either side of where its last record is expected, and the shortlist is sieved by those (src/sifting.stet and src/draw.stet). If a group has too many records below the first or too few below the second, its margin is widened and the pass is repeated. `--margin 0 --verbose` shows that happening on a large file.
 
@@ -61,6 +100,8 @@ These times are for 100 million records (8 GB, in the page cache), on four cores
 | 1,000,000 | 110 | 76,574 | 0.8 s | 28 MB |
 | 50,000 | 30,030 | 622,600 | 1.0 s | 43 MB |
 
+Minimums add no pass, and with about 100 groups no time that can be measured. With a million groups, those that name a value add about a second. Minimums that the sample is too small for can take the time and memory of the sample that they need before they're refused, which `--plan` avoids.
+
 Each sampled record takes about 15 bytes, and a reserve about 75. A group takes about 150, and up to 1,000 more for its share of the shortlist. That's for each way that the file spells it: with or without quotes, say, or after blank lines. The longest record has to fit in memory several times over, and up to 32 chosen records are held at once however long they are.
 
 ## What's proved
@@ -68,20 +109,23 @@ The proofs begin once each record has been read and its group has been looked up
 
 - **The numbers.** Each record's random number, and each group's lot, is the one that the formula above gives. No two records share a number.
 - **The counts.** Each record is counted once, in the group that has its name. The groups are in order of name.
-- **The shares.** A sample is too large exactly when the file has fewer records. Otherwise the quotas add up to the requested size, and no group is asked for more than it holds. Each quota is the group's exact share rounded down or up, and those that are rounded up have the largest remainders, and then the lowest lots.
+- **The shares.** The division refuses a size exactly when the file has fewer records, or the floors add up to more. Otherwise the quotas add up to the requested size, and each group gets at least its floor and no more than it holds. A raised group gets exactly its floor. Each other quota is the group's exact share of what's left, rounded down or up, and those that are rounded up have the largest remainders, and then the lowest lots.
+- **The floors.** A group's floor is the largest minimum that applies to its cells, or its size if that's less. It's raised exactly when its share, at the rate that the others end up with, is below that. If none is raised, the quotas are those that there would be with no minimums.
 - **The sample** has exactly the size that `--size` asked for, and is in file order. A record is in it if and only if it's among its group's lowest-numbered, as many as the quota. That's so whatever the estimates and cutoffs were.
 - **The reserves** of a group are its next lowest, ranked from 1. It gets as many as `--reserves` asked for, or all that it has left, or none if it has no place in the sample.
+- **The two counts** that are looked up for a sampled record or a reserve are how many records of its own group the file has, and how many the sample has.
 - **There are only so many passes.** A repeated pass never estimates too low, each miss widens a margin, and a margin that has been widened 29 times can't miss.
 - **Writing** doesn't begin until the file has been checked for changes since the passes. The rows are shared out among the cores with none lost, repeated or out of order.
 - **The added columns' names** are none of the names that they're compared with.
 - **The input is spared.** No sample or plan is saved or printed until the system has said that `--out`, or else standard output, isn't the input file. The program writes no other file.
 
-**Checked on every run:** each stretch of the file begins where the one before it ended, and the last reaches the file's end. A repeated pass finds the same groups, with the same sizes. The file's size, time of modification and time of status change are the same. That would miss an edit that moves none of them, as one may within a tick of the disk's clock, or through a memory mapping.
+**Checked on every run:** each stretch of the file begins where the one before it ended, and the last reaches the file's end. A repeated pass finds the same groups, with the same sizes, and used each one's own minimum. The file's size, time of modification and time of status change are the same. That would miss an edit that moves none of them, as one may within a tick of the disk's clock, or through a memory mapping.
 
 **Only tested:**
 - Reading CSV, refusing a malformed file, finding each record's group from its cells, and handing the records to the count in order. These are compared with plain versions: on every very short mix of letters, quotes, commas and line endings, on generated files that are cut at arbitrary places, and by test/large.py on one core and on four.
 - That a good file gets a sample, that the groups are made from the `--by` columns, and that names sort as their cells' bytes do, which decides each group's lot.
-- Writing the plan's rows and the sample's, which takes finding each chosen record's bytes again, copying them unchanged and printing the cores' parts in order.
+- Reading `--minimum`, splitting a group's name into the cells that it's compared with, and refusing a value that no group has. That the rounds of raising come to an end, and soon.
+- Writing the plan's rows and the sample's, which takes finding each chosen record's bytes again, copying them unchanged, putting the two counts on the right row and printing the cores' parts in order.
 - That the added names are compared with the right columns and written as they were chosen, and that they share the first free suffix.
 - That the check for changes notices one, that it's made again once the rows are written, and that saving is all or nothing, despite kills, power cuts and a failing disk.
 - That the system knows the input through any link or redirection, that other places can still be printed to, and that a run with `--out` prints nothing.
