@@ -5,6 +5,7 @@ import io
 import system
 import ./census { Survey }
 import ./draw
+import ./folder { OutFolder }
 import ./minimums { Minimum, Minimums }
 import ./output
 import ./plan { Request, TooFewPlaces, TooFewRecords }
@@ -23,10 +24,11 @@ data Options {
   reserves: Size = 3,  // how many reserves to rank in each group
   separator: Separator = :comma,  // what's between the cells
   out: cli.File?,  // where to save the result, instead of printing it
+  out_dir: cli.File?,  // a folder to save both sample.csv and plan.csv in, instead of printing
   plan: Bool,  // write each group's size and share, instead of the sample
   margin: sieve.Margin = 5,  // standard deviations to keep waiting, which changes only the effort
   verbose: Bool,  // say how much work the sieve did
-}
+} where out_dir is none or (out is none and not plan), "--out-dir can't go with --out or --plan"
 
 Options is cli.Cli {
   file as "FILE",
@@ -37,6 +39,7 @@ Options is cli.Cli {
   reserves as "-r --reserves N",
   separator as "--separator",
   out as "-o --out FILE",
+  out_dir as "--out-dir DIR",
   margin as "--margin N",
   verbose as "-v --verbose"
 }
@@ -89,12 +92,22 @@ fn report(exit_code: u8, message: Str) -> u8 {
 fn run(options: Options) {
   least = Minimums(options.minimum.map(text => read_minimum(text, options.by)))
   input = Source.open(options.file.path())
-  if io.is_same_file(options.file.path(), options.out?.path() else standard_output) {
-    destination = if options.out is none { "standard output" } else { "--out" }
-    fail Failure.bad_request("{destination} is the input file")
+  out_folder: OutFolder? = if options.out_dir is some(dir) {
+    OutFolder.find(dir.path())
+  } else {
+    none
   }
 
-  write_result(input, options, least) catch e {
+  if out_folder is some(both) {
+    refuse_if_input(options.file, both.sample, "sample.csv in --out-dir")
+    refuse_if_input(options.file, both.plan, "plan.csv in --out-dir")
+  } else if options.out is some(out) {
+    refuse_if_input(options.file, out.path(), "--out")
+  } else {
+    refuse_if_input(options.file, standard_output, "standard output")
+  }
+
+  write_result(input, options, least, out_folder) catch e {
     match e {
       Malformed(mistake) => {
         input.check_unchanged()  // A file that's still being written is likely to look malformed.
@@ -114,7 +127,13 @@ fn run(options: Options) {
   }
 }
 
-fn write_result(input: Source, options: Options, least: Minimums) {
+fn refuse_if_input(input: cli.File, destination: Path, called: Str) {
+  if io.is_same_file(input.path(), destination) {
+    fail Failure.bad_request("{called} is the input file")
+  }
+}
+
+fn write_result(input: Source, options: Options, least: Minimums, out_folder: OutFolder?) {
   // What's written is the sample that the command line asked for.
   spec asked = Request {
     sample_size: options.size,
@@ -181,12 +200,30 @@ fn write_result(input: Source, options: Options, least: Minimums) {
     return
   }
 
+  // The draw uses up the groups, so a plan that's saved after the sample is put together now.
+  var plan_text = List<u8>()
+  if out_folder is not none {
+    output.write_plan(
+      header,
+      columns,
+      counted.groups,
+      division,
+      least.are_given(),
+      row => plan_text.extend(row),
+    )
+  }
+
   records = counted.records
   drawn = draw.draw(input, survey, forecast, counted, division.demands)
   input.check_unchanged()
   if options.verbose { log_effort(records, drawn.effort) }
   shown: [sieve.Demand]? = if least.are_given() { division.demands } else { none }
-  output.write_sample(input, header, drawn, shown, options.seed, out)
+  if out_folder is some(both) {
+    output.write_sample(input, header, drawn, shown, options.seed, both.sample)
+    io.save_or_print(both.plan, add => add(plan_text))
+  } else {
+    output.write_sample(input, header, drawn, shown, options.seed, out)
+  }
 }
 
 fn log_effort(records: Size, effort: draw.Effort) {

@@ -569,3 +569,114 @@ test "if no group is raised, --minimum only adds its columns" (
     expect rows.map(row => (row[..4] + row[6..]).join(",") + "\n").join("") == plain.stdout
   })
 }
+
+const spring = with_ids("region,amount", [
+  "north,100",
+  "south,45",
+  "north,75",
+  "west,900",
+  "south,40",
+  `north,"1,200"`,
+  "north,15",
+  "south,60",
+  "north,310",
+])
+
+const last_year: List<(Text, Text)> = [
+  ("notes.txt", "Spring audit\n"),
+  ("plan.csv", "an earlier plan\n"),
+  ("sample.csv", "an earlier sample\n"),
+]
+
+// Like `with_input`, on a machine that also has last year's files in the folder "audit".
+fn with_audit(text: [u8], scene: fn()) {
+  with_input(text, () => {
+    on_machine(() => io.make_folders("audit"))
+    for (name, contents) in last_year { write_file("audit/{name}", contents) }
+    scene()
+  })
+}
+
+fn on_machine<T: Owned>(work: fn() -> T fails io.Error) -> T {
+  scenarios.main_host().run_function(() => {
+    work() catch e { panic("the test can reach its files: {e}") }
+  })
+}
+
+// Returns the name and text of everything in that folder.
+fn audit_files() -> List<(Text, Text)> {
+  on_machine(() => io.list_names("audit").map(name => ("{name}", io.read_text("audit/{name}"))))
+}
+
+fn audit_with(sample: Text, plan: Text) -> List<(Text, Text)> {
+  [last_year[0], ("plan.csv", plan), ("sample.csv", sample)]
+}
+
+test "--out-dir saves the sample and its plan, and says everything once" with scenarios {
+  sample = """
+    pick,reserve_rank,record_number,random_number,id,region,amount
+    sample,,3,4155810409083174737,3,north,75
+    sample,,6,3314690955962000765,6,north,"1,200"
+    sample,,8,10253933861629282056,8,south,60
+    reserve,1,1,6423385959715476896,1,north,100
+    reserve,1,5,13422393797461775885,5,south,40
+
+    """
+  plan = "region,records,sample,reserves\nnorth,5,2,1\nsouth,3,1,1\nwest,1,0,0\n"
+  warning = "evensample: warning: the sample leaves out 1 of the 3 groups\n"
+  effort = "evensample: pass 1 of the sieve accepted 0, kept 8 waiting and skipped 1\n"
+  with_audit(spring, () => {
+    scenarios.remove_file("audit/sample.csv")
+    scenarios.remove_file("audit/plan.csv")
+    for (option, stderr) in [("", warning), ("-v", warning + effort)] {
+      expect run_command("in -n 3 -s 2027 -b region -r 1 --out-dir audit {option}")
+        == CommandResult { stderr }
+      expect audit_files() == audit_with(sample, plan)
+    }
+  })
+}
+
+test "--out-dir replaces earlier files, whatever the separator" with scenarios {
+  text = "id;region\r\n1;north\r\n2;isle\r\n3;north\r\n4;south\r\n5;north\r\n6;north\r\n"
+    + "7;south\r\n8;north\r\n9;north\r\n10;south\r\n"
+  plan = "region;records;sample;reserves;raised\r\n"
+    + "isle;1;1;0;yes\r\nnorth;6;2;2;no\r\nsouth;3;1;2;no\r\n"
+  command = "in -n 4 -s 5 -b region -r 2 --separator semicolon"
+  with_audit(text, () => {
+    expected = audit_with(run_command("{command} --minimum 1").stdout, plan)
+    expect run_command("{command} --minimum 1 --out-dir audit/") == CommandResult {}
+    expect audit_files() == expected
+    expect run_command("{command} --minimum 2 --out-dir audit")
+      == refusal(1, "the minimums need a sample of at least 5")
+    expect audit_files() == expected
+  })
+}
+
+test "--out-dir with --out or --plan is refused before the file is opened" with scenarios {
+  with_audit(spring, () => {
+    other = each("--plan", "-o out", "--plan -o out")
+    result = run_command("{each("in", "x")} -n 3 -s 2027 -b region {other} --out-dir audit")
+    expect result.exit_code == 2 and result.stdout == ""
+    expect result.stderr.contains("--out-dir can't go with --out or --plan")
+    expect audit_files() == last_year and read_file("out") is none
+  })
+}
+
+test "an --out-dir that isn't a folder is refused before any record is read" with scenarios {
+  with_input(each(spring, "region\n\"\n"), () => {
+    before = on_machine(() => io.list_names("."))
+    command = "in -n 99 -s 2027 -b region --out-dir"
+    expect run_command("{command} missing") == refusal(3, `"missing": no such file or folder`)
+    expect run_command("{command} in") == refusal(3, `"in": it isn't a folder`)
+    expect on_machine(() => io.list_names(".")) == before
+  })
+}
+
+test "--out-dir saves nothing if either of its files is the input" with scenarios {
+  name = each("sample.csv", "plan.csv")
+  with_audit("", () => {
+    expect run_command("audit/{name} -n {each(0, 99)} -s 1 --out-dir ./audit")
+      == refusal(2, "{name} in --out-dir is the input file")
+    expect audit_files() == last_year
+  })
+}
