@@ -219,7 +219,9 @@ fn write_result(input: Source, options: Options, least: Minimums, out_folder: Ou
   if options.verbose { log_effort(records, drawn.effort) }
   shown: [sieve.Demand]? = if least.are_given() { division.demands } else { none }
   if out_folder is some(both) {
+    folder.check_replaceable(both.sample)
     output.write_sample(input, header, drawn, shown, options.seed, both.sample)
+    folder.check_replaceable(both.plan)
     io.save_or_print(both.plan, add => add(plan_text))
   } else {
     output.write_sample(input, header, drawn, shown, options.seed, out)

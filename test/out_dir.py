@@ -1,0 +1,89 @@
+#!/usr/bin/env python3
+"""Tries the built program's --out-dir on real links and pipes, under its limits in package.stet."""
+import itertools
+import os
+import shutil
+import subprocess
+from pathlib import Path
+
+TEXT = b"id,region\n1,north\n2,south\n"
+OPTIONS = ["-n2", "-s1", "-bregion"]
+INPUT, AUDIT = Path("in"), Path("audit")
+SAMPLE, PLAN = AUDIT / "sample.csv", AUDIT / "plan.csv"
+
+
+def printed(*words):
+    return subprocess.check_output([os.environ["PROGRAM"], *words])
+
+
+def save(name=INPUT, folder=AUDIT, options=OPTIONS):
+    """Returns the exit code and the messages. A run prints nothing, and spares other files."""
+    others = {path: path.read_bytes() for path in [INPUT, AUDIT / "notes.txt"]}
+    words = [os.environ["PROGRAM"], name, *options, "--out-dir", folder]
+    result = subprocess.run(words, capture_output=True, timeout=60)
+    assert result.stdout == b"" and all(path.read_bytes() == others[path] for path in others), words
+    return result.returncode, result.stderr.decode()
+
+
+def reset():
+    shutil.rmtree(AUDIT, ignore_errors=True)
+    AUDIT.mkdir()
+    for path in [SAMPLE, PLAN, AUDIT / "notes.txt"]:
+        path.write_bytes(b"old\n")
+
+
+def other_of(path):
+    return PLAN if path == SAMPLE else SAMPLE
+
+
+INPUT.write_bytes(TEXT)
+os.symlink(AUDIT, "shortcut")
+expected = {SAMPLE: printed(INPUT, *OPTIONS), PLAN: printed(INPUT, *OPTIONS, "--plan")}
+
+
+def are_both_saved():
+    return all(path.read_bytes() == text for path, text in expected.items())
+
+
+# The folder can have any name, and the input can be a link in it that leads elsewhere.
+for name, folder in itertools.product([INPUT, "audit/in"], [AUDIT, "shortcut", AUDIT.absolute()]):
+    reset()
+    os.symlink("../in", "audit/in")
+    assert save(name, folder) == (0, "") and are_both_saved(), (name, folder)
+
+# Two hard links to one file become two files.
+reset()
+PLAN.unlink()
+os.link(SAMPLE, PLAN)
+assert save() == (0, "") and are_both_saved()
+
+# Neither file may be the input, by any link.
+for path, link in itertools.product([SAMPLE, PLAN], [os.link, os.symlink]):
+    reset()
+    path.unlink()
+    link(INPUT.absolute(), path)
+    assert save() == (2, f"evensample: {path.name} in --out-dir is the input file\n"), (path, link)
+    assert other_of(path).read_bytes() == b"old\n", (path, link)
+
+# Standard output isn't used, so it may be the input.
+reset()
+with open(INPUT, "ab") as stdout:
+    words = [os.environ["PROGRAM"], INPUT, *OPTIONS, "--out-dir", AUDIT]
+    subprocess.run(words, stdout=stdout, check=True)
+assert INPUT.read_bytes() == TEXT and are_both_saved()
+
+# A run stops at the first name that isn't a plain file's, and writes nothing through it.
+for path in [SAMPLE, PLAN]:
+    targets = [other_of(path).name, "notes.txt", "missing", "../missing", "/dev/null", "/dev/stdout"]
+    obstacles = [(os.mkdir, "folder"), (os.mkfifo, "pipe")]
+    obstacles += [(lambda at, to=to: os.symlink(to, at), "link") for to in targets]
+    for number, (make, kind) in enumerate(obstacles):
+        reset()
+        path.unlink()
+        make(path)
+        code, message = save()
+        assert code == 3 and f'"{path}"' in message and kind in message, (path, number, message)
+        kept = b"old\n" if path == SAMPLE else expected[SAMPLE]
+        assert other_of(path).read_bytes() == kept, (path, number)
+        assert sorted(os.listdir(AUDIT)) == ["notes.txt", "plan.csv", "sample.csv"], (path, number)
+        assert not os.path.exists("missing"), (path, number)
