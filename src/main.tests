@@ -4,6 +4,7 @@ import io
 import sim
 import tasks
 import server/scenarios { CommandResult, check_all_or_nothing, read_file, run_command, write_file }
+import ./examples
 
 const payments = """
   id,region,grant,amount
@@ -679,4 +680,91 @@ test "--out-dir saves nothing if either of its files is the input" with scenario
       == refusal(2, "{name} in --out-dir is the input file")
     expect audit_files() == last_year
   })
+}
+
+type Few = Int where 0 <= it <= 2
+
+test "--out-dir saves what two runs would print, or is refused as they are" (
+  rows: List<examples.Row>,
+  share: u8,
+  seed: u64,
+  reserves: Few,
+  minimum: Few?,
+  columns: Few,
+) with scenarios {
+  var command = "in -n {Int(share) % (rows.size + 2)} -s {seed} -r {reserves} -v --margin 0"
+  command.add([" -b region", " -b kind"][..columns].join(""))
+  if minimum is some(count) { command.add(" --minimum {count}") }
+  with_audit(examples.file_of(rows, true), () => {
+    (sample, plan) = (run_command(command), run_command("{command} --plan"))
+    expect run_command("{command} --out-dir audit") == CommandResult { ..sample, stdout: "" }
+    expect audit_files()
+      == if sample.exit_code == 0 { audit_with(sample.stdout, plan.stdout) } else { last_year }
+  })
+}
+
+test "a run that's refused says the same with --out-dir, and leaves both files" with scenarios {
+  (text, arguments) = each(
+    (spring, "x -n 1"),
+    (spring, "in -n 99"),
+    (spring, "in -n 1 -b grant"),
+    (spring, "in -n 1 --minimum two"),
+    (spring, "in -n 1 -b region --minimum 1:region=east"),
+    (spring + "10\n", "in -n 1"),
+    ("", "in -n 0"),
+  )
+
+  with_audit(text, () => {
+    refused = run_command("{arguments} -s 1")
+    expect refused.exit_code != 0 and run_command("{arguments} -s 1 --out-dir audit") == refused
+    expect audit_files() == last_year
+  })
+}
+
+const audit_command = "in -n 4 -s 2027 -b region -b grant -r 2 --out-dir audit"
+
+const payments_plan =
+  "region,grant,records,sample,reserves\nnorth,arts,5,2,2\nnorth,sport,2,1,1\nsouth,arts,3,1,2\n"
+
+test "whatever fails, both files are whole, and the plan is new only if the sample is"
+    with scenarios {
+  (old_plan, old_sample) = (last_year[1].1, last_year[2].1)
+  with_audit(payments, () => {
+    result = simulate(() => run_command(audit_command))
+    saved = (read_file("audit/sample.csv") else "", read_file("audit/plan.csv") else "")
+    if saved != (payments_sample, payments_plan) {
+      expect result.exit_code != 0
+      expect saved == (old_sample, old_plan) or saved == (payments_sample, old_plan)
+    }
+
+    // Repeating the run mends it, and clears up.
+    expect run_command(audit_command) == CommandResult {}
+    expect audit_files() == audit_with(payments_sample, payments_plan)
+  })
+}
+
+test "a change to the input leaves both old files, or one version's sample and plan"
+    with scenarios {
+  operation = each(1..=70)
+  later = payments.replace("north", "NORTH").replace("3,NORTH", "3,south")
+  with_audit(payments, () => {
+    (result, rewrite) = sim.pause_at_file_operation(
+      operation,
+      1m,
+      () => run_command(audit_command),
+      _ => overwrite_input(later, true),
+    )
+
+    if operation == 70 { expect rewrite is none }  // So no operation was left out.
+    saved = audit_files()
+    if result.exit_code != 0 {
+      expect result == refusal(3, `"in": it has changed since it was read`) and saved == last_year
+    } else if saved != audit_with(payments_sample, payments_plan) {
+      expect run_command(audit_command) == CommandResult {} and saved == audit_files()
+    }
+  })
+}
+
+test "a run can be repeated while it's still going" with scenarios {
+  with_audit(payments, () => scenarios.check_concurrent(audit_command, audit_command))
 }

@@ -87,3 +87,25 @@ for path in [SAMPLE, PLAN]:
         assert other_of(path).read_bytes() == kept, (path, number)
         assert sorted(os.listdir(AUDIT)) == ["notes.txt", "plan.csv", "sample.csv"], (path, number)
         assert not os.path.exists("missing"), (path, number)
+
+
+def bytes_read():
+    """Returns how much this script and its finished children have read, where Linux says."""
+    counts = Path("/proc/self/io")
+    return int(counts.read_text().split()[1]) if counts.exists() else 0
+
+
+# The plan costs no reading, and is the same even if the sample takes more passes.
+LARGE = Path("large")
+LARGE.write_text("id,region\n" + "".join(f"{i},{i * i % 40_009}\n" for i in range(1_000_000)))
+for more in [["--minimum=2"], ["--margin=0"]]:
+    options = ["-n100000", "-s1", "-bregion", *more]
+    reset()
+    start = bytes_read()
+    printed(LARGE, *options, "--out=alone")
+    between = bytes_read()
+    assert save(LARGE, options=options) == (0, ""), more
+    extra = (bytes_read() - between) - (between - start)
+    assert extra < LARGE.stat().st_size / 100, (more, extra)
+    assert SAMPLE.read_bytes() == printed(LARGE, *options), more
+    assert PLAN.read_bytes() == printed(LARGE, *options, "--plan"), more
