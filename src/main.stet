@@ -134,6 +134,8 @@ fn refuse_if_input(input: cli.File, destination: Path, called: Str) {
 }
 
 fn write_result(input: Source, options: Options, least: Minimums, out_folder: OutFolder?) {
+  require out_folder is none or not options.plan
+
   // What's written is the sample that the command line asked for.
   spec asked = Request {
     sample_size: options.size,
@@ -151,8 +153,29 @@ fn write_result(input: Source, options: Options, least: Minimums, out_folder: Ou
       and drawn.demands == division.demands
   }
 
+  // A sample and a plan come from the same division, since there's only one.
+  claim plan.divide.calls.size <= 1
   claim before output.write_plan(_, _, groups, division, _, _) {
     plan.meets(asked, groups, division)
+      and last plan.divide(counted, _) returned division
+      and groups == counted.groups
+  }
+
+  // Nothing but the sample is saved in the folder until the sample has been, and then only the
+  // plan.
+  claim before io.save_or_print(out, _) {
+    if out_folder is some(both) {
+      if io.save_or_print called {
+        out == both.plan and io.save_or_print(both.sample) returned _
+      } else {
+        out == both.sample
+      }
+    }
+  }
+
+  // A run that succeeds has saved both.
+  claim if succeeds and out_folder is some(both) {
+    output.write_sample(out: both.sample) returned _ and io.save_or_print(both.plan) returned _
   }
 
   // Nothing is written until the file has been found unchanged since the passes.
