@@ -28,10 +28,27 @@ If the input's header already has one of the sample's four added names, as an ea
 
 The input is CSV (RFC 4180) with a header row. It has to be a file and not a pipe, since the chosen records are read again.
 
-A run is refused, with exit code 2, if its result would go into the input file under any name or link. That's so for `--out`, and without it for standard output, as after `>> FILE`. There are limits:
+A run is refused, with exit code 2, if its result would go into the input file under any name or link. That's so for `--out` and for both files of `--out-dir`, and without those for standard output, as after `>> FILE`. There are limits:
 - `> FILE` empties the file before the program starts, so the refusal comes too late.
 - Standard error isn't checked, so `2>> FILE` adds any message to the file, even the refusal.
 - Standard output is looked up as /dev/stdout, and isn't checked on a system that lacks that. If the lookup fails, as it does for a file whose full path is over 4,095 bytes long, nothing is printed and the exit code is 3.
+
+## Saving the sample and its plan together
+`--out-dir DIR` saves both from one run, and reads no more of the file than the sample alone does:
+
+    $ mkdir audit
+    $ tmp/main examples/payments.csv --size 4 --seed 2027 --by region --by grant --out-dir audit
+    $ ls audit
+    plan.csv  sample.csv
+
+`sample.csv` has what the command would print without `--out-dir`, and `plan.csv` what it would print with `--plan`. Those are the names whatever the separator. Files that already have them are replaced without asking, and other files are left alone. Nothing is printed on standard output.
+
+- `--out-dir` can't go with `--out` or `--plan`, and the exit code is then 2.
+- The folder has to exist. Otherwise the exit code is 3, and no record is read.
+- A run that's refused leaves both files as they were.
+- Each file is saved all or nothing: first the sample, and then the plan. If one can't be saved, the run stops there, names it and exits with 3. That includes a name that's taken by a folder, a symbolic link, a pipe or a device.
+- **A failure or an interruption between the two saves leaves the new sample beside the old plan.** Repeat the run to mend that.
+- Runs don't take turns, so give different samples that are drawn at the same time a folder each.
 
 ## Minimums
 `--minimum N` takes at least N records from every group, and `--minimum N:COLUMN=VALUE` from every group with that value in that `--by` column. COLUMN ends at the first `=`, and VALUE may be empty. Give as many as you like. A group's *floor* is the largest N that applies to it, or its size if that's less.
@@ -102,7 +119,7 @@ These times are for 100 million records (8 GB, in the page cache), on four cores
 
 Minimums add no pass, and with about 100 groups no time that can be measured. With a million groups, those that name a value add about a second. Minimums that the sample is too small for can take the time and memory of the sample that they need before they're refused, which `--plan` avoids.
 
-Each sampled record takes about 15 bytes, and a reserve about 75. A group takes about 150, and up to 1,000 more for its share of the shortlist. That's for each way that the file spells it: with or without quotes, say, or after blank lines. The longest record has to fit in memory several times over, and up to 32 chosen records are held at once however long they are.
+Each sampled record takes about 15 bytes, and a reserve about 75. A group takes about 150, and up to 1,000 more for its share of the shortlist. That's for each way that the file spells it: with or without quotes, say, or after blank lines. The longest record has to fit in memory several times over, and up to 32 chosen records are held at once however long they are. `--out-dir` also holds the plan's text until it's saved.
 
 ## What's proved
 The proofs begin once each record has been read and its group has been looked up. They end with the list of records to write, and the checks before writing. They hold for any number of records and groups, any seed and any margin, but don't rule out a crash, or an error for a good file.
@@ -117,7 +134,8 @@ The proofs begin once each record has been read and its group has been looked up
 - **There are only so many passes.** A repeated pass never estimates too low, each miss widens a margin, and a margin that has been widened 29 times can't miss.
 - **Writing** doesn't begin until the file has been checked for changes since the passes. The rows are shared out among the cores with none lost, repeated or out of order.
 - **The added columns' names** are none of the names that they're compared with.
-- **The input is spared.** No sample or plan is saved or printed until the system has said that `--out`, or else standard output, isn't the input file. The program writes no other file.
+- **The input is spared.** No sample or plan is saved or printed until the system has said that the place where it goes isn't the input file. The program writes no other file.
+- **With `--out-dir`,** the sample and the plan are made from one and the same division. The plan's save doesn't begin until the sample's has succeeded, and if either save fails, so does the run.
 
 **Checked on every run:** each stretch of the file begins where the one before it ended, and the last reaches the file's end. A repeated pass finds the same groups, with the same sizes, and used each one's own minimum. The file's size, time of modification and time of status change are the same. That would miss an edit that moves none of them, as one may within a tick of the disk's clock, or through a memory mapping.
 
@@ -128,7 +146,8 @@ The proofs begin once each record has been read and its group has been looked up
 - Writing the plan's rows and the sample's, which takes finding each chosen record's bytes again, copying them unchanged, putting the two counts on the right row and printing the cores' parts in order.
 - That the added names are compared with the right columns and written as they were chosen, and that they share the first free suffix.
 - That the check for changes notices one, that it's made again once the rows are written, and that saving is all or nothing, despite kills, power cuts and a failing disk.
-- That the system knows the input through any link or redirection, that other places can still be printed to, and that a run with `--out` prints nothing.
+- That the system knows the input through any link or redirection, that other places can still be printed to, and that a run with `--out` or `--out-dir` prints nothing.
+- That `--out-dir`'s files have the right names and the same bytes as two separate runs would print, that the plan costs no reading, and that a refused run leaves both alone. Refusing a missing folder, or a name that isn't a plain file's.
 - That the shortlist and the waiting lists are short, and that one pass is usually enough.
 
 The tests only run the vector instructions of the processor that they're on.
