@@ -122,20 +122,20 @@ Minimums add no pass, and with about 100 groups no time that can be measured. Wi
 Each sampled record takes about 15 bytes, and a reserve about 75. A group takes about 150, and up to 1,000 more for its share of the shortlist. That's for each way that the file spells it: with or without quotes, say, or after blank lines. The longest record has to fit in memory several times over, and up to 32 chosen records are held at once however long they are. `--out-dir` also holds the plan's text until it's saved.
 
 ## What's proved
-The proofs begin once each record has been read and its group has been looked up. They end with the list of records to write, and the checks before writing. They hold for any number of records and groups, any seed and any margin, but don't rule out a crash, or an error for a good file.
+The proofs begin once each record has been read and its group has been looked up. They end with the list of records to write, and the order of the checks and saves. They hold for any number of records and groups, any seed and any margin. But they don't rule out a crash, or an error for a good file, and they don't cover the bytes that are written, the messages or the exit code. They're about one run, so another that saves to the same place at the same time can still replace either file.
 
 - **The numbers.** Each record's random number, and each group's lot, is the one that the formula above gives. No two records share a number.
 - **The counts.** Each record is counted once, in the group that has its name. The groups are in order of name.
-- **The shares.** The division refuses a size exactly when the file has fewer records, or the floors add up to more. Otherwise the quotas add up to the requested size, and each group gets at least its floor and no more than it holds. A raised group gets exactly its floor. Each other quota is the group's exact share of what's left, rounded down or up, and those that are rounded up have the largest remainders, and then the lowest lots.
+- **The shares.** Dividing the sample fails exactly when the file has fewer records than `--size`, or the floors add up to more. Otherwise each group gets a *quota* of records to give. The quotas add up to `--size`, and each group gets at least its floor and no more than it holds. A raised group gets exactly its floor. Each other quota is the group's exact share of what's left, rounded down or up, and those that are rounded up have the largest remainders, and then the lowest lots.
 - **The floors.** A group's floor is the largest minimum that applies to its cells, or its size if that's less. It's raised exactly when its share, at the rate that the others end up with, is below that. If none is raised, the quotas are those that there would be with no minimums.
 - **The sample** has exactly the size that `--size` asked for, and is in file order. A record is in it if and only if it's among its group's lowest-numbered, as many as the quota. That's so whatever the estimates and cutoffs were.
 - **The reserves** of a group are its next lowest, ranked from 1. It gets as many as `--reserves` asked for, or all that it has left, or none if it has no place in the sample.
-- **The two counts** that are looked up for a sampled record or a reserve are how many records of its own group the file has, and how many the sample has.
+- **`group_records` and `group_sample`** are worked out correctly for each sampled record and reserve: they're how many records of its own group the file has, and how many the sample has.
 - **There are only so many passes.** A repeated pass never estimates too low, each miss widens a margin, and a margin that has been widened 29 times can't miss.
 - **Writing** doesn't begin until the file has been checked for changes since the passes. The rows are shared out among the cores with none lost, repeated or out of order.
-- **The added columns' names** are none of the names that they're compared with.
-- **The input is spared.** No sample or plan is saved or printed until the system has said that the place where it goes isn't the input file. The program writes no other file.
-- **With `--out-dir`,** the sample and the plan are made from one and the same division. The plan's save doesn't begin until the sample's has succeeded, and if either save fails, so does the run.
+- **The added columns' names** are chosen so that none is in the list of names that are taken.
+- **The result doesn't go into the input.** Nothing is saved or printed until the system has said that the place for the result isn't the input file. Files are only changed by such a save. (It uses a hidden file beside that place, and removes one that an interrupted save left there, even if that's the input.)
+- **With `--out-dir`,** the shares are worked out just once, so the sample and the plan can't be given different ones. The plan's save doesn't begin until the sample's has succeeded.
 
 **Checked on every run:** each stretch of the file begins where the one before it ended, and the last reaches the file's end. A repeated pass finds the same groups, with the same sizes, and used each one's own minimum. The file's size, time of modification and time of status change are the same. That would miss an edit that moves none of them, as one may within a tick of the disk's clock, or through a memory mapping.
 
@@ -143,10 +143,11 @@ The proofs begin once each record has been read and its group has been looked up
 - Reading CSV, refusing a malformed file, finding each record's group from its cells, and handing the records to the count in order. These are compared with plain versions: on every very short mix of letters, quotes, commas and line endings, on generated files that are cut at arbitrary places, and by test/large.py on one core and on four.
 - That a good file gets a sample, that the groups are made from the `--by` columns, and that names sort as their cells' bytes do, which decides each group's lot.
 - Reading `--minimum`, splitting a group's name into the cells that it's compared with, and refusing a value that no group has. That the rounds of raising come to an end, and soon.
-- Writing the plan's rows and the sample's, which takes finding each chosen record's bytes again, copying them unchanged, putting the two counts on the right row and printing the cores' parts in order.
-- That the added names are compared with the right columns and written as they were chosen, and that they share the first free suffix.
+- Writing the plan's rows and the sample's, which takes finding each chosen record's bytes again, copying them unchanged, putting `group_records` and `group_sample` on the right row and printing the cores' parts in order.
+- That the list of taken names has the right columns, and that the added names share the first free suffix and are written as they were chosen.
 - That the check for changes notices one, that it's made again once the rows are written, and that saving is all or nothing, despite kills, power cuts and a failing disk.
-- That the system knows the input through any link or redirection, that other places can still be printed to, and that a run with `--out` or `--out-dir` prints nothing.
+- That the system knows the input through any link or redirection, that other places can still be printed to, and that the result goes only where it was asked to, so that a run with `--out` or `--out-dir` prints nothing.
+- That a refusal or a failed save ends the run with the right message and exit code.
 - That `--out-dir`'s files have the right names and the same bytes as two separate runs would print, that the plan costs no reading, and that a refused run leaves both alone. Refusing a missing folder, or a name that isn't a plain file's.
 - That the shortlist and the waiting lists are short, and that one pass is usually enough.
 
