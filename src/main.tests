@@ -768,3 +768,8 @@ test "a change to the input leaves both old files, or one version's sample and p
 test "a run can be repeated while it's still going" with scenarios {
   with_audit(payments, () => scenarios.check_concurrent(audit_command, audit_command))
 }
+
+test "two runs into one folder leave the sample and the plan of one of them" with scenarios {
+  command = "in -s 1 -b region --out-dir audit"
+  with_audit(payments, () => scenarios.check_concurrent("{command} -n 4", "{command} -n 6"))
+}
