@@ -173,6 +173,12 @@ fn write_result(input: Source, options: Options, least: Minimums, out_folder: Ou
     }
   }
 
+  // Both are saved in one turn at the folder.
+  claim io.lock.calls.size <= 1
+  claim before io.save_or_print(_, _) {
+    if out_folder is not none { io.lock returned _ }
+  }
+
   // A run that succeeds has saved both.
   claim if succeeds and out_folder is some(both) {
     output.write_sample(out: both.sample) returned _ and io.save_or_print(both.plan) returned _

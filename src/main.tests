@@ -773,3 +773,51 @@ test "two runs into one folder leave the sample and the plan of one of them" wit
   command = "in -s 1 -b region --out-dir audit"
   with_audit(payments, () => scenarios.check_concurrent("{command} -n 4", "{command} -n 6"))
 }
+
+// No two of these have the same sample, or the same plan.
+const rivals = ["in -n 4 -s 1 -b region", "in -n 6 -s 2 -b region", "in -n 5 -s 3 -b grant"]
+
+fn audit_of(command: Str) -> List<(Text, Text)> {
+  audit_with(run_command(command).stdout, run_command("{command} --plan").stdout)
+}
+
+test "however runs overlap, they all succeed, and the folder has one run's files" with scenarios {
+  with_audit(payments, () => {
+    if each(false, true) {
+      scenarios.remove_file("audit/sample.csv")
+      scenarios.remove_file("audit/plan.csv")
+    }
+
+    // Each run may have its own name for the folder.
+    on_machine(() => file_details.make_symlink("audit", "shortcut"))
+    folders = ["audit", "./audit/", "shortcut"]
+    sim.set_max_delay(4s)
+    exit_codes = simulate(only: [], () => {
+      runs = List.filled_by(
+        rivals.size,
+        at => scenarios.start_command("{rivals[at]} --out-dir {folders[at]}"),
+      )
+      runs.map(each_run => each_run.wait_for_exit(1h))
+    })
+
+    expect exit_codes.all(code => code == 0)
+    saved = audit_files()
+    expect rivals.any(command => saved == audit_of(command))
+  })
+}
+
+test "a run that's killed at any point holds up nobody" with scenarios {
+  operation = each(1..=70)
+  with_audit(payments, () => {
+    (_, killed) = sim.pause_at_file_operation(
+      operation,
+      1m,
+      () => run_command("{rivals[0]} --out-dir audit"),
+      caller => sim.kill(caller),
+    )
+
+    if operation == 70 { expect killed is none }  // So no operation was left out.
+    expect scenarios.start_command("{rivals[1]} --out-dir audit").wait_for_exit(1s) == 0
+    expect audit_files() == audit_of(rivals[1])
+  })
+}
