@@ -3,7 +3,7 @@
 ## Open questions about the spec
 - What if the input is the `sample.csv` or `plan.csv` in `--out-dir`? The ticket says that those are replaced without asking, but rule 8 outranks it. For now the run is refused with exit code 2, and neither file is saved.
 - What if one of those two names is a symbolic link, a pipe or a device? `--out` writes through one, but here that could overwrite another file, or put the plan over the sample. For now it's a file that can't be saved, with exit code 3.
-- Should two runs that save into one folder at the same time take turns? For now they don't, so with different options they can leave one's sample beside the other's plan. Locking the folder would take the right to edit all of it, in package.stet.
+- What if `--out-dir` can't be locked, as when the user may write it but not read it, or its disk has no locks? Saving without a turn could break rule 14, so for now the run exits with 3, and leaves both files alone.
 
 ## Rules that must always hold
 1. The sample has exactly as many records as I asked for.
@@ -17,8 +17,9 @@
 9. No added column has the name of another column in the same output.
 10. If no group is raised, the records and reserves are the same as without `--minimum`.
 11. Every row's `group_records` and `group_sample` are its own group's true counts.
-12. After a run with `--out-dir` that succeeds, `sample.csv` and `plan.csv` are byte for byte what the two separate runs would have printed.
+12. A run with `--out-dir` that succeeds has saved `sample.csv` and `plan.csv` byte for byte as the two separate runs would have printed them.
 13. `--out-dir` saves no plan unless its sample has been saved.
+14. When every run into a folder has succeeded, its sample and plan come from the same run.
 
 ## Other rules
 - Groups are told apart by their cells' exact values. Case and spaces matter, quotes around a cell don't, and an empty cell is a value like any other.
@@ -37,5 +38,6 @@
 - The output has the input's separator and byte-order mark, and every row ends as the header does.
 - A change to the file is noticed by its size, its time of modification or its time of status change (ctime). So renaming, linking, replacing or removing it during a run, or changing its permissions, is an error too. If a change comes while the sample is being printed, some rows may already be out, and only the message and the exit code say so. `--out` and the files in `--out-dir` keep their old contents.
 - The refusal of an `--out`, a file in `--out-dir` or a standard output that's the input file comes before any complaint about the file's contents, the `--by` columns or the sample's size. So does that of an `--out-dir` that isn't a folder, but an input that can't be opened is reported first. With `--out` or `--out-dir`, standard output isn't checked.
+- Runs into one folder only take turns to save, so they read their inputs side by side, and the one that started first may save last. There's no limit on the wait, and after 10 s a run says on standard error what it's waiting for.
 - Once `--out-dir` has saved the sample, a change to the input doesn't stop the plan, which describes the file that the sample came from.
 - A run that's interrupted while it saves may leave part of a sample or a plan in a hidden file beside `--out`, or in `--out-dir`. The next save to that name removes it.

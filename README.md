@@ -48,7 +48,11 @@ A run is refused, with exit code 2, if its result would go into the input file u
 - A run that's refused leaves both files as they were.
 - Each file is saved all or nothing: first the sample, and then the plan. If one can't be saved, the run stops there, names it and exits with 3. That includes a name that's taken by a folder, a symbolic link, a pipe or a device.
 - **A failure or an interruption between the two saves leaves the new sample beside the old plan.** Repeat the run to mend that.
-- Runs don't take turns, so give different samples that are drawn at the same time a folder each.
+
+Runs into one folder take turns to save: one waits, and the folder ends with both files of whichever saved last. The lock is on the folder itself, so it adds no file, and a run that's killed holds up nobody. There are limits:
+- **On a network disk, such as NFS or SMB, the lock may only keep out runs on the same machine.** Give each machine a folder of its own.
+- A folder that you may not read, or on a disk with no locks, can't be locked. Nothing is saved there, and the exit code is 3.
+- `--out` takes no turn, even if it names one of the two files.
 
 ## Minimums
 `--minimum N` takes at least N records from every group, and `--minimum N:COLUMN=VALUE` from every group with that value in that `--by` column. COLUMN ends at the first `=`, and VALUE may be empty. Give as many as you like. A group's *floor* is the largest N that applies to it, or its size if that's less.
@@ -122,7 +126,7 @@ Minimums add no pass, and with about 100 groups no time that can be measured. Wi
 Each sampled record takes about 15 bytes, and a reserve about 75. A group takes about 150, and up to 1,000 more for its share of the shortlist. That's for each way that the file spells it: with or without quotes, say, or after blank lines. The longest record has to fit in memory several times over, and up to 32 chosen records are held at once however long they are. `--out-dir` also holds the plan's text until it's saved.
 
 ## What's proved
-The proofs begin once each record has been read and its group has been looked up. They end with the list of records to write, and the order of the checks and saves. They hold for any number of records and groups, any seed and any margin. But they don't rule out a crash, or an error for a good file, and they don't cover the bytes that are written, the messages or the exit code. They're about one run, so another that saves to the same place at the same time can still replace either file.
+The proofs begin once each record has been read and its group has been looked up. They end with the list of records to write, and the order of the checks and saves. They hold for any number of records and groups, any seed and any margin. But they don't rule out a crash, or an error for a good file, and they don't cover the bytes that are written, the messages or the exit code. They're about one run at a time.
 
 - **The numbers.** Each record's random number, and each group's lot, is the one that the formula above gives. No two records share a number.
 - **The counts.** Each record is counted once, in the group that has its name. The groups are in order of name.
@@ -135,7 +139,7 @@ The proofs begin once each record has been read and its group has been looked up
 - **Writing** doesn't begin until the file has been checked for changes since the passes. The rows are shared out among the cores with none lost, repeated or out of order.
 - **The added columns' names** are chosen so that none is in the list of names that are taken.
 - **The result doesn't go into the input.** Nothing is saved or printed until the system has said that the place for the result isn't the input file. Files are only changed by such a save. (It uses a hidden file beside that place, and removes one that an interrupted save left there, even if that's the input.)
-- **With `--out-dir`,** the shares are worked out just once, so the sample and the plan can't be given different ones. The plan's save doesn't begin until the sample's has succeeded.
+- **With `--out-dir`,** the shares are worked out just once, so the sample and the plan can't be given different ones. Neither save begins until a lock has been taken, just once, and the plan's doesn't begin until the sample's has succeeded.
 
 **Checked on every run:** each stretch of the file begins where the one before it ended, and the last reaches the file's end. A repeated pass finds the same groups, with the same sizes, and used each one's own minimum. The file's size, time of modification and time of status change are the same. That would miss an edit that moves none of them, as one may within a tick of the disk's clock, or through a memory mapping.
 
@@ -149,6 +153,7 @@ The proofs begin once each record has been read and its group has been looked up
 - That the system knows the input through any link or redirection, that other places can still be printed to, and that the result goes only where it was asked to, so that a run with `--out` or `--out-dir` prints nothing.
 - That a refusal or a failed save ends the run with the right message and exit code.
 - That `--out-dir`'s files have the right names and the same bytes as two separate runs would print, that the plan costs no reading, and that a refused run leaves both alone. Refusing a missing folder, or a name that isn't a plain file's.
+- That runs take turns: the lock is the folder's, it's held until both files are saved, and a kill releases it.
 - That the shortlist and the waiting lists are short, and that one pass is usually enough.
 
 The tests only run the vector instructions of the processor that they're on.

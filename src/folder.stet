@@ -2,14 +2,18 @@
 import file_details
 import io
 
-pub data OutFolder { sample: Path, plan: Path }
+pub data OutFolder { path: Path, sample: Path, plan: Path }
 
 // Fails unless the folder exists.
 pub fn OutFolder.find(path: Path) -> OutFolder {
   found = io.stat(path) else fail io.error(path, :missing)
   if found.kind is not :folder { fail io.error(path, :not_folder) }
-  OutFolder { sample: "{path}/sample.csv", plan: "{path}/plan.csv" }
+  OutFolder { path, sample: "{path}/sample.csv", plan: "{path}/plan.csv" }
 }
+
+// Keeps other runs waiting until the result is dropped, or the process ends. The lock is on the
+// folder itself, so no file is made for it.
+pub fn OutFolder.wait_for_turn(self) -> io.Lock { io.Folder.open_to_edit(@path).lock() }
 
 // Fails if one of those names is taken by anything but a plain file. A save would go through a
 // link to some other file, even the other of the two, and a pipe or a device would keep nothing.

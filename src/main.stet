@@ -70,7 +70,7 @@ claim before Stdout.write(_) inside run {
 
 // There's no other way to write, apart from the help.
 claim never uses Stdout except [cli.read, cli.report, io.save_or_print, Stdout.write]
-claim never uses files except [files.read, io.save_or_print]
+claim never uses files except [files.read, io.save_or_print, io.Folder.open_to_edit, io.Folder.lock]
 
 fn main() -> u8 {
   options = cli.read<Options>("evensample") catch e { return cli.report(e) }
@@ -174,9 +174,9 @@ fn write_result(input: Source, options: Options, least: Minimums, out_folder: Ou
   }
 
   // Both are saved in one turn at the folder.
-  claim io.lock.calls.size <= 1
+  claim io.Folder.lock.calls.size <= 1
   claim before io.save_or_print(_, _) {
-    if out_folder is not none { io.lock returned _ }
+    if out_folder is not none { io.Folder.lock returned _ }
   }
 
   // A run that succeeds has saved both.
@@ -248,6 +248,7 @@ fn write_result(input: Source, options: Options, least: Minimums, out_folder: Ou
   if options.verbose { log_effort(records, drawn.effort) }
   shown: [sieve.Demand]? = if least.are_given() { division.demands } else { none }
   if out_folder is some(both) {
+    _turn = both.wait_for_turn()
     folder.check_replaceable(both.sample)
     output.write_sample(input, header, drawn, shown, options.seed, both.sample)
     folder.check_replaceable(both.plan)

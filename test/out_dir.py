@@ -1,9 +1,11 @@
 #!/usr/bin/env python3
 """Tries the built program's --out-dir on real links and pipes, under its limits in package.stet."""
+import fcntl
 import itertools
 import os
 import shutil
 import subprocess
+import time
 from pathlib import Path
 
 TEXT = b"id,region\n1,north\n2,south\n"
@@ -50,6 +52,36 @@ for name, folder in itertools.product([INPUT, "audit/in"], [AUDIT, "shortcut", A
     reset()
     os.symlink("../in", "audit/in")
     assert save(name, folder) == (0, "") and are_both_saved(), (name, folder)
+
+# A link in the folder can also be on the way to the input, or to the folder itself.
+os.symlink("audit/up/in", "back")
+for name, folder in itertools.product(["audit/up/in", "back"], ["audit/.", "audit/up/audit"]):
+    reset()
+    os.symlink("..", "audit/up")
+    assert save(name, folder) == (0, "") and are_both_saved(), (name, folder)
+
+
+def launch(options):
+    return subprocess.Popen([os.environ["PROGRAM"], INPUT, *options, "--out-dir", AUDIT])
+
+
+# A run saves nothing while the folder is locked, and carries on once it isn't.
+reset()
+holder = os.open(AUDIT, os.O_RDONLY)
+fcntl.flock(holder, fcntl.LOCK_EX)
+waiting = launch(OPTIONS)
+time.sleep(0.5)
+assert waiting.poll() is None and SAMPLE.read_bytes() == PLAN.read_bytes() == b"old\n"
+os.close(holder)
+assert waiting.wait(60) == 0 and are_both_saved()
+
+# Runs that start together leave the files of one of them, and no others.
+rivals = [[f"-n{size}", "-s1"] for size in range(3)]
+pairs = [(printed(INPUT, *options), printed(INPUT, *options, "--plan")) for options in rivals]
+for _ in range(100):
+    assert all(run.wait(60) == 0 for run in list(map(launch, rivals)))
+    assert (SAMPLE.read_bytes(), PLAN.read_bytes()) in pairs
+    assert sorted(os.listdir(AUDIT)) == ["notes.txt", "plan.csv", "sample.csv"]
 
 # Two hard links to one file become two files.
 reset()
