@@ -821,3 +821,23 @@ test "a run that's killed at any point holds up nobody" with scenarios {
     expect audit_files() == audit_of(rivals[1])
   })
 }
+
+test "a plan.csv that can't be saved is noticed before the sample is replaced" with scenarios {
+  text = "id,region,amount\n1,north,100\n2,south,45\n3,north,75\n4,south,900\n"
+  with_audit(text, () => {
+    write_file("audit/sample.csv", "note\nlast year\n")
+    if each(true, false) {
+      on_machine(() => file_details.chmod("audit/plan.csv", 0o444))
+    } else {
+      scenarios.remove_file("audit/plan.csv")
+      write_file("audit/plan.csv/notes.txt", "Spring audit\n")
+    }
+
+    result = run_command("in -n 2 -s 1 -b region --out-dir audit")
+    expect result.exit_code == 3 and result.stdout == "" and result.stderr.contains("plan.csv")
+    expect run_command("audit/sample.csv -n 1 -s 1") == CommandResult {
+      stdout: "pick,reserve_rank,record_number,random_number,note\n"
+        + "sample,,1,10451216379200822465,last year\n",
+    }
+  })
+}
