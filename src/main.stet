@@ -173,6 +173,14 @@ fn write_result(input: Source, options: Options, least: Minimums, out_folder: Ou
     }
   }
 
+  // Nothing is read, and so nothing is saved, until both names have passed their check.
+  claim before Source.header(_, _) {
+    if out_folder is some(both) {
+      folder.check_replaceable(both.sample) returned _
+        and folder.check_replaceable(both.plan) returned _
+    }
+  }
+
   // Both are saved in one turn at the folder.
   claim io.Folder.lock.calls.size <= 1
   claim before io.save_or_print(_, _) {

@@ -2,6 +2,7 @@
 import file_details
 import io
 import sim
+import system
 import tasks
 import server/scenarios { CommandResult, check_all_or_nothing, read_file, run_command, write_file }
 import ./examples
@@ -839,5 +840,81 @@ test "a plan.csv that can't be saved is noticed before the sample is replaced" w
       stdout: "pick,reserve_rank,record_number,random_number,note\n"
         + "sample,,1,10451216379200822465,last year\n",
     }
+  })
+}
+
+// What may have the name of one of the folder's two files.
+table Occupant | complaint: Str? {
+  nothing      | none
+  plain_file   | none
+  read_only    | "access is denied"
+  folder       | "it's a folder"
+  link         | "it's a symbolic link, which isn't followed"
+  broken_link  | "it's a symbolic link, which isn't followed"
+  pipe         | "it's a pipe, a socket or a device that can't be used here"
+}
+
+fn Occupant.put_at(self, path: Path) {
+  on_machine(() => {
+    if self is not :plain_file | :read_only { io.remove(path) }
+    match self {
+      :nothing | :plain_file => {}
+      :read_only => file_details.chmod(path, 0o444)
+      :folder => io.make_folders(path)
+      :link => file_details.make_symlink("notes.txt", path)
+      :broken_link => file_details.make_symlink("missing", path)
+      :pipe => file_details.make_pipe(path, 0o644)
+    }
+  })
+}
+
+// Returns something that differs once anything in the folder has been added, changed or replaced.
+fn audit_state() -> List<(Text, Int?, system.FileTime?)> {
+  on_machine(() => io.list_names("audit").map(name => {
+    found = file_details.metadata("audit/{name}", follow: false)
+    ("{name}", found?.inode, found?.changed)
+  }))
+}
+
+test "a run saves both files, or names the first that it can't and touches nothing" with scenarios {
+  (sample, plan) = (each(Occupant.all), each(Occupant.all))
+  with_audit(payments, () => {
+    sample.put_at("audit/sample.csv")
+    plan.put_at("audit/plan.csv")
+    name = if sample.complaint is none { "plan.csv" } else { "sample.csv" }
+    complaint = (sample.complaint else plan.complaint) else {
+      expect run_command(audit_command) == CommandResult {}
+      expect audit_files() == audit_with(payments_sample, payments_plan)
+      return
+    }
+
+    // It's the same for a file that's malformed, since no record is read.
+    before = audit_state()
+    for text in [payments, "\"\n"] {
+      write_file("in", text)
+      expect run_command(audit_command) == refusal(3, "\"audit/{name}\": {complaint}")
+      expect audit_state() == before
+    }
+  })
+}
+
+test "a refusal to write into the input comes before that" with scenarios {
+  (name, other) = each(("sample.csv", "plan.csv"), ("plan.csv", "sample.csv"))
+  with_audit("", () => {
+    each(Occupant.all).put_at("audit/{other}")
+    expect run_command("audit/{name} -n 0 -s 1 --out-dir audit")
+      == refusal(2, "{name} in --out-dir is the input file")
+  })
+}
+
+test "a name that's spoiled while a run waits for its turn leaves both alone" with scenarios {
+  with_audit(payments, () => {
+    lock = on_machine(() => io.lock("audit/"))
+    waiting = scenarios.start_command(audit_command)
+    expect waiting.wait_for_exit(1s) is none
+    each(Occupant.read_only, Occupant.link).put_at("audit/{each("sample.csv", "plan.csv")}")
+    before = audit_state()
+    _ = take lock
+    expect waiting.wait_for_exit(1s) == 3 and audit_state() == before
   })
 }
