@@ -45,8 +45,9 @@ A run is refused, with exit code 2, if its result would go into the input file u
 
 - `--out-dir` can't go with `--out` or `--plan`, and the exit code is then 2.
 - The folder has to exist. Otherwise the exit code is 3, and no record is read.
-- A run that's refused leaves both files as they were.
-- Each file is saved all or nothing: first the sample, and then the plan. If one can't be saved, the run stops there, names it and exits with 3. That includes a name that's taken by a folder, a symbolic link, a pipe or a device.
+- Both names are checked before any record is read, the sample's first. If one is a folder, a symbolic link, a pipe, a device or a file that you may not write, the run names it and exits with 3.
+- A run that's refused, for that or any other reason, leaves both files as they were.
+- Each file is saved all or nothing: first the sample, and then the plan. If one can't be saved after all, the run stops there, names it and exits with 3. That happens if the disk is full, say, or if a colleague's file may be written but not replaced, as in a sticky folder.
 - **A failure or an interruption between the two saves leaves the new sample beside the old plan.** Repeat the run to mend that.
 
 Runs into one folder take turns to save: one waits, and the folder ends with both files of whichever saved last. The lock is on the folder itself, so it adds no file, and a run that's killed holds up nobody. There are limits:
@@ -139,7 +140,7 @@ The proofs begin once each record has been read and its group has been looked up
 - **Writing** doesn't begin until the file has been checked for changes since the passes. The rows are shared out among the cores with none lost, repeated or out of order.
 - **The added columns' names** are chosen so that none is in the list of names that are taken.
 - **The result doesn't go into the input.** Nothing is saved or printed until the system has said that the place for the result isn't the input file. Files are only changed by such a save. (It uses a hidden file beside that place, and removes one that an interrupted save left there, even if that's the input.)
-- **With `--out-dir`,** the shares are worked out just once, so the sample and the plan can't be given different ones. Neither save begins until a lock has been taken, just once, and the plan's doesn't begin until the sample's has succeeded.
+- **With `--out-dir`,** the header isn't read until both names have passed their check. The shares are worked out just once, so the sample and the plan can't be given different ones. Neither save begins until a lock has been taken, just once, and the plan's doesn't begin until the sample's has succeeded.
 
 **Checked on every run:** each stretch of the file begins where the one before it ended, and the last reaches the file's end. A repeated pass finds the same groups, with the same sizes, and used each one's own minimum. The file's size, time of modification and time of status change are the same. That would miss an edit that moves none of them, as one may within a tick of the disk's clock, or through a memory mapping.
 
@@ -152,7 +153,7 @@ The proofs begin once each record has been read and its group has been looked up
 - That the check for changes notices one, that it's made again once the rows are written, and that saving is all or nothing, despite kills, power cuts and a failing disk.
 - That the system knows the input through any link or redirection, that other places can still be printed to, and that the result goes only where it was asked to, so that a run with `--out` or `--out-dir` prints nothing.
 - That a refusal or a failed save ends the run with the right message and exit code.
-- That `--out-dir`'s files have the right names and the same bytes as two separate runs would print, that the plan costs no reading, and that a refused run leaves both alone. Refusing a missing folder, or a name that isn't a plain file's.
+- That `--out-dir`'s files have the right names and the same bytes as two separate runs would print, that the plan costs no reading, and that a refused run leaves both alone. Refusing a missing folder, and that the check of a name refuses all but a plain file that you may write.
 - That runs take turns: the lock is the folder's, it's held until both files are saved, and a kill releases it.
 - That the shortlist and the waiting lists are short, and that one pass is usually enough.
 

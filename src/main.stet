@@ -201,6 +201,7 @@ fn write_result(input: Source, options: Options, least: Minimums, out_folder: Ou
     after draw.draw(_, _, _, _, _) returned _ { Source.check_unchanged returned _ }
   }
 
+  if out_folder is some(both) { both.check_both() }
   header = input.header(options.separator.byte)
   columns = options.by.map(name => column_named(name, header))
   survey = Survey { header, columns }
@@ -257,7 +258,7 @@ fn write_result(input: Source, options: Options, least: Minimums, out_folder: Ou
   shown: [sieve.Demand]? = if least.are_given() { division.demands } else { none }
   if out_folder is some(both) {
     _turn = both.wait_for_turn()
-    folder.check_replaceable(both.sample)
+    both.check_both()  // The passes and the wait may have taken a long time.
     output.write_sample(input, header, drawn, shown, options.seed, both.sample)
     folder.check_replaceable(both.plan)
     io.save_or_print(both.plan, add => add(plan_text))

@@ -104,7 +104,7 @@ with open(INPUT, "ab") as stdout:
     subprocess.run(words, stdout=stdout, check=True)
 assert INPUT.read_bytes() == TEXT and are_both_saved()
 
-# A run stops at the first name that isn't a plain file's, and writes nothing through it.
+# If either name isn't a plain file's, a run leaves both alone, and writes nothing through it.
 for path in [SAMPLE, PLAN]:
     targets = [other_of(path).name, "notes.txt", "missing", "../missing", "/dev/null", "/dev/stdout"]
     obstacles = [(os.mkdir, "folder"), (os.mkfifo, "pipe")]
@@ -115,8 +115,7 @@ for path in [SAMPLE, PLAN]:
         make(path)
         code, message = save()
         assert code == 3 and f'"{path}"' in message and kind in message, (path, number, message)
-        kept = b"old\n" if path == SAMPLE else expected[SAMPLE]
-        assert other_of(path).read_bytes() == kept, (path, number)
+        assert other_of(path).read_bytes() == b"old\n", (path, number)
         assert sorted(os.listdir(AUDIT)) == ["notes.txt", "plan.csv", "sample.csv"], (path, number)
         assert not os.path.exists("missing"), (path, number)
 
