@@ -918,3 +918,28 @@ test "a name that's spoiled while a run waits for its turn leaves both alone" wi
     expect waiting.wait_for_exit(1s) == 3 and audit_state() == before
   })
 }
+
+const cut_off_warning =
+  "evensample: warning: the last line has no ending, so the file may have been cut off\n"
+
+test "a file that's cut off in its last column gets a warning" with scenarios {
+  (text, options, stdout) = each(
+    (
+      "id,region,amount\n1,north,100\n2,south,12",
+      "",
+      "pick,reserve_rank,record_number,random_number,id,region,amount\n"
+        + "sample,,1,10451216379200822465,1,north,100\n"
+        + "sample,,2,13757245211066428519,2,south,12\n",
+    ),
+    (
+      "id;region\r\n1;north\r\n2;south\r\n3;\"north\"",
+      "-b region --separator semicolon --plan",
+      "region;records;sample;reserves\r\nnorth;2;1;1\r\nsouth;1;1;0\r\n",
+    ),
+  )
+
+  with_input(text, () => {
+    expect run_command("in -n 2 -s 1 {options}")
+      == CommandResult { stdout, stderr: cut_off_warning }
+  })
+}
