@@ -943,3 +943,49 @@ test "a file that's cut off in its last column gets a warning" with scenarios {
       == CommandResult { stdout, stderr: cut_off_warning }
   })
 }
+
+// Every way to ask for a result.
+const destinations = ["", "--plan", "-o out", "--plan -o out", "--out-dir audit"]
+
+// Returns how a run ends, and what's then in the files that it may have saved.
+fn outcome_of(command: Str) -> (CommandResult, Text?, List<(Text, Text)>) {
+  result = run_command(command)
+  (result, read_file("out"), audit_files())
+}
+
+test "a file that's cut anywhere but after a line feed is refused, or only gains a warning"
+    with scenarios {
+  whole = "id,region\r\n1,\"a\"\"\nb\"\r\n\n2,\n\r\n3,12\n"
+  text = whole[..each(0..=whole.size)]
+  command = "in -n {each(0, 1)} -s 1 -b id {each(destinations)}"
+  with_audit(text, () => {
+    (result, out, audit) = outcome_of(command)
+    if result.exit_code != 0 or text.ends_with("\n") {
+      expect not result.stderr.contains("cut off")
+    } else {
+      write_file("in", text + "\n")
+      scenarios.remove_file("out")
+      (ended, ended_out, ended_audit) = outcome_of(command)
+      expect result == CommandResult { ..ended, stderr: ended.stderr + cut_off_warning }
+      expect out == ended_out and audit == ended_audit
+    }
+  })
+}
+
+// Options with which a run is refused, each at a different stage, or can't save its result.
+const hopeless = [
+  "-n 1 -o in",
+  "-n 1 -b missing",
+  "-n 1 --minimum 1:region=east",
+  "-n 99",
+  "-n 99 --plan",
+  "-n 0 --minimum 1",
+  "-n 1 -o audit",
+]
+
+test "a run that fails doesn't warn that the file was cut off" with scenarios {
+  with_audit("id,region\n1,north", () => {
+    result = run_command("in -s 1 -b region {each(hopeless)}")
+    expect result.exit_code != 0 and not result.stderr.contains("warning")
+  })
+}
