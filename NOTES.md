@@ -21,6 +21,7 @@
 13. `--out-dir` saves no plan unless its sample has been saved.
 14. When every run into a folder has succeeded, its sample and plan come from the same run.
 15. If either name in `--out-dir` is taken by anything but a plain file that I may write, the run leaves both alone.
+16. A warning never changes the sample or the plan.
 
 ## Other rules
 - Groups are told apart by their cells' exact values. Case and spaces matter, quotes around a cell don't, and an empty cell is a value like any other.
@@ -34,7 +35,8 @@
 - A `--minimum` of the wrong form, or for a column that isn't in `--by`, is refused before the file is even opened. A VALUE that no group has is refused even if its N is 0, and of several the first is reported.
 - Column names are compared in the same way for `--by`, for `--minimum` and for an added column's suffix: case and spaces matter, and quotes around a name don't. The input's own names never change, even if they repeat.
 - Every record has as many cells as the header. A stray quote, or a carriage return outside quotes with no line feed after it, is an error. The message gives the line on which the first bad record begins.
-- Blank lines are skipped, even in a file with one column. The last line needs no ending, so a file that was cut off in its last column, or between records, can't be told from a whole one.
+- Blank lines are skipped, even in a file with one column.
+- A warning of a damaged export comes last, once the whole result has been printed or saved. So a run that fails to save, or that a closed pipe ends, gives none.
 - The text needn't be UTF-8, as long as its separators, quotes and line endings are ASCII.
 - The output has the input's separator and byte-order mark, and every row ends as the header does.
 - A change to the file is noticed by its size, its time of modification or its time of status change (ctime). So renaming, linking, replacing or removing it during a run, or changing its permissions, is an error too. If a change comes while the sample is being printed, some rows may already be out, and only the message and the exit code say so. `--out` and the files in `--out-dir` keep their old contents.

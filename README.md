@@ -33,6 +33,11 @@ A run is refused, with exit code 2, if its result would go into the input file u
 - Standard error isn't checked, so `2>> FILE` adds any message to the file, even the refusal.
 - Standard output is looked up as /dev/stdout, and isn't checked on a system that lacks that. If the lookup fails, as it does for a file whose full path is over 4,095 bytes long, nothing is printed and the exit code is 3.
 
+## Damaged exports
+A file can be well formed and still not be what was meant. A sign of that gets one warning on standard error, with `--plan` too, which changes neither the output nor the exit code. A run that's refused gives no such warning.
+
+- `warning: the last line has no ending, so the file may have been cut off` means that the file's last byte isn't a line feed. **A cut between records still can't be noticed,** so compare the plan's counts with the number of records that you expect.
+
 ## Saving the sample and its plan together
 `--out-dir DIR` saves both from one run, and reads no more of the file than the sample alone does:
 
@@ -140,6 +145,7 @@ The proofs begin once each record has been read and its group has been looked up
 - **Writing** doesn't begin until the file has been checked for changes since the passes. The rows are shared out among the cores with none lost, repeated or out of order.
 - **The added columns' names** are chosen so that none is in the list of names that are taken.
 - **The result doesn't go into the input.** Nothing is saved or printed until the system has said that the place for the result isn't the input file. Files are only changed by such a save. (It uses a hidden file beside that place, and removes one that an interrupted save left there, even if that's the input.)
+- **A warning of a damaged export** isn't given until the result has been printed or saved.
 - **With `--out-dir`,** the header isn't read until both names have passed their check. The shares are worked out just once, so the sample and the plan can't be given different ones. Neither save begins until a lock has been taken, just once, and the plan's doesn't begin until the sample's has succeeded.
 
 **Checked on every run:** each stretch of the file begins where the one before it ended, and the last reaches the file's end. A repeated pass finds the same groups, with the same sizes, and used each one's own minimum. The file's size, time of modification and time of status change are the same. That would miss an edit that moves none of them, as one may within a tick of the disk's clock, or through a memory mapping.
@@ -152,6 +158,7 @@ The proofs begin once each record has been read and its group has been looked up
 - That the list of taken names has the right columns, and that the added names share the first free suffix and are written as they were chosen.
 - That the check for changes notices one, that it's made again once the rows are written, and that saving is all or nothing, despite kills, power cuts and a failing disk.
 - That the system knows the input through any link or redirection, that other places can still be printed to, and that the result goes only where it was asked to, so that a run with `--out` or `--out-dir` prints nothing.
+- That the right files get a warning of damage, once, and the same result as they would without it.
 - That a refusal or a failed save ends the run with the right message and exit code.
 - That `--out-dir`'s files have the right names and the same bytes as two separate runs would print, that the plan costs no reading, and that a refused run leaves both alone. Refusing a missing folder, and that the check of a name refuses all but a plain file that you may write.
 - That runs take turns: the lock is the folder's, it's held until both files are saved, and a kill releases it.

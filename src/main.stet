@@ -4,6 +4,7 @@ import csv
 import io
 import system
 import ./census { Survey }
+import ./damage
 import ./draw
 import ./folder { OutFolder }
 import ./minimums { Minimum, Minimums }
@@ -90,6 +91,10 @@ fn report(exit_code: u8, message: Str) -> u8 {
 }
 
 fn run(options: Options) {
+  // A warning of damage comes after the one result, so it can't change it, or go with a refusal.
+  claim write_result.calls.size <= 1
+  claim before damage.warn(_) { write_result returned _ }
+
   least = Minimums(options.minimum.map(text => read_minimum(text, options.by)))
   input = Source.open(options.file.path())
   out_folder: OutFolder? = if options.out_dir is some(dir) {
@@ -107,7 +112,7 @@ fn run(options: Options) {
     refuse_if_input(options.file, standard_output, "standard output")
   }
 
-  write_result(input, options, least, out_folder) catch e {
+  signs = write_result(input, options, least, out_folder) catch e {
     match e {
       Malformed(mistake) => {
         input.check_unchanged()  // A file that's still being written is likely to look malformed.
@@ -125,6 +130,8 @@ fn run(options: Options) {
       io.Error(reason) => fail reason
     }
   }
+
+  for sign in signs { damage.warn(sign) }
 }
 
 fn refuse_if_input(input: cli.File, destination: Path, called: Str) {
@@ -133,7 +140,13 @@ fn refuse_if_input(input: cli.File, destination: Path, called: Str) {
   }
 }
 
-fn write_result(input: Source, options: Options, least: Minimums, out_folder: OutFolder?) {
+// Returns the signs of damage that the input has.
+fn write_result(
+  input: Source,
+  options: Options,
+  least: Minimums,
+  out_folder: OutFolder?,
+) -> List<damage.Sign> {
   require out_folder is none or not options.plan
 
   // What's written is the sample that the command line asked for.
@@ -229,13 +242,14 @@ fn write_result(input: Source, options: Options, least: Minimums, out_folder: Ou
 
   division = plan.divide(counted, request)
   warn_of_uncovered(division.demands)
+  signs = damage.signs(input)
   out = options.out?.path()
   if options.plan {
     io.save_or_print(
       out,
       add => output.write_plan(header, columns, counted.groups, division, least.are_given(), add),
     )
-    return
+    return signs
   }
 
   // The draw uses up the groups, so a plan that's saved after the sample is put together now.
@@ -265,6 +279,8 @@ fn write_result(input: Source, options: Options, least: Minimums, out_folder: Ou
   } else {
     output.write_sample(input, header, drawn, shown, options.seed, out)
   }
+
+  signs
 }
 
 fn log_effort(records: Size, effort: draw.Effort) {

@@ -31,6 +31,9 @@ fn refusal(exit_code: Int, message: Str) -> CommandResult {
   CommandResult { exit_code, stderr: "evensample: {message}\n" }
 }
 
+const cut_off_warning =
+  "evensample: warning: the last line has no ending, so the file may have been cut off\n"
+
 // This was worked out separately, by sorting each group's numbers.
 const payments_sample = """
   pick,reserve_rank,record_number,random_number,id,region,grant,amount
@@ -69,8 +72,10 @@ test "records are copied as they are, with the header's line ending" with scenar
 
 test "a sample of nothing is just the header" with scenarios {
   with_input("a", () => {
-    expect run_command("in -n 0 -s 18446744073709551615 {each("", "-b a")}")
-      == CommandResult { stdout: "pick,reserve_rank,record_number,random_number,a\n" }
+    expect run_command("in -n 0 -s 18446744073709551615 {each("", "-b a")}") == CommandResult {
+      stdout: "pick,reserve_rank,record_number,random_number,a\n",
+      stderr: cut_off_warning,
+    }
   })
 }
 
@@ -918,9 +923,6 @@ test "a name that's spoiled while a run waits for its turn leaves both alone" wi
     expect waiting.wait_for_exit(1s) == 3 and audit_state() == before
   })
 }
-
-const cut_off_warning =
-  "evensample: warning: the last line has no ending, so the file may have been cut off\n"
 
 test "a file that's cut off in its last column gets a warning" with scenarios {
   (text, options, stdout) = each(

@@ -59,6 +59,9 @@ fn needs_line_feed(file: io.File, size: Int) -> Bool {
   not syntax.line_breaks.has(last[0])
 }
 
+// In a well-formed file, this is true unless the last byte is a line feed.
+pub fn Source.has_added_line_feed(self) -> Bool { @size > @opened_as.size }
+
 // Below this size, a file doesn't take enough reads to be worth opening again.
 const min_size_to_reopen = 64 << 10
 
