@@ -34,6 +34,8 @@ fn refusal(exit_code: Int, message: Str) -> CommandResult {
 const cut_off_warning =
   "evensample: warning: the last line has no ending, so the file may have been cut off\n"
 
+const header_warning = "evensample: warning: the header seems to be repeated among the records\n"
+
 // This was worked out separately, by sorting each group's numbers.
 const payments_sample = """
   pick,reserve_rank,record_number,random_number,id,region,grant,amount
@@ -989,5 +991,30 @@ test "a run that fails doesn't warn that the file was cut off" with scenarios {
   with_audit("id,region\n1,north", () => {
     result = run_command("in -s 1 -b region {each(hopeless)}")
     expect result.exit_code != 0 and not result.stderr.contains("warning")
+  })
+}
+
+test "a second header gets a warning, and is still drawn from" with scenarios {
+  (text, options, stdout) = each(
+    (
+      "id,region,amount\n1,north,100\n2,south,45\n3,north,75\n4,south,900\n"
+        + "id,region,amount\n5,north,310\n6,south,60\n",
+      "-n 3 -b region -r 0 --minimum 1",
+      "pick,reserve_rank,record_number,random_number,group_records,group_sample,id,region,amount\n"
+        + "sample,,1,10451216379200822465,3,1,1,north,100\n"
+        + "sample,,4,8196980753821780235,3,1,4,south,900\n"
+        + "sample,,5,8195237237126968761,1,1,id,region,amount\n",
+    ),
+    (
+      "\u{feff}region,grant,amount\r\nnorth,arts,100\r\nnorth,arts,45\r\n"
+        + "\u{feff}region,\"grant\",amount\r\nsouth,sport,75\r\n",
+      "-n 4 -b grant -b region --plan",
+      "\u{feff}grant,region,records,sample,reserves\r\n"
+        + "arts,north,2,2,0\r\ngrant,\u{feff}region,1,1,0\r\nsport,south,1,1,0\r\n",
+    ),
+  )
+
+  with_input(text, () => {
+    expect run_command("in -s 1 {options}") == CommandResult { stdout, stderr: header_warning }
   })
 }
