@@ -987,8 +987,8 @@ const hopeless = [
   "-n 1 -o audit",
 ]
 
-test "a run that fails doesn't warn that the file was cut off" with scenarios {
-  with_audit("id,region\n1,north", () => {
+test "a run that fails gives no warning of damage" with scenarios {
+  with_audit("id,region\nid,region", () => {
     result = run_command("in -s 1 -b region {each(hopeless)}")
     expect result.exit_code != 0 and not result.stderr.contains("warning")
   })
@@ -1016,5 +1016,54 @@ test "a second header gets a warning, and is still drawn from" with scenarios {
 
   with_input(text, () => {
     expect run_command("in -s 1 {options}") == CommandResult { stdout, stderr: header_warning }
+  })
+}
+
+// A cell under one of the columns below, and which of their names it counts as, if any.
+table Lookalike | text: Str           | counts_as: Str? {
+  plain         | "a"                 | "a"
+  quoted        | `"a"`               | "a"
+  marked        | "\u{feff}a"         | "a"
+  with_quote    | `"b"""`             | `b"`
+  marked_inside | "\"\u{feff}b\"\"\"" | `b"`
+  empty         | ""                  | none
+  longer        | "ab"                | none
+  shorter       | "b"                 | none
+  capital       | "A"                 | none
+  marked_after  | "a\u{feff}"         | none
+}
+
+test "the header seems repeated exactly when a group's cells are their own columns' names"
+    with scenarios {
+  (first, second) = (each(Lookalike.all), each(Lookalike.all))
+  choices: List<List<Size>> = [[], [0], [1], [0, 1], [1, 0, 1]]
+  by = each(choices)
+  names = ["a", `b"`]
+  options = by.map(column => " -b '{names[column]}'").join("")
+  is_repeated =
+    not by.is_empty() and by.all(column => [first, second][column].counts_as == names[column])
+
+  // The suspect is there twice, among groups that sort before and after it.
+  suspect = "{first.text},{second.text},1\n"
+  with_input("a,\"b\"\"\",c\n0,0,c\n{suspect}z,z,c\n{suspect}", () => {
+    result = run_command("in -n 4 -s 1{options}")
+    expect result.exit_code == 0 and result.stderr == if is_repeated { header_warning } else { "" }
+  })
+}
+
+test "a repeated header gets one warning, and the result that any such group would" with scenarios {
+  // The header makes two groups here, and the file is cut off as well.
+  text = "region,id\nnorth,1\nregion,id\nsouth,2\n\u{feff}region,id\nsouth,3"
+  command = "in -n 5 -s 1 {each(destinations)}"
+  with_audit(text, () => {
+    (result, out, audit) = outcome_of("{command} -b region")
+    expect result.exit_code == 0 and result.stderr == cut_off_warning + header_warning
+
+    // With another name for the column, the records are the same, but none is like the header.
+    write_file("in", "REGION" + text.trim_prefix("region") + "\n")
+    (renamed, renamed_out, renamed_audit) = outcome_of("{command} -b REGION")
+    expect renamed.stderr == "" and result.stdout == renamed.stdout.lower_ascii()
+    expect out == renamed_out?.lower_ascii()
+    expect audit[1..] == renamed_audit[1..].map(((name, saved)) => (name, saved.lower_ascii()))
   })
 }
