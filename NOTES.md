@@ -37,6 +37,7 @@
 - Every record has as many cells as the header. A stray quote, or a carriage return outside quotes with no line feed after it, is an error. The message gives the line on which the first bad record begins.
 - Blank lines are skipped, even in a file with one column.
 - A warning of a damaged export comes last, once the whole result has been printed or saved. So a run that fails to save, or that a closed pipe ends, gives none.
+- A second header that has a byte-order mark and then a quote is malformed, like any cell with a quote inside it, so it gets an error and not the warning.
 - The text needn't be UTF-8, as long as its separators, quotes and line endings are ASCII.
 - The output has the input's separator and byte-order mark, and every row ends as the header does.
 - A change to the file is noticed by its size, its time of modification or its time of status change (ctime). So renaming, linking, replacing or removing it during a run, or changing its permissions, is an error too. If a change comes while the sample is being printed, some rows may already be out, and only the message and the exit code say so. `--out` and the files in `--out-dir` keep their old contents.

@@ -37,6 +37,9 @@ A run is refused, with exit code 2, if its result would go into the input file u
 A file can be well formed and still not be what was meant. A sign of that gets one warning on standard error, with `--plan` too, which changes neither the output nor the exit code. A run that's refused gives no such warning.
 
 - `warning: the last line has no ending, so the file may have been cut off` means that the file's last byte isn't a line feed. **A cut between records still can't be noticed,** so compare the plan's counts with the number of records that you expect.
+- `warning: the header seems to be repeated among the records` means that a group's cells are each the name of their own `--by` column, as when two exports are joined with `cat`. For this check alone, a byte-order mark at the start of a cell is ignored. The line still counts as a record, and can be drawn. **Without `--by` there's no check.**
+
+**Totals rows aren't noticed, and have to be removed first.** Otherwise they're sampled like any other record.
 
 ## Saving the sample and its plan together
 `--out-dir DIR` saves both from one run, and reads no more of the file than the sample alone does:

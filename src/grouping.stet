@@ -58,13 +58,13 @@ pub fn Grouping.name(self, spelling: [u8]) -> Name {
   cells = syntax.cells(text, @separator)
   var name = Name()
   name.reserve_exact(text.size + @order.size)
-  for at in @order {
-    value = syntax.value(cells[at])
-    if value.has(0) { name.extend(value.replace([0], [0, 1])) } else { name.extend(value) }
-    name.extend([0, 0])
-  }
-
+  for at in @order { add_cell(edit name, syntax.value(cells[at])) }
   name
+}
+
+pub inline fn add_cell(edit name: Name, value: [u8]) {
+  if value.has(0) { name.extend(value.replace([0], [0, 1])) } else { name.extend(value) }
+  name.extend([0, 0])
 }
 
 pub fn cells_of(name: Name) -> List<List<u8>> {

@@ -242,7 +242,7 @@ fn write_result(
 
   division = plan.divide(counted, request)
   warn_of_uncovered(division.demands)
-  signs = damage.signs(input)
+  signs = damage.signs(input, survey, counted.groups)
   out = options.out?.path()
   if options.plan {
     io.save_or_print(
