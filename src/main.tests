@@ -1067,3 +1067,20 @@ test "a repeated header gets one warning, and the result that any such group wou
     expect audit[1..] == renamed_audit[1..].map(((name, saved)) => (name, saved.lower_ascii()))
   })
 }
+
+const unfinished_refusal = refusal(2, "the input looks like an unfinished save, so rename it first")
+
+test "an interrupted save's file can be printed from, but not saved from" with scenarios {
+  text = "id,region,amount\n1,north,100\n2,south,45\n3,north,75\n4,south,900\n"
+  leftover = "audit/.sample.csv.eca9e6b77ba866c5.saving~"
+  with_audit("", () => {
+    write_file(leftover, text)
+    result = run_command("{leftover} -n 2 -s 1 {each("--out-dir audit", "-o audit/sample.csv")}")
+    expect read_file(leftover) == text and result == unfinished_refusal
+    expect run_command("{leftover} -n 2 -s 1 -r 0") == CommandResult {
+      stdout: "pick,reserve_rank,record_number,random_number,id,region,amount\n"
+        + "sample,,1,10451216379200822465,1,north,100\n"
+        + "sample,,4,8196980753821780235,4,south,900\n",
+    }
+  })
+}
