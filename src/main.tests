@@ -1084,3 +1084,80 @@ test "an interrupted save's file can be printed from, but not saved from" with s
     }
   })
 }
+
+test "whatever a killed run leaves, no save deletes it or changes it if it's the input"
+    with scenarios {
+  operation = each(1..=70)
+  destination = each("--out-dir audit", "-o audit/sample.csv", "--plan -o audit/plan.csv")
+  with_audit(payments, () => {
+    (_, killed) = sim.pause_at_file_operation(
+      operation,
+      1m,
+      () => run_command("in -n 4 -s 1 {destination}"),
+      caller => sim.kill(caller),
+    )
+
+    if operation == 70 { expect killed is none }  // So no operation was left out.
+
+    // Hidden files sort first, so each is tried before any run can clear it away.
+    for (name, _) in audit_files() {
+      write_file("audit/{name}", payments)
+      on_machine(() => {
+        here = io.Folder.open_to_edit(".")
+        for (link, target) in [("near", "audit/{name}"), ("far", "near")] {
+          here.remove(link)
+          file_details.make_symlink_below(here, link, target)
+        }
+      })
+
+      for input in ["audit/{name}", "near", "far"] {
+        exit_code = run_command("{input} -n 2 -s 1 {destination}").exit_code
+        expect read_file("audit/{name}") == payments and exit_code is 0 | 2
+      }
+    }
+  })
+}
+
+test "only a name that begins with . and ends with .saving~ looks unfinished" with scenarios {
+  (name, is_refused) = each(
+    (".a.saving~", true),
+    (".saving~", true),
+    ("a/.b.saving~", true),
+    ("a.saving~", false),
+    ("./a.saving~", false),
+    (".a/b.saving~", false),
+    (".a.saving~/b", false),
+    (".a.saving", false),
+    (".asaving~", false),
+    (".a.saving~.csv", false),
+  )
+
+  destination = each(destinations)
+  with_audit("", () => {
+    write_file(name.trim_prefix("./"), payments)
+    result = run_command("{name} -n 2 -s 1 {destination}")
+    if is_refused and destination.contains("out") {
+      expect result == unfinished_refusal
+        and read_file("out") is none
+        and audit_files() == last_year
+    } else {
+      expect result.exit_code == 0 and result.stderr == ""
+    }
+  })
+}
+
+test "that refusal comes just after the others that protect the input" with scenarios {
+  with_audit("\"", () => {
+    // A link's own name counts too.
+    on_machine(() => file_details.make_symlink("in", ".a.saving~"))
+    command = ".a.saving~ -n 2 -s 1"
+    expect run_command("{command} -o in") == refusal(2, "--out is the input file")
+    expect run_command("{command} --out-dir in") == refusal(3, `"in": it isn't a folder`)
+    Occupant.folder.put_at("audit/sample.csv")
+    expect run_command("{command} {each("-o audit", "--out-dir audit")}") == unfinished_refusal
+    Occupant.nothing.put_at("audit/plan.csv")
+    on_machine(() => file_details.make_hard_link("in", "audit/plan.csv"))
+    expect run_command("{command} --out-dir audit")
+      == refusal(2, "plan.csv in --out-dir is the input file")
+  })
+}
