@@ -22,6 +22,7 @@
 14. When every run into a folder has succeeded, its sample and plan come from the same run.
 15. If either name in `--out-dir` is taken by anything but a plain file that I may write, the run leaves both alone.
 16. A warning never changes the sample or the plan.
+17. No save changes or deletes the input.
 
 ## Other rules
 - Groups are told apart by their cells' exact values. Case and spaces matter, quotes around a cell don't, and an empty cell is a value like any other.
@@ -42,7 +43,7 @@
 - The output has the input's separator and byte-order mark, and every row ends as the header does.
 - A change to the file is noticed by its size, its time of modification or its time of status change (ctime). So renaming, linking, replacing or removing it during a run, or changing its permissions, is an error too. If a change comes while the sample is being printed, some rows may already be out, and only the message and the exit code say so. `--out` and the files in `--out-dir` keep their old contents.
 - The refusal of an `--out`, a file in `--out-dir` or a standard output that's the input file comes before any complaint about the file's contents, the `--by` columns or the sample's size. So does that of an `--out-dir` that isn't a folder, but an input that can't be opened is reported first. With `--out` or `--out-dir`, standard output isn't checked.
-- The two names in `--out-dir` are checked after the refusals to write into the input, and before any complaint about the file's contents, the `--by` columns or the sample's size. A link there that can't be followed, as in a loop, is named first, since it can't be compared with the input. Both names are checked again when the run's turn comes.
+- The two names in `--out-dir` are checked after the refusals to write into the input and to save from an unfinished save, and before any complaint about the file's contents, the `--by` columns or the sample's size. A link there that can't be followed, as in a loop, is named first, since it can't be compared with the input. Both names are checked again when the run's turn comes.
 - Runs into one folder only take turns to save, so they read their inputs side by side, and the one that started first may save last. There's no limit on the wait, and after 10 s a run says on standard error what it's waiting for.
 - Once `--out-dir` has saved the sample, a change to the input doesn't stop the plan, which describes the file that the sample came from.
-- A run that's interrupted while it saves may leave part of a sample or a plan in a hidden file beside `--out`, or in `--out-dir`. The next save to that name removes it.
+- A run that's interrupted while it saves may leave part of a sample or a plan in a hidden file beside `--out`, or in `--out-dir`. The next save to that name removes it. If the input is another hard link to that file, it keeps its name and contents, but the run may report that it has changed, and has to be repeated.

@@ -33,6 +33,8 @@ A run is refused, with exit code 2, if its result would go into the input file u
 - Standard error isn't checked, so `2>> FILE` adds any message to the file, even the refusal.
 - Standard output is looked up as /dev/stdout, and isn't checked on a system that lacks that. If the lookup fails, as it does for a file whose full path is over 4,095 bytes long, nothing is printed and the exit code is 3.
 
+A save writes a hidden file first, and removes any that an interrupted save left. So with `--out` or `--out-dir`, an input whose name begins with `.` and ends with `.saving~` is refused with exit code 2, and so is a symbolic link that leads to one. Rename it first, or print from it.
+
 ## Damaged exports
 A file can be well formed and still not be what was meant. A sign of that gets one warning on standard error, with `--plan` too, which changes neither the output nor the exit code. A run that's refused gives no such warning.
 
@@ -147,7 +149,7 @@ The proofs begin once each record has been read and its group has been looked up
 - **There are only so many passes.** A repeated pass never estimates too low, each miss widens a margin, and a margin that has been widened 29 times can't miss.
 - **Writing** doesn't begin until the file has been checked for changes since the passes. The rows are shared out among the cores with none lost, repeated or out of order.
 - **The added columns' names** are chosen so that none is in the list of names that are taken.
-- **The result doesn't go into the input.** Nothing is saved or printed until the system has said that the place for the result isn't the input file. Files are only changed by such a save. (It uses a hidden file beside that place, and removes one that an interrupted save left there, even if that's the input.)
+- **The result doesn't go into the input.** Nothing is saved or printed until the system has said that the place for the result isn't the input file. Nor is anything saved until the input has been found not to look like an unfinished save. Files are only changed by such a save.
 - **A warning of a damaged export** isn't given until the result has been printed or saved.
 - **With `--out-dir`,** the header isn't read until both names have passed their check. The shares are worked out just once, so the sample and the plan can't be given different ones. Neither save begins until a lock has been taken, just once, and the plan's doesn't begin until the sample's has succeeded.
 
@@ -161,6 +163,7 @@ The proofs begin once each record has been read and its group has been looked up
 - That the list of taken names has the right columns, and that the added names share the first free suffix and are written as they were chosen.
 - That the check for changes notices one, that it's made again once the rows are written, and that saving is all or nothing, despite kills, power cuts and a failing disk.
 - That the system knows the input through any link or redirection, that other places can still be printed to, and that the result goes only where it was asked to, so that a run with `--out` or `--out-dir` prints nothing.
+- Telling an unfinished save by its name or through a link, and that this covers every file that a save clears away.
 - That the right files get a warning of damage, once, and the same result as they would without it.
 - That a refusal or a failed save ends the run with the right message and exit code.
 - That `--out-dir`'s files have the right names and the same bytes as two separate runs would print, that the plan costs no reading, and that a refused run leaves both alone. Refusing a missing folder, and that the check of a name refuses all but a plain file that you may write.

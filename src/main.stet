@@ -64,6 +64,13 @@ claim before io.save_or_print(out, _) {
   }
 }
 
+// A save also clears away what an interrupted one left, so the input mustn't look like that.
+claim before io.save_or_print(out, _) {
+  if out is not none {
+    every Source.open(path) returned _ { looks_unfinished(path) returned false }
+  }
+}
+
 // A printed sample's rows go straight to Stdout, so that has to wait for the check too.
 claim before Stdout.write(_) inside run {
   every Source.open(path) returned _ { io.is_same_file(path, _) returned false }
@@ -112,6 +119,10 @@ fn run(options: Options) {
     refuse_if_input(options.file, standard_output, "standard output")
   }
 
+  if (options.out is not none or out_folder is not none) and looks_unfinished(options.file.path()) {
+    fail Failure.bad_request("the input looks like an unfinished save, so rename it first")
+  }
+
   signs = write_result(input, options, least, out_folder) catch e {
     match e {
       Malformed(mistake) => {
@@ -138,6 +149,20 @@ fn refuse_if_input(input: cli.File, destination: Path, called: Str) {
   if io.is_same_file(input.path(), destination) {
     fail Failure.bad_request("{called} is the input file")
   }
+}
+
+// Whether a path, or the file that it leads to, is named like the hidden file that a save writes.
+fn looks_unfinished(path: Path) -> Bool {
+  if has_unfinished_name(path.display()) { return true }
+
+  // An open file that's reached as /dev/stdin, say, may no longer have a name.
+  real = io.real_path(path) catch io.Error { reason: :missing, .. } { return false }
+  has_unfinished_name(real)
+}
+
+fn has_unfinished_name(path: Str) -> Bool {
+  name = path.cut_last('/').1 else path
+  name.starts_with(".") and name.ends_with(".saving~")
 }
 
 // Returns the signs of damage that the input has.

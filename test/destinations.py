@@ -95,3 +95,23 @@ for options in [SAMPLE, PLAN]:
             assert received.read(len(expected)) == expected, options
         os.close(writer)
     assert run("in", options, subprocess.DEVNULL) == (0, ""), options
+
+# Standard input can lead to an unfinished save, and so can a name that isn't UTF-8.
+UNFINISHED = b"evensample: the input looks like an unfinished save, so rename it first\n"
+for leftover, destination in itertools.product(
+    [b".sample.csv.eca9e6b77ba866c5.saving~", b".\xff.saving~"],
+    ["--out=sample.csv", "--out-dir=."],
+):
+    with open(leftover, "w+b", buffering=0) as stdin:
+        stdin.write(GOOD)
+
+        def save(name):
+            words = [os.environ["PROGRAM"], name, "-s1", *SAMPLE, destination]
+            result = subprocess.run(words, stdin=stdin, capture_output=True)
+            return result.returncode, result.stderr
+
+        assert save(leftover) == save("/dev/stdin") == (2, UNFINISHED), (leftover, destination)
+
+        # Once it has no name, there's nothing for a save to delete.
+        os.remove(leftover)
+        assert save("/dev/stdin") == (0, b""), (leftover, destination)
