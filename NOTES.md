@@ -1,8 +1,6 @@
 # Notes
 
 ## Open questions about the spec
-- What if the input is the `sample.csv` or `plan.csv` in `--out-dir`? The ticket says that those are replaced without asking, but rule 8 outranks it. For now the run is refused with exit code 2, and neither file is saved.
-- What if one of those two names is a symbolic link, a pipe or a device? `--out` writes through one, but here that could overwrite another file, or put the plan over the sample. For now it's a file that can't be saved, with exit code 3.
 - What if `--out-dir` can't be locked, as when the user may write it but not read it, or its disk has no locks? Saving without a turn could break rule 14, so for now the run exits with 3, and leaves both files alone.
 
 ## Rules that must always hold

@@ -137,7 +137,7 @@ Minimums add no pass, and with about 100 groups no time that can be measured. Wi
 Each sampled record takes about 15 bytes, and a reserve about 75. A group takes about 150, and up to 1,000 more for its share of the shortlist. That's for each way that the file spells it: with or without quotes, say, or after blank lines. The longest record has to fit in memory several times over, and up to 32 chosen records are held at once however long they are. `--out-dir` also holds the plan's text until it's saved.
 
 ## What's proved
-The proofs begin once each record has been read and its group has been looked up. They end with the list of records to write, and the order of the checks and saves. They hold for any number of records and groups, any seed and any margin. But they don't rule out a crash, or an error for a good file, and they don't cover the bytes that are written, the messages or the exit code. They're about one run at a time.
+The proofs begin once each record has been read and its group has been looked up. They end with the list of records to write, and the order of the checks and saves. They hold for any number of records and groups, any seed and any margin. But they don't rule out a crash, or an error for a good file, and they don't cover the bytes that are written, the messages or the exit code. They're about one run, so they don't show that runs take turns, or that nothing else replaces a file.
 
 - **The numbers.** Each record's random number, and each group's lot, is the one that the formula above gives. No two records share a number.
 - **The counts.** Each record is counted once, in the group that has its name. The groups are in order of name.

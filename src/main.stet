@@ -211,7 +211,7 @@ fn write_result(
     }
   }
 
-  // Nothing is read, and so nothing is saved, until both names have passed their check.
+  // Not even the header is read until both names have passed their check.
   claim before Source.header(_, _) {
     if out_folder is some(both) {
       folder.check_replaceable(both.sample) returned _
