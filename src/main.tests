@@ -283,6 +283,10 @@ test "a malformed file is refused, with the line of the record" with scenarios {
     ("", "the file has no header row"),
     ("a,b\n\"1\n\",2\n\n3\n", "line 5: the record has fewer cells than the header"),
     ("a,b\n1,\"2\n3,4\n", "line 2: a quote is never closed"),
+    (
+      "id,note\n1,\"two\nlines\"\n\n2,5\" nail\n3\n",
+      "line 5: a cell has a quote in it, but doesn't begin with one",
+    ),
     ("a,b\r1,2\r", "line 1: a carriage return isn't followed by a line feed"),
     ("a,b\r\n1,2\r", "line 2: a carriage return isn't followed by a line feed"),
   )
@@ -1159,5 +1163,107 @@ test "that refusal comes just after the others that protect the input" with scen
     on_machine(() => file_details.make_hard_link("in", "audit/plan.csv"))
     expect run_command("{command} --out-dir audit")
       == refusal(2, "plan.csv in --out-dir is the input file")
+  })
+}
+
+const five_payments =
+  with_ids("region,amount", ["north,100", "south,45", "north,75", "south,900", "north,310"])
+
+test "a file may mix line endings, blank lines and quotes, and have its separator in a cell"
+    with scenarios {
+  text = "\u{feff}id\tregion\tnote\r\n1\tnorth\t\"two\nlines\"\r\n\r\n2\t\"north\"\tpaid, in full\n"
+    + "3\tsouth\t\r\n\n4\tnorth\t\"a\tb\"\r\n5\tsouth\t\"5\"\" nail\"\r\n"
+  stdout = "\u{feff}pick\treserve_rank\trecord_number\trandom_number\tid\tregion\tnote\r\n"
+    + "sample\t\t1\t5833679380957638813\t1\tnorth\t\"two\nlines\"\r\n"
+    + "sample\t\t2\t4839782808629744545\t2\t\"north\"\tpaid, in full\r\n"
+    + "sample\t\t5\t3047264704176347588\t5\tsouth\t\"5\"\" nail\"\r\n"
+    + "reserve\t1\t4\t9308485889748266480\t4\tnorth\t\"a\tb\"\r\n"
+    + "reserve\t1\t3\t11769803791402734189\t3\tsouth\t\r\n"
+  with_input(text, () => {
+    expect run_command("in -n 3 -s 11 -b region -r 1 --separator tab") == CommandResult { stdout }
+  })
+}
+
+test "a quote in --by or --minimum stands for itself, and the plan doubles it" with scenarios {
+  text = concat_lines([
+    `id|"size ""in"""`,
+    `1|"5"" nail"`,
+    "2|bolt",
+    "3|bolt",
+    `4|"a|b"`,
+    "5|bolt",
+    `6|"5"" nail"`,
+    `7|"bolt"`,
+    "8|bolt",
+    `9|"size ""in"""`,
+    "10|bolt",
+  ])
+  stdout = concat_lines([
+    `"size ""in"""|records|sample|reserves|raised`,
+    `"5"" nail"|2|2|0|yes`,
+    `"a|b"|1|1|0|yes`,
+    "bolt|6|2|3|no",
+    `"size ""in"""|1|1|0|yes`,
+  ])
+  command = `in -n 6 -s 4 -b 'size "in"' --separator pipe`
+  with_input(text, () => {
+    expect run_command(command + ` --minimum 1 --minimum '2:size "in"=5" nail' --plan`)
+      == CommandResult { stdout, stderr: header_warning }
+    expect run_command(command + ` --minimum '2:size "in"=5"" nail'`)
+      == refusal(2, `no group has size "in"=5"" nail`)
+  })
+}
+
+fn concat_lines(lines: [Str]) -> Text { lines.join("\n") + "\n" }
+
+test "a saved sample with its groups' counts can be sampled again" with scenarios {
+  stdout = """
+    pick_2,reserve_rank_2,record_number_2,random_number_2,pick,reserve_rank,record_number,random_number,group_records,group_sample,id,region,amount
+    sample,,1,10451216379200822465,sample,,4,9889543983210544564,2,1,4,south,900
+    sample,,2,13757245211066428519,sample,,5,1177231695481881802,3,1,5,north,310
+    sample,,3,17911839290282890590,reserve,1,1,11409396526365357622,3,1,1,north,100
+    sample,,4,8196980753821780235,reserve,1,2,11288449918072354817,2,1,2,south,45
+
+    """
+  with_input(five_payments, () => {
+    write_file("out", "an earlier sample\n")
+    expect run_command("in -n 2 -s 8 -b region -r 1 --minimum 1 -o out") == CommandResult {}
+    expect run_command("out -n 4 -s 1 -r 0") == CommandResult { stdout }
+  })
+}
+
+test "an input that's plan.csv is reported before a blocked sample.csv or too large a sample"
+    with scenarios {
+  with_input(five_payments, () => {
+    write_file("audit/plan.csv", five_payments)
+    write_file("audit/sample.csv/notes.txt", "Spring audit\n")
+    expect run_command("audit/plan.csv -n 99 -s 1 -b region --out-dir ./audit")
+      == refusal(2, "plan.csv in --out-dir is the input file")
+    expect run_command("in -n 6 -s 1 -b region")
+      == refusal(1, "can't draw 6 from a file of 5 records")
+  })
+}
+
+test "a plan.csv that becomes a link while the sample is being saved isn't followed"
+    with scenarios {
+  operation = each(1..=70)
+  with_audit(payments, () => {
+    (result, spoiled) = sim.pause_at_file_operation(
+      operation,
+      1m,
+      () => run_command(audit_command),
+      _ => {
+        is_saving_sample =
+          on_machine(() => io.list_names("audit")).any(name => name.starts_with(".sample.csv"))
+        if is_saving_sample { Occupant.link.put_at("audit/plan.csv") }
+        is_saving_sample
+      },
+    )
+
+    if spoiled == true {
+      expect result == refusal(3, `"audit/plan.csv": it's a symbolic link, which isn't followed`)
+      expect read_file("audit/sample.csv") == payments_sample
+      expect read_file("audit/notes.txt") == "Spring audit\n"
+    }
   })
 }
