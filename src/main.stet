@@ -3,13 +3,13 @@ import cli
 import csv
 import io
 import system
-import ./census { Survey }
+import ./census { Census, Survey }
 import ./damage
-import ./draw
-import ./folder { OutFolder }
+import ./destination { Destination, OutFolder, Unsafe, standard_output }
+import ./draw { Drawn }
 import ./minimums { Minimum, Minimums }
 import ./output
-import ./plan { Request, TooFewPlaces, TooFewRecords }
+import ./plan { Division, Request, TooFewPlaces, TooFewRecords }
 import ./sieve
 import ./source { Header, NoHeader, Source }
 import ./syntax { Malformed }
@@ -55,8 +55,6 @@ table Separator | byte: csv.Separator {
 // The ways that a run can fail. Each holds the message for the user.
 type Failure = bad_data(Text) | bad_request(Text)
 
-const standard_output: Path = "/dev/stdout"
-
 // No result is saved or printed until the place where it goes has been found not to be the input.
 claim before io.save_or_print(out, _) {
   every Source.open(path) returned _ {
@@ -67,7 +65,7 @@ claim before io.save_or_print(out, _) {
 // A save also clears away what an interrupted one left, so the input mustn't look like that.
 claim before io.save_or_print(out, _) {
   if out is not none {
-    every Source.open(path) returned _ { looks_unfinished(path) returned false }
+    every Source.open(path) returned _ { destination.looks_unfinished(path) returned false }
   }
 }
 
@@ -86,6 +84,7 @@ fn main() -> u8 {
     return match e {
       Failure(:bad_data(message)) => report(1, message)
       Failure(:bad_request(message)) => report(2, message)
+      Unsafe(refusal) => report(2, refusal.message)
       io.Error(reason) => report(3, "{reason}")
     }
   }
@@ -98,82 +97,22 @@ fn report(exit_code: u8, message: Str) -> u8 {
 }
 
 fn run(options: Options) {
-  // A warning of damage comes after the one result, so it can't change it, or go with a refusal.
-  claim write_result.calls.size <= 1
-  claim before damage.warn(_) { write_result returned _ }
-
   least = Minimums(options.minimum.map(text => read_minimum(text, options.by)))
   input = Source.open(options.file.path())
-  out_folder: OutFolder? = if options.out_dir is some(dir) {
-    OutFolder.find(dir.path())
-  } else {
-    none
-  }
-
-  if out_folder is some(both) {
-    refuse_if_input(options.file, both.sample, "sample.csv in --out-dir")
-    refuse_if_input(options.file, both.plan, "plan.csv in --out-dir")
-  } else if options.out is some(out) {
-    refuse_if_input(options.file, out.path(), "--out")
-  } else {
-    refuse_if_input(options.file, standard_output, "standard output")
-  }
-
-  if (options.out is not none or out_folder is not none) and looks_unfinished(options.file.path()) {
-    fail Failure.bad_request("the input looks like an unfinished save, so rename it first")
-  }
-
-  signs = write_result(input, options, least, out_folder) catch e {
-    match e {
-      Malformed(mistake) => {
-        input.check_unchanged()  // A file that's still being written is likely to look malformed.
-        fail Failure.bad_data("line {input.line_at(mistake.offset)}: {mistake.problem.message}")
-      }
-      NoHeader(_) => fail Failure.bad_data("the file has no header row")
-      TooFewRecords(few) => {
-        held = few.records.with_noun("record", "records")
-        fail Failure.bad_data("can't draw {options.size.with_commas()} from a file of {held}")
-      }
-      TooFewPlaces(few) => {
-        fail Failure.bad_data("the minimums need a sample of at least {few.needed.with_commas()}")
-      }
-      Failure(failure) => fail failure
-      io.Error(reason) => fail reason
-    }
-  }
-
-  for sign in signs { damage.warn(sign) }
-}
-
-fn refuse_if_input(input: cli.File, destination: Path, called: Str) {
-  if io.is_same_file(input.path(), destination) {
-    fail Failure.bad_request("{called} is the input file")
+  sample_file(input, options, least, destination_of(options)) catch Malformed(mistake) {
+    input.check_unchanged()  // A file that's still being written is likely to look malformed.
+    fail Failure.bad_data("line {input.line_at(mistake.offset)}: {mistake.problem.message}")
   }
 }
 
-// Whether a path, or the file that it leads to, is named like the hidden file that a save writes.
-fn looks_unfinished(path: Path) -> Bool {
-  if has_unfinished_name(path.display()) { return true }
-
-  // An open file that's reached as /dev/stdin, say, may no longer have a name.
-  real = io.real_path(path) catch io.Error { reason: :missing, .. } { return false }
-  has_unfinished_name(real)
+fn destination_of(options: Options) -> Destination {
+  if options.out_dir is some(dir) { return :both(OutFolder.find(dir.path())) }
+  out = options.out?.path()
+  if options.plan { :plan(out) } else { :sample(out) }
 }
 
-fn has_unfinished_name(path: Str) -> Bool {
-  name = path.cut_last('/').1 else path
-  name.starts_with(".") and name.ends_with(".saving~")
-}
-
-// Returns the signs of damage that the input has.
-fn write_result(
-  input: Source,
-  options: Options,
-  least: Minimums,
-  out_folder: OutFolder?,
-) -> List<damage.Sign> {
-  require out_folder is none or not options.plan
-
+// Takes every step from the first check to the last warning.
+fn sample_file(input: Source, options: Options, least: Minimums, to: Destination) {
   // What's written is the sample that the command line asked for.
   spec asked = Request {
     sample_size: options.size,
@@ -182,130 +121,131 @@ fn write_result(
     minimums: least,
   }
 
-  claim before output.write_sample(_, _, drawn, _, seed, _) {
-    drawn.sample.size() == options.size
-      and drawn.population.seed == options.seed
-      and seed == options.seed
-      and last plan.divide(counted, _) returned division
-      and plan.meets(asked, counted.groups, division)
-      and drawn.demands == division.demands
+  claim before output.write_sample(_, _, drawn, _, seed, _, _) {
+    is_sample_for(asked, drawn) and seed == options.seed
   }
 
   // A sample and a plan come from the same division, since there's only one.
   claim plan.divide.calls.size <= 1
   claim before output.write_plan(_, _, groups, division, _, _) {
-    plan.meets(asked, groups, division)
-      and last plan.divide(counted, _) returned division
-      and groups == counted.groups
-  }
-
-  // Nothing but the sample is saved in the folder until the sample has been, and then only the
-  // plan.
-  claim before io.save_or_print(out, _) {
-    if out_folder is some(both) {
-      if io.save_or_print called {
-        out == both.plan and io.save_or_print(both.sample) returned _
-      } else {
-        out == both.sample
-      }
-    }
-  }
-
-  // Not even the header is read until both names have passed their check.
-  claim before Source.header(_, _) {
-    if out_folder is some(both) {
-      folder.check_replaceable(both.sample) returned _
-        and folder.check_replaceable(both.plan) returned _
-    }
-  }
-
-  // Both are saved in one turn at the folder.
-  claim io.Folder.lock.calls.size <= 1
-  claim before io.save_or_print(_, _) {
-    if out_folder is not none { io.Folder.lock returned _ }
-  }
-
-  // A run that succeeds has saved both.
-  claim if succeeds and out_folder is some(both) {
-    output.write_sample(out: both.sample) returned _ and io.save_or_print(both.plan) returned _
+    is_plan_for(asked, groups, division)
   }
 
   // Nothing is written until the file has been found unchanged since the passes.
-  claim before output.write_plan(_, _, _, _, _, _) {
-    after Survey.take_census(_, _, _) returned _ { Source.check_unchanged returned _ }
+  claim before output.write_plan(_, _, _, _, _, _) { is_checked_since_passes() }
+  claim before output.write_sample(_, _, _, _, _, _, _) { is_checked_since_passes() }
+  claim before io.save_or_print(_, _) { is_checked_since_passes() }
+
+  // A folder's names are checked before even the header is read, and both are saved in one turn.
+  claim before Source.header(_, _) { to.has_checked_names() }
+  claim io.Folder.lock.calls.size <= 1
+  claim before io.save_or_print(out, _) { to.may_save(out) }
+  claim if succeeds { to.has_result() }
+
+  // A warning of damage comes after the one result, so it can't change it, or go with a refusal.
+  claim Destination.put_plan.calls.size <= 1 and Destination.put_sample.calls.size <= 1
+  claim before damage.warn(_) { to.has_result() }
+  claim succeeds or damage.warn never called
+
+  to.check(options.file.path())
+  survey = survey_of(input, options)
+  request = request_of(options, least)
+  forecast = Forecast { request: to_shortlist(request, to), margin: options.margin }
+  counted = survey.take_census(input, forecast)
+  input.check_unchanged()
+
+  division = divide(counted, request, options.by)
+  signs = damage.signs(input, survey, counted.groups)
+
+  // The plan comes first, since the draw uses up the groups.
+  held_plan = to.put_plan(add => {
+    output.write_plan(
+      survey.header,
+      survey.columns,
+      counted.groups,
+      division,
+      least.are_given(),
+      add,
+    )
+  })
+
+  if to.wants_sample() {
+    records = counted.records
+    drawn = draw.draw(input, survey, forecast, counted, division.demands)
+    input.check_unchanged()
+    if options.verbose { log_effort(records, drawn.effort) }
+    shown: [sieve.Demand]? = if least.are_given() { division.demands } else { none }
+    to.put_sample(held_plan, (is_printed, add) => {
+      output.write_sample(input, survey.header, drawn, shown, options.seed, is_printed, add)
+    })
   }
 
-  claim before output.write_sample(_, _, _, _, _, _) {
-    after draw.draw(_, _, _, _, _) returned _ { Source.check_unchanged returned _ }
+  for sign in signs { damage.warn(sign) }
+}
+
+spec fn is_sample_for(asked: Request, drawn: Drawn) -> Bool {
+  drawn.sample.size() == asked.sample_size
+    and drawn.population.seed == asked.seed
+    and last plan.divide(counted, _) returned division
+    and plan.meets(asked, counted.groups, division)
+    and drawn.demands == division.demands
+}
+
+spec fn is_plan_for(asked: Request, groups: [census.Group], division: Division) -> Bool {
+  plan.meets(asked, groups, division)
+    and last plan.divide(counted, _) returned division
+    and groups == counted.groups
+}
+
+spec fn is_checked_since_passes() -> Bool {
+  (after Survey.take_census(_, _, _) returned _ { Source.check_unchanged returned _ })
+    and after draw.draw(_, _, _, _, _) returned _ { Source.check_unchanged returned _ }
+}
+
+fn survey_of(input: Source, options: Options) -> Survey {
+  header = input.header(options.separator.byte) catch NoHeader(_) {
+    fail Failure.bad_data("the file has no header row")
   }
 
-  if out_folder is some(both) { both.check_both() }
-  header = input.header(options.separator.byte)
-  columns = options.by.map(name => column_named(name, header))
-  survey = Survey { header, columns }
-  request = Request {
+  Survey { header, columns: options.by.map(name => column_named(name, header)) }
+}
+
+fn request_of(options: Options, least: Minimums) -> Request {
+  Request {
     sample_size: options.size,
     reserves: options.reserves,
     seed: options.seed,
     minimums: least,
   }
+}
 
-  // A plan needs no records on the shortlist.
-  wanted = if options.plan {
-    Request { ..request, sample_size: 0, minimums: Minimums([]) }
-  } else {
+// A plan by itself needs no records on the shortlist.
+fn to_shortlist(request: Request, to: Destination) -> Request {
+  if to.wants_sample() {
     request
-  }
-
-  forecast = Forecast { request: wanted, margin: options.margin }
-  counted = survey.take_census(input, forecast)
-  input.check_unchanged()
-
-  if least.first_unmatched(counted.groups) is some(cell) {
-    fail Failure.bad_request("no group has {cell.describe(options.by)}")
-  }
-
-  division = plan.divide(counted, request)
-  warn_of_uncovered(division.demands)
-  signs = damage.signs(input, survey, counted.groups)
-  out = options.out?.path()
-  if options.plan {
-    io.save_or_print(
-      out,
-      add => output.write_plan(header, columns, counted.groups, division, least.are_given(), add),
-    )
-    return signs
-  }
-
-  // The draw uses up the groups, so a plan that's saved after the sample is put together now.
-  var plan_text = List<u8>()
-  if out_folder is not none {
-    output.write_plan(
-      header,
-      columns,
-      counted.groups,
-      division,
-      least.are_given(),
-      row => plan_text.extend(row),
-    )
-  }
-
-  records = counted.records
-  drawn = draw.draw(input, survey, forecast, counted, division.demands)
-  input.check_unchanged()
-  if options.verbose { log_effort(records, drawn.effort) }
-  shown: [sieve.Demand]? = if least.are_given() { division.demands } else { none }
-  if out_folder is some(both) {
-    _turn = both.wait_for_turn()
-    both.check_both()  // The passes and the wait may have taken a long time.
-    output.write_sample(input, header, drawn, shown, options.seed, both.sample)
-    folder.check_replaceable(both.plan)
-    io.save_or_print(both.plan, add => add(plan_text))
   } else {
-    output.write_sample(input, header, drawn, shown, options.seed, out)
+    Request { ..request, sample_size: 0, minimums: Minimums([]) }
+  }
+}
+
+// Divides the sample among the groups, or says why it can't be.
+fn divide(counted: Census, request: Request, by: [Text]) -> Division {
+  if request.minimums.first_unmatched(counted.groups) is some(cell) {
+    fail Failure.bad_request("no group has {cell.describe(by)}")
   }
 
-  signs
+  division = plan.divide(counted, request) catch e {
+    fail Failure.bad_data(match e {
+      TooFewRecords(few) => {
+        held = few.records.with_noun("record", "records")
+        "can't draw {request.sample_size.with_commas()} from a file of {held}"
+      }
+      TooFewPlaces(few) => "the minimums need a sample of at least {few.needed.with_commas()}"
+    })
+  }
+
+  warn_of_uncovered(division.demands)
+  division
 }
 
 fn log_effort(records: Size, effort: draw.Effort) {

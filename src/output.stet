@@ -25,15 +25,17 @@ const jobs_per_batch = 32
 // Copying this many unwanted bytes costs about as much as another read.
 const max_gap = 2048
 
-// Saves or prints the sample and then the reserves, with the added columns before each record's
-// own. If it's given the groups' demands, those columns include each row's weight.
+// Writes the sample and then the reserves, with the added columns before each record's own. If it's
+// given the groups' demands, those columns include each row's weight. The records are read again,
+// so it fails in the end if the input has changed.
 pub fn write_sample(
   input: Source,
   header: Header,
   drawn: Drawn,
   demands: [Demand]?,
   seed: u64,
-  out: Path?,
+  is_printed: Bool,  // whether `add` leads to standard output
+  add: fn([u8]) fails io.Error,
 ) {
   proved require demands is none or demands == drawn.demands
 
@@ -49,19 +51,17 @@ pub fn write_sample(
 
   jobs = jobs_for(drawn)
   rows = Rows { header, drawn, seed, weights: demands.map(all => Weights(drawn, all)) }
-  io.save_or_print(out, add => {
-    add(first_row)
-    if out is none {
-      // A fold writes while the other cores work, but it can't call `add`.
-      cores.fold(jobs, :in_order, (), job => rows.text(job, input), (_, text) => Stdout.write(text))
-    } else {
-      for batch in jobs.chunks(jobs_per_batch) {
-        for text in cores.map(batch, job => rows.text(job, input)) { add(text) }
-      }
+  add(first_row)
+  if is_printed {
+    // A fold writes while the other cores work, but it can't call `add`.
+    cores.fold(jobs, :in_order, (), job => rows.text(job, input), (_, text) => Stdout.write(text))
+  } else {
+    for batch in jobs.chunks(jobs_per_batch) {
+      for text in cores.map(batch, job => rows.text(job, input)) { add(text) }
     }
+  }
 
-    input.check_unchanged()  // This is inside the save, so that a failure keeps the old file.
-  })
+  input.check_unchanged()
 }
 
 // A range of the sample or of the reserves, and about how many bytes its rows take.
