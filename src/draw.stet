@@ -20,7 +20,7 @@ pub type Drawn {
   pub readonly reserves: List<Reserve>,
   pub readonly effort: Effort,
   pub readonly population: ProofOnly<Population>,  // as the last pass read it
-  pub readonly demands: ProofOnly<List<Demand>>,
+  pub readonly demands: [Demand],
 }
   // There's a demand for each group, with that group's size.
   claim every id in @population.groups { id < @demands.size }
@@ -65,6 +65,7 @@ pub fn draw(
   take counted: Census,
   demands: [Demand],
 ) -> Drawn {
+  from demands
   proved require plan.are_within(forecast.request, demands, counted.groups, counted.records)
   proved require counted.population.seed == forecast.request.seed
   claim if succeeds {
@@ -185,6 +186,7 @@ fn collect(
   seed: u64,
   effort: Effort,
 ) -> Drawn {
+  from demands
   proved require plan.are_for(demands, counted.groups) and seed == counted.population.seed
   proved require are_right(outcomes, demands, counted)
   claim result.population == counted.population and result.demands == demands
@@ -201,7 +203,7 @@ fn collect(
   })
 
   prove sample.members == chosen
-  Drawn { sample, reserves, effort, population: proof_only(all), demands: proof_only(demands) }
+  Drawn { sample, reserves, effort, population: proof_only(all), demands }
 }
 
 fn rank_reserves(

@@ -121,19 +121,17 @@ fn sample_file(input: Source, options: Options, least: Minimums, to: Destination
     minimums: least,
   }
 
-  claim before output.write_sample(_, _, drawn, _, seed, _, _) {
+  claim before output.write_sample(_, _, drawn, seed, _, _) {
     is_sample_for(asked, drawn) and seed == options.seed
   }
 
   // A sample and a plan come from the same division, since there's only one.
   claim plan.divide.calls.size <= 1
-  claim before output.write_plan(_, _, groups, division, _, _) {
-    is_plan_for(asked, groups, division)
-  }
+  claim before output.write_plan(_, _, groups, division, _) { is_plan_for(asked, groups, division) }
 
   // Nothing is written until the file has been found unchanged since the passes.
-  claim before output.write_plan(_, _, _, _, _, _) { is_checked_since_passes() }
-  claim before output.write_sample(_, _, _, _, _, _, _) { is_checked_since_passes() }
+  claim before output.write_plan(_, _, _, _, _) { is_checked_since_passes() }
+  claim before output.write_sample(_, _, _, _, _, _) { is_checked_since_passes() }
   claim before io.save_or_print(_, _) { is_checked_since_passes() }
 
   // A folder's names are checked before even the header is read, and both are saved in one turn.
@@ -156,17 +154,11 @@ fn sample_file(input: Source, options: Options, least: Minimums, to: Destination
 
   division = divide(counted, request, options.by)
   signs = damage.signs(input, survey, counted.groups)
+  format = output.Format { header: survey.header, has_minimums: least.are_given() }
 
   // The plan comes first, since the draw uses up the groups.
   held_plan = to.put_plan(add => {
-    output.write_plan(
-      survey.header,
-      survey.columns,
-      counted.groups,
-      division,
-      least.are_given(),
-      add,
-    )
+    output.write_plan(format, survey.columns, counted.groups, division, add)
   })
 
   if to.wants_sample() {
@@ -174,9 +166,8 @@ fn sample_file(input: Source, options: Options, least: Minimums, to: Destination
     drawn = draw.draw(input, survey, forecast, counted, division.demands)
     input.check_unchanged()
     if options.verbose { log_effort(records, drawn.effort) }
-    shown: [sieve.Demand]? = if least.are_given() { division.demands } else { none }
     to.put_sample(held_plan, (is_printed, add) => {
-      output.write_sample(input, survey.header, drawn, shown, options.seed, is_printed, add)
+      output.write_sample(format, input, drawn, options.seed, is_printed, add)
     })
   }
 

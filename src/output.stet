@@ -7,7 +7,6 @@ import ./grouping
 import ./numbers
 import ./plan { Division }
 import ./shortlist { Cursor, Pick }
-import ./sieve { Demand }
 import ./source { Header, Source }
 import ./syntax
 import ./weights { Weight, Weights }
@@ -25,22 +24,23 @@ const jobs_per_batch = 32
 // Copying this many unwanted bytes costs about as much as another read.
 const max_gap = 2048
 
-// Writes the sample and then the reserves, with the added columns before each record's own. If it's
-// given the groups' demands, those columns include each row's weight. The records are read again,
-// so it fails in the end if the input has changed.
+// What a sample and a plan both look like. With minimums, a sample's rows also have their weights,
+// and a plan's say whether their group was raised.
+pub data Format { header: read Header, has_minimums: Bool }
+
+// Writes the sample and then the reserves, with the added columns before each record's own. The
+// records are read again, so it fails in the end if the input has changed.
 pub fn write_sample(
+  format: Format,
   input: Source,
-  header: Header,
   drawn: Drawn,
-  demands: [Demand]?,
   seed: u64,
   is_printed: Bool,  // whether `add` leads to standard output
   add: fn([u8]) fails io.Error,
 ) {
-  proved require demands is none or demands == drawn.demands
-
+  header = format.header
   var added = added_columns.list()
-  if demands is not none { added.extend(weight_columns) }
+  if format.has_minimums { added.extend(weight_columns) }
   var first_row = start_of_file(header)
   for name in free_names(added, header.names) {
     add_cell(edit first_row, name, header.layout.separator)
@@ -50,7 +50,13 @@ pub fn write_sample(
   first_row.extend(header.line_ending)
 
   jobs = jobs_for(drawn)
-  rows = Rows { header, drawn, seed, weights: demands.map(all => Weights(drawn, all)) }
+  rows = Rows {
+    header,
+    drawn,
+    seed,
+    weights: if format.has_minimums { Weights(drawn) } else { none },
+  }
+
   add(first_row)
   if is_printed {
     // A fold writes while the other cores work, but it can't call `add`.
@@ -133,10 +139,10 @@ fn Rows.text(self, job: Job, input: Source) -> List<u8> {
     @drawn.sample.picks(job.start, job.end)
   }
 
-  row_weights = @weights_in(job)
+  row_weights = @weights.map(known => weights_in(job, known))
   input.with_own_handle(own => {
     var text = List<u8>(), window = List<u8>(), window_start: Size = 0, window_end: Size = 0
-    text.reserve_exact(job.size + weight_size * row_weights.size)
+    text.reserve_exact(job.size + if row_weights is none { 0 } else { weight_size * picks.size })
     for at, pick in picks {
       if pick.offset < window_start or pick.offset + pick.size > window_end {
         (window_start, window_end) = (pick.offset, end_of_run(picks[at..]))
@@ -146,7 +152,7 @@ fn Rows.text(self, job: Job, input: Source) -> List<u8> {
 
       rank: Size? = if job.are_reserves { @drawn.reserves[job.start + at].rank } else { none }
       @add_columns(edit text, pick.record, rank)
-      if @weights is not none { @add_weight(edit text, row_weights[at]) }
+      if row_weights is some(found) { @add_weight(edit text, found[at]) }
       text.extend(window[pick.offset - window_start..][..pick.size].trim_chars(syntax.line_breaks))
       text.extend(@header.line_ending)
     }
@@ -155,9 +161,7 @@ fn Rows.text(self, job: Job, input: Source) -> List<u8> {
   })
 }
 
-// Returns each row's weight, or nothing if the rows don't show theirs.
-fn Rows.weights_in(self, job: Job) -> List<Weight> {
-  some(known) = @weights else return []
+fn weights_in(job: Job, known: Weights) -> List<Weight> {
   var found = List<Weight>(), cursor = Cursor()
   for place in job.start..job.end {
     found.push(
@@ -207,19 +211,19 @@ fn end_of_run(picks: [Pick]) -> Size {
 
 // Writes a row for each group, with its size and what's taken from it.
 pub fn write_plan(
-  header: Header,
+  format: Format,
   columns: [Size],
   groups: [Group],
   division: Division,
-  shows_raised: Bool,
   add: fn([u8]) fails io.Error,
 ) {
+  header = format.header
   separator = header.layout.separator
   var row = start_of_file(header)
   names = columns.map(column => header.names[column])
   for name in names { add_cell(edit row, name.replace("\"", "\"\""), separator) }
   var added: List<Str> = ["records", "sample", "reserves"]
-  if shows_raised { added.push("raised") }
+  if format.has_minimums { added.push("raised") }
   row.extend(free_names(added, names).join("{Char(separator)}"))
   row.extend(header.line_ending)
   add(row)
@@ -229,7 +233,7 @@ pub fn write_plan(
     for cell in grouping.cells_of(groups[at].name) { add_cell(edit row, cell, separator) }
     counts = [demand.size, demand.quota, demand.reserves]
     row.extend(counts.map(count => "{count}").join("{Char(separator)}"))
-    if shows_raised {
+    if format.has_minimums {
       row.push(separator)
       row.extend(if division.raised[at] { "yes" } else { "no" })
     }

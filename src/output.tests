@@ -53,10 +53,8 @@ test "rows have their records' own bytes, however many jobs and reads they take"
     expected.append(row_of("reserve,{reserve.rank}", reserve.pick.record))
   }
 
-  io.save_with(
-    "out",
-    add => write_sample(input, survey.header, drawn, none, request.seed, false, add),
-  )
+  format = Format { header: survey.header, has_minimums: false }
+  io.save_with("out", add => write_sample(format, input, drawn, request.seed, false, add))
   expect io.read("out") == expected
 }
 
@@ -82,10 +80,8 @@ test "rows have their own groups' counts, however many jobs they take" {
   expect jobs_for(drawn).count(job => job.are_reserves) > 1
   expect jobs_for(drawn).count(job => not job.are_reserves) > 1
 
-  io.save_with(
-    "out",
-    add => write_sample(input, survey.header, drawn, demands, request.seed, false, add),
-  )
+  format = Format { header: survey.header, has_minimums: true }
+  io.save_with("out", add => write_sample(format, input, drawn, request.seed, false, add))
   text = io.read_text("out")
   rows = text.lines()[1..].map(line => line.split(',').list())
   var sizes = Map<Text, Int>(), sampled = Map<Text, Int>()

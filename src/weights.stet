@@ -2,28 +2,26 @@
 import ./draw { Drawn }
 import ./groups { Id }
 import ./shortlist { Cursor }
-import ./sieve { Demand }
 
 pub data Weight { group_records: Size, group_sample: Size }
 
 // The reserves' groups are kept here, so that a run without --minimum spends no memory on them.
-pub type Weights { pub readonly drawn: read Drawn, demands: [Demand], reserve_groups: List<Id> }
-  claim @demands == @drawn.demands and @reserve_groups.size == @drawn.reserves.size
+pub type Weights { pub readonly drawn: read Drawn, reserve_groups: List<Id> }
+  claim @reserve_groups.size == @drawn.reserves.size
   claim every at, group in @reserve_groups {
-    group < @demands.size and group == @drawn.population.group_of(@drawn.reserves[at].pick.record)
+    group < @drawn.demands.size
+      and group == @drawn.population.group_of(@drawn.reserves[at].pick.record)
   }
 
-pub fn Weights.new(drawn: Drawn, demands: [Demand]) -> Weights {
-  proved require demands == drawn.demands
-
+pub fn Weights.new(drawn: Drawn) -> Weights {
   var reserve_groups = List<Id>()
-  for group, demand in demands {
-    invariant reserve_groups.size == demands[..group].sum(earlier => earlier.reserves)
+  for group, demand in drawn.demands {
+    invariant reserve_groups.size == drawn.demands[..group].sum(earlier => earlier.reserves)
 
     reserve_groups.grow_by(demand.reserves, Id(group))
   }
 
-  Weights { drawn, demands, reserve_groups }
+  Weights { drawn, reserve_groups }
 }
 
 pub fn Weights.of_sampled(self, place: Size, edit cursor: Cursor) -> Weight {
@@ -39,7 +37,8 @@ pub fn Weights.of_reserve(self, place: Size) -> Weight {
 }
 
 fn Weights.of_group(self, group: Id) -> Weight {
-  Weight { group_records: @demands[group].size, group_sample: @demands[group].quota }
+  demand = @drawn.demands[group]
+  Weight { group_records: demand.size, group_sample: demand.quota }
 }
 
 // Whether counting the record's group in the file, and in the sample, gives these numbers.
