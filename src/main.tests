@@ -31,10 +31,24 @@ fn refusal(exit_code: Int, message: Str) -> CommandResult {
   CommandResult { exit_code, stderr: "evensample: {message}\n" }
 }
 
-const cut_off_warning =
-  "evensample: warning: the last line has no ending, so the file may have been cut off\n"
+fn warning(message: Str) -> Text { "evensample: warning: {message}\n" }
 
-const header_warning = "evensample: warning: the header seems to be repeated among the records\n"
+const cut_off_warning = warning("the last line has no ending, so the file may have been cut off")
+const header_warning = warning("the header seems to be repeated among the records")
+
+// No run on a small file makes this many.
+const too_many_operations = 70
+
+// Repeats a test for each file operation of a command, and calls `interrupt` just before that one,
+// with the process that's making it. The last repeats have no such operation, and aren't
+// interrupted.
+fn run_interrupted(command: Str, interrupt: concurrent fn(Int)) -> CommandResult {
+  operation = each(1..=too_many_operations)
+  (result, interrupted) =
+    sim.pause_at_file_operation(operation, 1m, () => run_command(command), interrupt)
+  if operation == too_many_operations { expect interrupted is none }  // So none was left out.
+  result
+}
 
 // This was worked out separately, by sorting each group's numbers.
 const payments_sample = """
@@ -260,12 +274,12 @@ test "no added column has another's name, and nothing else depends on the names"
 test "a group that's left out gets a warning" with scenarios {
   with_input(payments, () => {
     expect run_command("in -n 2 -s 1 -b region -b grant --plan -o out")
-      == refusal(0, "warning: the sample leaves out 1 of the 3 groups")
+      == CommandResult { stderr: warning("the sample leaves out 1 of the 3 groups") }
     expect scenarios.holds(read_file("out"), "north,sport,2,0,0\n")
   })
 }
 
-test "a request that can't be met is refused" with scenarios {
+test "a wrong size, column, file or --out is refused" with scenarios {
   with_input("a,b,b\n1,2,3\n", () => {
     expect run_command("in -n 2 -s 1") == refusal(1, "can't draw 2 from a file of 1 record")
     expect run_command("in -n 1 -s 1 -b c")
@@ -296,7 +310,7 @@ test "a malformed file is refused, with the line of the record" with scenarios {
 
 test "whatever fails, the saved sample is the old one or the whole new one" with scenarios {
   with_input(payments, () => {
-    write_file("out", "an earlier sample\n")
+    write_file("out", old_sample)
     check_all_or_nothing("in -n 4 -s 2027 -b region -b grant -o out")
   })
 }
@@ -304,24 +318,18 @@ test "whatever fails, the saved sample is the old one or the whole new one" with
 // Overwrites the input in place. It may then put its times back, as `cp -p` would.
 fn overwrite_input(text: [u8], keeps_time: Bool) {
   _ = tasks.sleep(10ms)  // The disk's clock has to tick.
-  scenarios.main_host().run_function(() => {
-    {
-      file = io.open_to_write("in")
-      before = file_details.metadata_of(file)
-      file.resize(0)
-      file.write_at(0, text)
-      if keeps_time {
-        file_details.set_times("in", before.modified, before.accessed)
-      }
-    } catch e {
-      panic("the test can write its input: {e}")
+  on_machine(() => {
+    file = io.open_to_write("in")
+    before = file_details.metadata_of(file)
+    file.resize(0)
+    file.write_at(0, text)
+    if keeps_time {
+      file_details.set_times("in", before.modified, before.accessed)
     }
   })
 }
 
 test "a file that's written to meanwhile gives an error, or one version's sample" with scenarios {
-  operation = each(1..=40)
-
   // It grows, shrinks, or keeps its size and every record's place.
   later = each(
     payments.replace("north", "west") + "11,south,arts,5\n",
@@ -336,14 +344,7 @@ test "a file that's written to meanwhile gives an error, or one version's sample
   )
 
   with_input(payments, () => {
-    (result, rewrite) = sim.pause_at_file_operation(
-      operation,
-      1m,
-      () => run_command("{command} -o out"),
-      _ => overwrite_input(later, keeps_time),
-    )
-
-    if operation == 40 { expect rewrite is none }  // So no operation was left out.
+    result = run_interrupted("{command} -o out", _ => overwrite_input(later, keeps_time))
     if result.exit_code == 0 {
       expect read_file("out") == earlier or read_file("out") == run_command(command).stdout
     } else {
@@ -437,13 +438,13 @@ test "a group's floor is the largest minimum that applies to it" with scenarios 
     "--minimum 3:grant=capital --minimum 1:region=south --minimum 2:grant= --minimum 1:grant=a=b:c"
   with_input(grants, () => {
     expect run_command("in -n 12 -s 5 -b region -b grant -r 1 {options} --plan") == CommandResult {
-      ..refusal(0, "warning: the sample leaves out 1 of the 7 groups"),
       stdout: expected,
+      stderr: warning("the sample leaves out 1 of the 7 groups"),
     }
   })
 }
 
-test "groups keep their lots when one before them is raised" with scenarios {
+test "groups keep their lots when an earlier group is raised" with scenarios {
   expected = """
     region,records,sample,reserves,raised
     isle,1,1,0,yes
@@ -539,7 +540,7 @@ test "with --minimum, each row has its group's size and places" with scenarios {
   })
 }
 
-test "all six added names share a suffix, and two count for nothing without --minimum"
+test "the weights' names share the sample's suffix, and count for nothing without --minimum"
     with scenarios {
   expected = """
     pick_2;reserve_rank_2;record_number_2;random_number_2;group_records_2;group_sample_2;region;group_sample
@@ -595,11 +596,10 @@ const spring = with_ids("region,amount", [
   "north,310",
 ])
 
-const last_year: List<(Text, Text)> = [
-  ("notes.txt", "Spring audit\n"),
-  ("plan.csv", "an earlier plan\n"),
-  ("sample.csv", "an earlier sample\n"),
-]
+const notes = "Spring audit\n"
+const old_sample = "an earlier sample\n"
+const old_plan = "an earlier plan\n"
+const last_year = audit_with(old_sample, old_plan)
 
 // Like `with_input`, on a machine that also has last year's files in the folder "audit".
 fn with_audit(text: [u8], scene: fn()) {
@@ -622,7 +622,7 @@ fn audit_files() -> List<(Text, Text)> {
 }
 
 fn audit_with(sample: Text, plan: Text) -> List<(Text, Text)> {
-  [last_year[0], ("plan.csv", plan), ("sample.csv", sample)]
+  [("notes.txt", notes), ("plan.csv", plan), ("sample.csv", sample)]
 }
 
 test "--out-dir saves the sample and its plan, and says everything once" with scenarios {
@@ -636,12 +636,12 @@ test "--out-dir saves the sample and its plan, and says everything once" with sc
 
     """
   plan = "region,records,sample,reserves\nnorth,5,2,1\nsouth,3,1,1\nwest,1,0,0\n"
-  warning = "evensample: warning: the sample leaves out 1 of the 3 groups\n"
+  left_out = warning("the sample leaves out 1 of the 3 groups")
   effort = "evensample: pass 1 of the sieve accepted 0, kept 8 waiting and skipped 1\n"
   with_audit(spring, () => {
     scenarios.remove_file("audit/sample.csv")
     scenarios.remove_file("audit/plan.csv")
-    for (option, stderr) in [("", warning), ("-v", warning + effort)] {
+    for (option, stderr) in [("", left_out), ("-v", left_out + effort)] {
       expect run_command("in -n 3 -s 2027 -b region -r 1 --out-dir audit {option}")
         == CommandResult { stderr }
       expect audit_files() == audit_with(sample, plan)
@@ -738,9 +738,8 @@ const audit_command = "in -n 4 -s 2027 -b region -b grant -r 2 --out-dir audit"
 const payments_plan =
   "region,grant,records,sample,reserves\nnorth,arts,5,2,2\nnorth,sport,2,1,1\nsouth,arts,3,1,2\n"
 
-test "whatever fails, both files are whole, and the plan is new only if the sample is"
+test "whatever fails, a folder's files are whole, and the plan is new only if the sample is"
     with scenarios {
-  (old_plan, old_sample) = (last_year[1].1, last_year[2].1)
   with_audit(payments, () => {
     result = simulate(() => run_command(audit_command))
     saved = (read_file("audit/sample.csv") else "", read_file("audit/plan.csv") else "")
@@ -755,19 +754,11 @@ test "whatever fails, both files are whole, and the plan is new only if the samp
   })
 }
 
-test "a change to the input leaves both old files, or one version's sample and plan"
+test "a change to the input leaves a folder's old files, or one version's sample and plan"
     with scenarios {
-  operation = each(1..=70)
   later = payments.replace("north", "NORTH").replace("3,NORTH", "3,south")
   with_audit(payments, () => {
-    (result, rewrite) = sim.pause_at_file_operation(
-      operation,
-      1m,
-      () => run_command(audit_command),
-      _ => overwrite_input(later, true),
-    )
-
-    if operation == 70 { expect rewrite is none }  // So no operation was left out.
+    result = run_interrupted(audit_command, _ => overwrite_input(later, true))
     saved = audit_files()
     if result.exit_code != 0 {
       expect result == refusal(3, `"in": it has changed since it was read`) and saved == last_year
@@ -777,7 +768,7 @@ test "a change to the input leaves both old files, or one version's sample and p
   })
 }
 
-test "a run can be repeated while it's still going" with scenarios {
+test "a run with --out-dir can be repeated while it's still going" with scenarios {
   with_audit(payments, () => scenarios.check_concurrent(audit_command, audit_command))
 }
 
@@ -793,7 +784,8 @@ fn audit_of(command: Str) -> List<(Text, Text)> {
   audit_with(run_command(command).stdout, run_command("{command} --plan").stdout)
 }
 
-test "however runs overlap, they all succeed, and the folder has one run's files" with scenarios {
+test "however runs into a folder overlap, they all succeed, and it has one run's files"
+    with scenarios {
   with_audit(payments, () => {
     if each(false, true) {
       scenarios.remove_file("audit/sample.csv")
@@ -818,17 +810,9 @@ test "however runs overlap, they all succeed, and the folder has one run's files
   })
 }
 
-test "a run that's killed at any point holds up nobody" with scenarios {
-  operation = each(1..=70)
+test "a run that's killed at any point leaves its folder unlocked" with scenarios {
   with_audit(payments, () => {
-    (_, killed) = sim.pause_at_file_operation(
-      operation,
-      1m,
-      () => run_command("{rivals[0]} --out-dir audit"),
-      caller => sim.kill(caller),
-    )
-
-    if operation == 70 { expect killed is none }  // So no operation was left out.
+    _ = run_interrupted("{rivals[0]} --out-dir audit", caller => sim.kill(caller))
     expect scenarios.start_command("{rivals[1]} --out-dir audit").wait_for_exit(1s) == 0
     expect audit_files() == audit_of(rivals[1])
   })
@@ -842,7 +826,7 @@ test "a plan.csv that can't be saved is noticed before the sample is replaced" w
       on_machine(() => file_details.chmod("audit/plan.csv", 0o444))
     } else {
       scenarios.remove_file("audit/plan.csv")
-      write_file("audit/plan.csv/notes.txt", "Spring audit\n")
+      write_file("audit/plan.csv/notes.txt", notes)
     }
 
     result = run_command("in -n 2 -s 1 -b region --out-dir audit")
@@ -887,7 +871,8 @@ fn audit_state() -> List<(Text, Int?, system.FileTime?)> {
   }))
 }
 
-test "a run saves both files, or names the first that it can't and touches nothing" with scenarios {
+test "--out-dir saves both files, or names the first that it can't and touches nothing"
+    with scenarios {
   (sample, plan) = (each(Occupant.all), each(Occupant.all))
   with_audit(payments, () => {
     sample.put_at("audit/sample.csv")
@@ -909,7 +894,8 @@ test "a run saves both files, or names the first that it can't and touches nothi
   })
 }
 
-test "a refusal to write into the input comes before that" with scenarios {
+test "a name in --out-dir that's the input is reported even if the other is blocked"
+    with scenarios {
   (name, other) = each(("sample.csv", "plan.csv"), ("plan.csv", "sample.csv"))
   with_audit("", () => {
     each(Occupant.all).put_at("audit/{other}")
@@ -918,7 +904,8 @@ test "a refusal to write into the input comes before that" with scenarios {
   })
 }
 
-test "a name that's spoiled while a run waits for its turn leaves both alone" with scenarios {
+test "a folder is left alone if one of its names is spoiled while a run waits for its turn"
+    with scenarios {
   with_audit(payments, () => {
     lock = on_machine(() => io.lock("audit/"))
     waiting = scenarios.start_command(audit_command)
@@ -1055,7 +1042,7 @@ test "the header seems repeated exactly when a group's cells are their own colum
   })
 }
 
-test "a repeated header gets one warning, and the result that any such group would" with scenarios {
+test "a repeated header gets one warning, and the same result as an ordinary group" with scenarios {
   // The header makes two groups here, and the file is cut off as well.
   text = "region,id\nnorth,1\nregion,id\nsouth,2\n\u{feff}region,id\nsouth,3"
   command = "in -n 5 -s 1 {each(destinations)}"
@@ -1068,7 +1055,9 @@ test "a repeated header gets one warning, and the result that any such group wou
     (renamed, renamed_out, renamed_audit) = outcome_of("{command} -b REGION")
     expect renamed.stderr == "" and result.stdout == renamed.stdout.lower_ascii()
     expect out == renamed_out?.lower_ascii()
-    expect audit[1..] == renamed_audit[1..].map(((name, saved)) => (name, saved.lower_ascii()))
+    expect audit == renamed_audit.map(((name, saved)) => {
+      (name, if name == "notes.txt" { saved } else { saved.lower_ascii() })
+    })
   })
 }
 
@@ -1091,17 +1080,9 @@ test "an interrupted save's file can be printed from, but not saved from" with s
 
 test "whatever a killed run leaves, no save deletes it or changes it if it's the input"
     with scenarios {
-  operation = each(1..=70)
   destination = each("--out-dir audit", "-o audit/sample.csv", "--plan -o audit/plan.csv")
   with_audit(payments, () => {
-    (_, killed) = sim.pause_at_file_operation(
-      operation,
-      1m,
-      () => run_command("in -n 4 -s 1 {destination}"),
-      caller => sim.kill(caller),
-    )
-
-    if operation == 70 { expect killed is none }  // So no operation was left out.
+    _ = run_interrupted("in -n 4 -s 1 {destination}", caller => sim.kill(caller))
 
     // Hidden files sort first, so each is tried before any run can clear it away.
     for (name, _) in audit_files() {
@@ -1150,7 +1131,8 @@ test "only a name that begins with . and ends with .saving~ looks unfinished" wi
   })
 }
 
-test "that refusal comes just after the others that protect the input" with scenarios {
+test "an unfinished save is refused after a result that's the input, and before a blocked name"
+    with scenarios {
   with_audit("\"", () => {
     // A link's own name counts too.
     on_machine(() => file_details.make_symlink("in", ".a.saving~"))
@@ -1185,7 +1167,7 @@ test "a file may mix line endings, blank lines and quotes, and have its separato
 }
 
 test "a quote in --by or --minimum stands for itself, and the plan doubles it" with scenarios {
-  text = concat_lines([
+  text = text_of_lines([
     `id|"size ""in"""`,
     `1|"5"" nail"`,
     "2|bolt",
@@ -1198,7 +1180,7 @@ test "a quote in --by or --minimum stands for itself, and the plan doubles it" w
     `9|"size ""in"""`,
     "10|bolt",
   ])
-  stdout = concat_lines([
+  stdout = text_of_lines([
     `"size ""in"""|records|sample|reserves|raised`,
     `"5"" nail"|2|2|0|yes`,
     `"a|b"|1|1|0|yes`,
@@ -1214,7 +1196,7 @@ test "a quote in --by or --minimum stands for itself, and the plan doubles it" w
   })
 }
 
-fn concat_lines(lines: [Str]) -> Text { lines.join("\n") + "\n" }
+fn text_of_lines(lines: [Str]) -> Text { lines.join("\n") + "\n" }
 
 test "a saved sample with its groups' counts can be sampled again" with scenarios {
   stdout = """
@@ -1226,7 +1208,7 @@ test "a saved sample with its groups' counts can be sampled again" with scenario
 
     """
   with_input(five_payments, () => {
-    write_file("out", "an earlier sample\n")
+    write_file("out", old_sample)
     expect run_command("in -n 2 -s 8 -b region -r 1 --minimum 1 -o out") == CommandResult {}
     expect run_command("out -n 4 -s 1 -r 0") == CommandResult { stdout }
   })
@@ -1236,9 +1218,14 @@ test "an input that's plan.csv is reported before a blocked sample.csv or too la
     with scenarios {
   with_input(five_payments, () => {
     write_file("audit/plan.csv", five_payments)
-    write_file("audit/sample.csv/notes.txt", "Spring audit\n")
+    write_file("audit/sample.csv/notes.txt", notes)
     expect run_command("audit/plan.csv -n 99 -s 1 -b region --out-dir ./audit")
       == refusal(2, "plan.csv in --out-dir is the input file")
+  })
+}
+
+test "a sample that's larger than the file is refused, and never shortened" with scenarios {
+  with_input(five_payments, () => {
     expect run_command("in -n 6 -s 1 -b region")
       == refusal(1, "can't draw 6 from a file of 5 records")
   })
@@ -1246,24 +1233,18 @@ test "an input that's plan.csv is reported before a blocked sample.csv or too la
 
 test "a plan.csv that becomes a link while the sample is being saved isn't followed"
     with scenarios {
-  operation = each(1..=70)
   with_audit(payments, () => {
-    (result, spoiled) = sim.pause_at_file_operation(
-      operation,
-      1m,
-      () => run_command(audit_command),
-      _ => {
-        is_saving_sample =
-          on_machine(() => io.list_names("audit")).any(name => name.starts_with(".sample.csv"))
-        if is_saving_sample { Occupant.link.put_at("audit/plan.csv") }
-        is_saving_sample
-      },
-    )
+    result = run_interrupted(audit_command, _ => {
+      if audit_state().any(((name, _, _)) => name.starts_with(".sample.csv")) {
+        Occupant.link.put_at("audit/plan.csv")
+        write_file("spoiled", "")
+      }
+    })
 
-    if spoiled == true {
+    if read_file("spoiled") is not none {
       expect result == refusal(3, `"audit/plan.csv": it's a symbolic link, which isn't followed`)
       expect read_file("audit/sample.csv") == payments_sample
-      expect read_file("audit/notes.txt") == "Spring audit\n"
+      expect read_file("audit/notes.txt") == notes
     }
   })
 }
