@@ -24,7 +24,7 @@ fn Block.text_of(self, record: Size, start: Size, end: Size) -> [u8] {
 
 fn Block.rows(self) -> List<List<Text>> {
   List.filled_by(@records, record => List.filled_by(@layout.columns, column => {
-    syntax.value(@text_of(record, column, column + 1)).utf8_lossy().replace("\"\"", "\"")
+    syntax.value(@text_of(record, column, column + 1)).utf8_lossy()
   }))
 }
 

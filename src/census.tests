@@ -19,10 +19,7 @@ fn census_of(text: [u8], columns: [Size], tuning: Tuning) -> Census {
 
 fn Census.by_name(self) -> Map<List<Text>, Int> {
   Map.of(@groups, group => {
-    (
-      grouping.cells_of(group.name).map(cell => cell.utf8_lossy().replace("\"\"", "\"")),
-      Int(group.size),
-    )
+    (grouping.cells_of(group.name).map(cell => cell.utf8_lossy()), Int(group.size))
   })
 }
 

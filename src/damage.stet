@@ -1,6 +1,6 @@
 // Signs that a well-formed file is a damaged export. None is certain, so they only get a warning.
 import ./census { Group, Survey }
-import ./grouping { Name }
+import ./grouping
 import ./source { Source }
 
 pub table Sign    | warning: LogLine {
@@ -17,25 +17,11 @@ pub fn signs(input: Source, survey: Survey, groups: [Group]) -> List<Sign> {
 }
 
 fn repeats_header(survey: Survey, groups: [Group]) -> Bool {
-  headings = survey.columns.map(column => {
-    var heading = Name()
-    grouping.add_cell(edit heading, survey.header.names[column].replace("\"", "\"\""))
-    heading
-  })
+  headings = survey.columns.map(column => survey.header.names[column])
 
-  not headings.is_empty() and groups.any(group => has_cells(group.name, headings))
-}
-
-// Any of them may come after a byte-order mark, as the first of a second export's does. There may
-// be millions of groups, so this doesn't split the name.
-fn has_cells(name: Name, cells: [Name]) -> Bool {
-  var rest = name[..]
-  for cell in cells {
-    unmarked = rest.strip_prefix(source.byte_order_mark) else rest
-    rest = (rest.strip_prefix(cell) else unmarked.strip_prefix(cell)) else return false
-  }
-
-  true
+  // A heading may come after a byte-order mark, as the first of a second export's does.
+  header = grouping.Pattern(headings, optional_prefix: source.byte_order_mark)
+  not headings.is_empty() and groups.any(group => header.matches(group.name))
 }
 
 pub fn warn(sign: Sign) { Log.line("evensample: warning: {sign.warning}") }

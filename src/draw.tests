@@ -26,7 +26,7 @@ fn plain_draw(rows: [Row], counted: Census, request: Request) -> (List<Int>, Lis
 
   var sample = List<Int>(), reserves = List<(Int, Int)>()
   for at, demand in plan.divide(counted, request).demands {
-    region = grouping.cells_of(counted.groups[at].name)[0].replace("\"\"", "\"")
+    region = grouping.cells_of(counted.groups[at].name)[0]
     members = numbered.filter(((_, record)) => rows[record - 1].region.value.bytes == region)
     quota = demand.quota
     for place, (_, record) in members.sorted() {

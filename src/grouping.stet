@@ -48,9 +48,11 @@ pub fn Grouping.spelling_of(self, cells: [[u8]]) -> List<u8> {
   spelling
 }
 
-// A group's cells, as `syntax.value` gives them, in one list that sorts as they would. Each ends
-// with the bytes 0 0, and a zero inside one is written as 0 1.
+// The values of a group's cells, packed into one list that sorts as they would. Each ends with the
+// bytes 0 0, and a zero inside one is written as 0 1. Only this module packs or unpacks them.
 pub type Name = List<u8>
+
+const end_of_value: [u8] = [0, 0]
 
 pub fn Grouping.name(self, spelling: [u8]) -> Name {
   has_first_column = @runs.first()?.start == 0
@@ -58,17 +60,46 @@ pub fn Grouping.name(self, spelling: [u8]) -> Name {
   cells = syntax.cells(text, @separator)
   var name = Name()
   name.reserve_exact(text.size + @order.size)
-  for at in @order { add_cell(edit name, syntax.value(cells[at])) }
+  for at in @order {
+    syntax.value_in_pieces(cells[at], piece => {
+      if piece.has(0) { name.extend(packed(piece)) } else { name.extend(piece) }
+    })
+
+    name.extend(end_of_value)
+  }
+
   name
 }
 
-pub inline fn add_cell(edit name: Name, value: [u8]) {
-  if value.has(0) { name.extend(value.replace([0], [0, 1])) } else { name.extend(value) }
-  name.extend([0, 0])
-}
+fn packed(bytes: [u8]) -> Name { bytes.replace([0], [0, 1]) }
 
+// Returns the values that a name holds.
 pub fn cells_of(name: Name) -> List<List<u8>> {
-  var cells = name.split_bytes([0, 0]).map(cell => cell.replace([0, 1], [0]))
+  var cells = name.split_bytes(end_of_value).map(cell => {
+    if cell.has(0) { cell.replace([0, 1], [0]) } else { copy cell }
+  })
+
   cells.pop()
   cells
+}
+
+// Matches the names that hold given values, each with or without a prefix. There may be millions of
+// names, so it's packed as they are, and doesn't unpack them.
+pub type Pattern { values: List<Name>, prefix: Name }
+
+pub fn Pattern.new(values: [List<u8>], optional_prefix: [u8]) -> Pattern {
+  Pattern {
+    values: values.map(value => packed(value) + end_of_value),
+    prefix: packed(optional_prefix),
+  }
+}
+
+pub fn Pattern.matches(self, name: Name) -> Bool {
+  var rest = name[..]
+  for value in @values {
+    after_prefix = rest.strip_prefix(@prefix) else rest
+    rest = (rest.strip_prefix(value) else after_prefix.strip_prefix(value)) else return false
+  }
+
+  true
 }

@@ -8,7 +8,10 @@ table Cell | text: Str       | value: Str {
   quoted_a | "\"a\""         | "a"
   a_zeros  | "a\u{0}\u{0}"   | "a\u{0}\u{0}"
   a_one    | "a\u{1}"        | "a\u{1}"
-  awkward  | "\"\n,\"\"\r\"" | "\n,\"\"\r"
+  awkward  | "\"\n,\"\"\r\"" | "\n,\"\r"
+  quote    | `""""`          | `"`
+  quotes   | `""""""`        | `""`
+  quote_a  | `"""a"`         | `"a`
 }
 
 data Record { is_after_blanks: Bool, cells: [Cell; 4], has_return: Bool }
@@ -37,6 +40,7 @@ test "names hold the cells' values, and compare as those do" (
   values = [first, second].map(record => columns.map(at => record.cells[at].value.bytes.list()))
   names = [first, second].map(record => name_of(record, columns))
   expect names.map(name => cells_of(name)) == values
+  expect Pattern(values[1], []).matches(names[0]) == (values[0] == values[1])
   expect (names[0] == names[1]) == (values[0] == values[1])
   expect (names[0] < names[1]) == (values[0] < values[1])
 }

@@ -3,8 +3,7 @@ import system
 import ./census { Group }
 import ./grouping { Name }
 
-// One of a group's cells. `column` is its place among the `--by` columns, and `value` is as
-// `grouping.cells_of` gives it, with any quotes doubled.
+// One of a group's cells. `column` is its place among the `--by` columns.
 pub data Cell { column: Size, value: List<u8> }
 
 // With no cell, it applies to every group.
@@ -20,16 +19,11 @@ pub fn parse(text: Str, by: [Text]) -> Minimum {
   condition = rest else return Minimum { count }
   (name, some(value)) = condition.cut('=') else fail Mistake.wrong_form
   column = by.find_where(each => each == name) else fail Mistake.not_grouped_by(name)
-  Minimum {
-    count,
-    cell: Cell { column, value: system.raw_name_bytes(value).replace("\"", "\"\"") },
-  }
+  Minimum { count, cell: Cell { column, value: system.raw_name_bytes(value) } }
 }
 
 // Returns COLUMN=VALUE as it was given.
-pub fn Cell.describe(self, by: [Text]) -> Text {
-  "{by[@column]}={system.decode_file_name(@value.replace("\"\"", "\""))}"
-}
+pub fn Cell.describe(self, by: [Text]) -> Text { "{by[@column]}={system.decode_file_name(@value)}" }
 
 // A script may give a minimum for each of thousands of values, so they're looked up by cell.
 pub type Minimums {

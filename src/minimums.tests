@@ -29,7 +29,7 @@ expect parse("1:x=y=z", by) fails :not_grouped_by("x")
 test "a value needn't be UTF-8, and is described as it was given" {
   condition = system.decode_file_name(concat(["region=\"", [0xe9], "\"\""]))
   cell = parse("1:{condition}", by).cell else panic("it names a cell")
-  expect cell.value == concat(["\"\"", [0xe9], "\"\"\"\""]) and cell.describe(by) == condition
+  expect cell.value == concat(["\"", [0xe9], "\"\""]) and cell.describe(by) == condition
 }
 
 type Column = Size where it < 2

@@ -43,7 +43,7 @@ pub fn write_sample(
   if format.has_minimums { added.extend(weight_columns) }
   var first_row = start_of_file(header)
   for name in free_names(added, header.names) {
-    add_cell(edit first_row, name, header.layout.separator)
+    syntax.add_cell(edit first_row, name, header.layout.separator)
   }
 
   first_row.extend(header.text)
@@ -221,7 +221,7 @@ pub fn write_plan(
   separator = header.layout.separator
   var row = start_of_file(header)
   names = columns.map(column => header.names[column])
-  for name in names { add_cell(edit row, name.replace("\"", "\"\""), separator) }
+  for name in names { syntax.add_cell(edit row, name, separator) }
   var added: List<Str> = ["records", "sample", "reserves"]
   if format.has_minimums { added.push("raised") }
   row.extend(free_names(added, names).join("{Char(separator)}"))
@@ -230,7 +230,7 @@ pub fn write_plan(
 
   for at, demand in division.demands {
     row.clear()
-    for cell in grouping.cells_of(groups[at].name) { add_cell(edit row, cell, separator) }
+    for cell in grouping.cells_of(groups[at].name) { syntax.add_cell(edit row, cell, separator) }
     counts = [demand.size, demand.quota, demand.reserves]
     row.extend(counts.map(count => "{count}").join("{Char(separator)}"))
     if format.has_minimums {
@@ -260,13 +260,4 @@ fn free_names(wanted: [Str], taken: [List<u8>]) -> List<Text> {
 
 fn start_of_file(header: Header) -> List<u8> {
   if header.has_byte_order_mark { source.byte_order_mark } else { [] }
-}
-
-// Adds a cell whose quotes are already doubled, and a separator.
-fn add_cell(edit row: List<u8>, cell: [u8], separator: u8) {
-  needs_quotes = cell.any(byte => byte == separator or byte is '"' | '\r' | '\n')
-  if needs_quotes { row.push('"') }
-  row.extend(cell)
-  if needs_quotes { row.push('"') }
-  row.push(separator)
 }

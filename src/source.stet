@@ -34,8 +34,8 @@ fn version_of(file: io.File) -> Version {
 
 pub data Header {
   layout: Layout,
-  names: List<List<u8>>,
-  text: List<u8>,  // as the file has it, without the line ending
+  names: List<List<u8>>,  // its cells' values
+  text: List<u8>,         // as the file has it, without the line ending
   line_ending: Text,
   has_byte_order_mark: Bool,
   end: Size,  // where the records begin
@@ -149,7 +149,7 @@ fn Source.header_at(
   if cells.size != layout.columns { fail @changed() }
   Header {
     layout,
-    names: cells.map(cell => syntax.value(cell).replace("\"\"", "\"")),
+    names: cells.map(cell => syntax.value(cell)),
     text: line.trim_end_chars(syntax.line_breaks),
     line_ending: if line.ends_with("\r\n") { "\r\n" } else { "\n" },
     has_byte_order_mark,

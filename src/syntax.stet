@@ -106,22 +106,58 @@ pub const line_breaks = ascii_set("\r\n")
 
 // Splits well-formed text into cells, each with the separator or line ending after it.
 pub fn cells(text: [u8], separator: u8) -> List<[u8]> {
-  var found = List<[u8]>(), start: Size = 0, is_quoted = false
-  for at, byte in text {
-    if byte == '"' {
-      is_quoted = not is_quoted
-    } else if not is_quoted and (byte == separator or byte == '\n') {
+  var found = List<[u8]>(), start: Size = 0, at: Size = 0
+  while at < text.size {
+    if text[at] == '"' {
+      at += 1 + text[at + 1..].find_or_end('"')
+    } else if text[at] == separator or text[at] == '\n' {
       found.push(text[start..=at])
       start = at + 1
     }
+
+    at += 1
   }
 
   found
 }
 
-// Returns one of those cells without its ending, or the quotes around it. A quote inside it is
-// still doubled, so two cells have the same value exactly when they have the same bytes here.
-pub fn value(cell: [u8]) -> [u8] {
-  text = cell[..cell.size - 1].trim_end_chars("\r")
-  if text.starts_with("\"") { text[1..text.size - 1] } else { text }
+// Returns what one of those cells stands for, which is its *value*. That has no ending and no
+// quotes around it, and has each quote inside it once. Only this module sees doubled quotes.
+pub fn value(cell: [u8]) -> List<u8> {
+  var whole = List<u8>()
+  value_in_pieces(cell, piece => whole.extend(piece))
+  whole
+}
+
+// Passes a cell's value to `add` a piece at a time, so that it needn't be copied first.
+pub inline fn value_in_pieces(cell: [u8], add: fn([u8])) {
+  var rest = cell[..cell.size - 1].trim_end_chars("\r")
+  if rest.starts_with("\"") {
+    rest = rest[1..rest.size - 1]
+    loop {
+      through_quote = rest.find_or_end('"') + 1
+      if through_quote >= rest.size { break }
+      add(rest[..through_quote])
+      rest = rest[through_quote + 1..]
+    }
+  }
+
+  add(rest)
+}
+
+// Adds a cell that has this value, and a separator. It's only quoted if it has to be.
+pub fn add_cell(edit row: List<u8>, value: [u8], separator: u8) {
+  if value.any(byte => byte == separator or byte is '"' | '\r' | '\n') {
+    row.push('"')
+    for at, piece in value.split('"') {
+      if at > 0 { row.extend(`""`) }
+      row.extend(piece)
+    }
+
+    row.push('"')
+  } else {
+    row.extend(value)
+  }
+
+  row.push(separator)
 }

@@ -30,3 +30,19 @@ test "a header can arrive in pieces" {
   expect lexer.feed(text[cut..]) == 15 - cut
   expect lexer.cells == 3
 }
+
+table Piece       | text: Str {
+  letter          | "a"
+  quote           | "\""
+  comma           | ","
+  carriage_return | "\r"
+  line_feed       | "\n"
+}
+
+test "a value that's written as a cell is read back the same" (pieces: List<Piece>) {
+  written = pieces.map(piece => piece.text).join("")
+  var row = List<u8>()
+  add_cell(edit row, written, ',')
+  expect first_mistake(row + "\n".bytes, 0, two_columns) is none
+  expect cells(row, ',').map(cell => value(cell)) == [written.bytes.list()]
+}
