@@ -1,6 +1,5 @@
-import io
 import system { FakeDisk }
-import ./examples { Row }
+import ./examples { Row, source_of, survey_of }
 import ./plan { Request }
 
 with Fs, Disk, FileInfo, FileControl = FakeDisk.new()
@@ -12,9 +11,8 @@ const keep_all = Forecast {
 }
 
 fn census_of(text: [u8], columns: [Size], tuning: Tuning) -> Census {
-  io.save("in", text)
-  input = Source.open("in")
-  Survey { header: input.header(','), columns, tuning }.take_census(input, keep_all)
+  input = source_of(text)
+  survey_of(input, tuning, columns).take_census(input, keep_all)
 }
 
 fn Census.by_name(self) -> Map<List<Text>, Int> {
@@ -132,11 +130,9 @@ test "a file is accepted exactly when it's well formed, whatever it ends with" {
 
 // Returns how many records have each of the spellings that a pass keeps in its table.
 fn spelling_counts(text: [u8], tuning: Tuning) -> List<Int> {
-  io.save("in", text)
-  input = Source.open("in")
-  survey = Survey { header: input.header(','), columns: [0], tuning }
+  input = source_of(text)
   with Known = Groups(Grouping([0], ','), Salt.random()) {
-    counts = survey.count_file(input, keep_all).counts
+    counts = survey_of(input, tuning).count_file(input, keep_all).counts
     List.filled_by(Known.id_limit() - 1, at => Int(counts[at + 1].size))
   }
 }
@@ -176,10 +172,8 @@ test "no guess reads far past its own stretch" (
   block_size: SmallSize,
 ) {
   beginning = examples.file_of(rows, true)
-  io.save("in", beginning + "x,y,z\n".repeat(first_window))
-  input = Source.open("in")
-  tuning = Tuning { stretch_size, block_size }
-  survey = Survey { header: input.header(','), columns: [0], tuning }
+  input = source_of(beginning + "x,y,z\n".repeat(first_window))
+  survey = survey_of(input, Tuning { stretch_size, block_size })
   with Known = Groups(Grouping([0], ','), Salt.random()) {
     for from in survey.header.end..beginning.size by stretch_size {
       _ = survey.read_from_guess(input, from, from + stretch_size)

@@ -2,31 +2,22 @@ import io
 import splitmix
 import system { FakeDisk }
 import ./census { Tuning }
-import ./examples { Row }
+import ./examples { Divided, Row, divided, file_of }
 import ./grouping
 import ./minimums { Minimums }
 import ./plan { Request }
 
 with Fs, Disk, FileInfo, FileControl = FakeDisk.new()
 
-fn open_with(text: [u8]) -> Source {
-  io.save("in", text)
-  Source.open("in")
-}
-
-fn by_region(input: Source, tuning: Tuning) -> Survey {
-  Survey { header: input.header(','), columns: [0], tuning }
-}
-
 // The plain version numbers every record and sorts each group. It returns the sample's records, and
 // the reserves' with their ranks.
-fn plain_draw(rows: [Row], counted: Census, request: Request) -> (List<Int>, List<(Int, Int)>) {
+fn plain_draw(rows: [Row], file: Divided, request: Request) -> (List<Int>, List<(Int, Int)>) {
   var state = request.seed
   numbered = List.filled_by(rows.size, at => (splitmix.next(edit state), at + 1))
 
   var sample = List<Int>(), reserves = List<(Int, Int)>()
-  for at, demand in plan.divide(counted, request).demands {
-    region = grouping.cells_of(counted.groups[at].name)[0]
+  for at, demand in file.division.demands {
+    region = grouping.cells_of(file.counted.groups[at].name)[0]
     members = numbered.filter(((_, record)) => rows[record - 1].region.value.bytes == region)
     quota = demand.quota
     for place, (_, record) in members.sorted() {
@@ -42,13 +33,11 @@ fn plain_draw(rows: [Row], counted: Census, request: Request) -> (List<Int>, Lis
 }
 
 fn check_against_plain(rows: [Row], request: Request, margin: Margin, tuning: Tuning) -> Effort {
-  text = examples.file_of(rows, request.seed % 2 == 0)
-  input = open_with(text)
-  (survey, forecast) = (by_region(input, tuning), Forecast { request, margin })
-  counted = survey.take_census(input, forecast)
-  drawn = draw(input, survey, forecast, counted, plan.divide(counted, request).demands)
+  text = file_of(rows, request.seed % 2 == 0)
+  file = divided(text, request, margin, tuning)
+  drawn = file.drawn()
 
-  (sample, reserves) = plain_draw(rows, counted, request)
+  (sample, reserves) = plain_draw(rows, file, request)
   picks = drawn.sample.picks(0, drawn.sample.size())
   expect picks.size == request.sample_size
   expect picks.map(pick => Int(pick.record)) == sample
@@ -58,6 +47,11 @@ fn check_against_plain(rows: [Row], request: Request, margin: Margin, tuning: Tu
   }
 
   drawn.effort
+}
+
+// Whether the first pass shortlisted every record that the sieve needs.
+fn first_pass_suffices(file: Divided) -> Bool {
+  file.counted.covers(file.division.demands.map(demand => demand.cutoffs(file.forecast.margin)))
 }
 
 type Few = Size where it <= 3
@@ -107,15 +101,13 @@ test "a file whose first records mislead the ceilings is read again" {
   request = Request { sample_size: 400, reserves: 2, seed: 2 }
   tuning = Tuning { stretch_size: 1000, first_prune: 0 }
 
-  input = open_with(examples.file_of(rows, true))
-  counted = by_region(input, tuning).take_census(input, Forecast { request, margin: 3 })
-  expect not counted.covers(plan.divide(counted, request).demands.map(demand => demand.cutoffs(3)))
+  expect not first_pass_suffices(divided(file_of(rows, true), request, 3, tuning))
   expect check_against_plain(rows, request, 3, tuning).passes == 1
 }
 
 test "a file that's rewritten between passes is refused" {
-  input = open_with("g\na\na\nb\nb\n")
-  survey = by_region(input, Tuning {})
+  input = examples.source_of("g\na\na\nb\nb\n")
+  survey = examples.survey_of(input)
   request = Request { sample_size: 4, reserves: 0, seed: 1 }
 
   // This shortlists nothing, so drawing takes a second pass.
@@ -141,11 +133,7 @@ test "a sample that seemed too large for the file is drawn by a second pass" {
   request = Request { sample_size: rows.size, reserves: 2, seed: 2 }
   tuning = Tuning { stretch_size: 100, first_prune: 0 }
 
-  input = open_with(examples.file_of(rows, true))
-  expect by_region(input, tuning)
-      .take_census(input, Forecast { request, margin: 3 }).shortlist
-      .size()
-    == 0
+  expect divided(file_of(rows, true), request, 3, tuning).counted.shortlist.size() == 0
   _ = check_against_plain(rows, request, 3, tuning)
 }
 
@@ -179,10 +167,8 @@ test "with minimums it matches a full sort too, and every group has its floor" (
 
   _ = check_against_plain(rows, request, u32(margin), Tuning { stretch_size, first_prune: 0 })
 
-  input = open_with(examples.file_of(rows, true))
-  (survey, forecast) = (by_region(input, Tuning {}), Forecast { request, margin: 5 })
-  counted = survey.take_census(input, forecast)
-  drawn = draw(input, survey, forecast, counted, plan.divide(counted, request).demands)
+  file = divided(file_of(rows, true), request, 5)
+  drawn = file.drawn()
   regions = drawn.sample.picks(0, drawn.sample.size()).map(pick => rows[pick.record - 1].region)
   for at, region in sizes.keys() {
     expect regions.count(cell => cell.value == region) >= floors[at]
@@ -207,11 +193,9 @@ test "a group that's raised far above its share needs no second pass, and gets t
 
   rows = many_rows(6000).filter(row => row.region.value != "north") + late
   tuning = Tuning { stretch_size: 2000, first_prune: 0 }
-  input = open_with(examples.file_of(rows, true))
-  counted = by_region(input, tuning).take_census(input, Forecast { request, margin: 3 })
-  division = plan.divide(counted, request)
-  expect division.raised.has(true)
-  expect counted.covers(division.demands.map(demand => demand.cutoffs(3)))
+  file = divided(file_of(rows, true), request, 3, tuning)
+  expect file.division.raised.has(true)
+  expect first_pass_suffices(file)
   expect check_against_plain(rows, request, 3, tuning).passes == 1
   expect check_against_plain(rows, request, 0, tuning).passes > 1
 }

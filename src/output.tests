@@ -1,8 +1,7 @@
 import system { FakeDisk }
-import ./census { Survey }
+import ./examples { Divided, divided }
 import ./minimums
 import ./plan { Request }
-import ./tally { Forecast }
 
 with Fs, Disk, FileInfo, FileControl = FakeDisk.new()
 
@@ -25,6 +24,21 @@ fn row_of(columns: Str, record: Size) -> List<u8> {
   concat(["{columns},{record},{numbers.of_record(9, record)},", record_text(record), "\r\n"])
 }
 
+fn sample_text(file: Divided, drawn: Drawn) -> List<u8> {
+  request = file.forecast.request
+  format = Format { header: file.survey.header, has_minimums: request.minimums.are_given() }
+  var text = List<u8>()
+  write_sample(
+    format,
+    file.input,
+    drawn,
+    request.seed,
+    is_printed: false,
+    rows => text.extend(rows),
+  )
+  text
+}
+
 test "rows have their records' own bytes, however many jobs and reads they take" {
   endings = ["\n", "\r\n", "\n\r\n\n", "\n"]
   var text = copy "group,note\r\n".bytes
@@ -32,15 +46,9 @@ test "rows have their records' own bytes, however many jobs and reads they take"
     text.append(concat([record_text(record), endings[record % 4]]))
   }
 
-  io.save("in", text)
-
-  input = Source.open("in")
-  survey = Survey { header: input.header(','), columns: [0] }
   request = Request { sample_size: each(30, 3000), reserves: 1000, seed: 9 }
-  forecast = Forecast { request, margin: 5 }
-  counted = survey.take_census(input, forecast)
-  demands = plan.divide(counted, request).demands
-  drawn = draw.draw(input, survey, forecast, counted, demands)
+  file = divided(text, request, 5)
+  drawn = file.drawn()
   expect jobs_for(drawn).count(job => job.are_reserves) > 1
   expect (jobs_for(drawn).count(job => not job.are_reserves) > 1) == (request.sample_size == 3000)
 
@@ -53,9 +61,7 @@ test "rows have their records' own bytes, however many jobs and reads they take"
     expected.append(row_of("reserve,{reserve.rank}", reserve.pick.record))
   }
 
-  format = Format { header: survey.header, has_minimums: false }
-  io.save_with("out", add => write_sample(format, input, drawn, request.seed, false, add))
-  expect io.read("out") == expected
+  expect sample_text(file, drawn) == expected
 }
 
 test "a suffix can be as large as it has to be" {
@@ -67,22 +73,14 @@ test "rows have their own groups' counts, however many jobs they take" {
   // Some groups get no place, and some no reserves, so there are gaps among the reserves' groups.
   groups =
     List.filled_by(9000, at => if at % 1000 == 0 { at } else { (at * at % 17).isqrt() * 1000 + 1 })
-  io.save("in", "g\n" + groups.map(group => "{group}\n").join(""))
-
-  input = Source.open("in")
-  survey = Survey { header: input.header(','), columns: [0] }
   least = minimums.Minimums([minimums.parse("1:g=2000", ["g"])])
   request = Request { sample_size: 3000, reserves: 1000, seed: 9, minimums: least }
-  forecast = Forecast { request, margin: 5 }
-  counted = survey.take_census(input, forecast)
-  demands = plan.divide(counted, request).demands
-  drawn = draw.draw(input, survey, forecast, counted, demands)
+  file = divided("g\n" + groups.map(group => "{group}\n").join(""), request, 5)
+  drawn = file.drawn()
   expect jobs_for(drawn).count(job => job.are_reserves) > 1
   expect jobs_for(drawn).count(job => not job.are_reserves) > 1
 
-  format = Format { header: survey.header, has_minimums: true }
-  io.save_with("out", add => write_sample(format, input, drawn, request.seed, false, add))
-  text = io.read_text("out")
+  text = sample_text(file, drawn).utf8_lossy()
   rows = text.lines()[1..].map(line => line.split(',').list())
   var sizes = Map<Text, Int>(), sampled = Map<Text, Int>()
   for group in groups { sizes.increment("{group}") }

@@ -1,12 +1,8 @@
 import system { FakeDisk }
+import ./examples { source_of }
 import ./syntax { Malformed }
 
 with Fs, Disk, FileInfo, FileControl = FakeDisk.new()
-
-fn source_of(text: [u8]) -> Source {
-  io.save("in", text)
-  Source.open("in")
-}
 
 test "it reads a header after a byte-order mark and blank lines" {
   header = source_of("\u{feff}\n\r\nid;\"a \"\"b\"\"\n\"\r\n1;2").header(';')
