@@ -12,6 +12,8 @@ import tempfile
 import tty
 from pathlib import Path
 
+from program import QUIET_SUCCESS, printed, refusal, run
+
 GOOD = b"id,region\n1,north\n2,south\n"
 SAMPLE = ["-n2", "-bregion"]
 PLAN = SAMPLE + ["--plan"]
@@ -24,23 +26,18 @@ os.symlink(".", "here")
 NAMES = ["in", "soft", "hard", "here/soft", INPUT.absolute()]
 
 
-def run(name, options, stdout):
-    """Returns the exit code and the messages. No run may change the input."""
+def run_into(stdout, name, options):
+    """No run may change the input."""
     before = INPUT.read_bytes()
-    words = [os.environ["PROGRAM"], name, "-s1", *options]
     with open(INPUT, "rb") as stdin:
-        result = subprocess.run(words, stdin=stdin, stdout=stdout, stderr=subprocess.PIPE)
-    assert INPUT.read_bytes() == before, f"{words[1:]} wrote into its input"
-    return result.returncode, result.stderr.decode()
-
-
-def printed(options):
-    return subprocess.check_output([os.environ["PROGRAM"], "in", "-s1", *options])
+        result = run(name, "-s1", *options, stdin=stdin, stdout=stdout)
+    assert INPUT.read_bytes() == before, f"{name} with {options} wrote into its input"
+    return result
 
 
 # The input is refused under any two names, and opened as by `>>`, `1<>` or `>`. That comes before
 # any warning, or any complaint about the request or the file.
-REFUSAL = (2, "evensample: standard output is the input file\n")
+REFUSAL = refusal(2, "standard output is the input file")
 for name, target, mode, (text, options) in itertools.product(
     NAMES + ["/dev/stdin"],
     NAMES,
@@ -57,24 +54,24 @@ for name, target, mode, (text, options) in itertools.product(
 ):
     INPUT.write_bytes(text)
     with open(target, mode) as stdout:
-        assert run(name, options, stdout) == REFUSAL, (name, target, mode, text, options)
+        assert run_into(stdout, name, options) == REFUSAL, (name, target, mode, text, options)
 
 INPUT.write_bytes(GOOD)
 for options in [SAMPLE, PLAN]:
-    expected = printed(options)
+    expected = printed("in", "-s1", *options)
 
     # The link that was opened may be gone by now.
     os.link("in", "gone")
     with open("gone", "ab") as stdout:
         os.remove("gone")
-        assert run("in", options, stdout) == REFUSAL, options
+        assert run_into(stdout, "in", options) == REFUSAL, options
 
     # With --out, only that has to be another file.
     with open(INPUT, "ab") as stdout:
         for out in NAMES + ["/dev/stdout", "/dev/fd/1"]:
-            result = run("in", options + ["-o", out], stdout)
-            assert result == (2, "evensample: --out is the input file\n"), (options, out)
-        assert run("in", options + ["-o", "out"], stdout) == (0, ""), options
+            result = run_into(stdout, "in", options + ["-o", out])
+            assert result == refusal(2, "--out is the input file"), (options, out)
+        assert run_into(stdout, "in", options + ["-o", "out"]) == QUIET_SUCCESS, options
         assert Path("out").read_bytes() == expected, options
 
     # Any other file is printed to, even a copy of the input or one with no name.
@@ -82,7 +79,7 @@ for options in [SAMPLE, PLAN]:
         with stdout:
             stdout.write(GOOD)
             stdout.flush()
-            assert run("in", options, stdout) == (0, ""), options
+            assert run_into(stdout, "in", options) == QUIET_SUCCESS, options
             stdout.seek(0)
             assert stdout.read() == GOOD + expected, options
 
@@ -90,14 +87,14 @@ for options in [SAMPLE, PLAN]:
     terminal = pty.openpty()
     tty.setraw(terminal[1])
     for reader, writer in [os.pipe(), [end.detach() for end in socket.socketpair()], terminal]:
-        assert run("in", options, writer) == (0, ""), options
+        assert run_into(writer, "in", options) == QUIET_SUCCESS, options
         with open(reader, "rb") as received:
             assert received.read(len(expected)) == expected, options
         os.close(writer)
-    assert run("in", options, subprocess.DEVNULL) == (0, ""), options
+    assert run_into(subprocess.DEVNULL, "in", options) == QUIET_SUCCESS, options
 
 # Standard input can lead to an unfinished save, and so can a name that isn't UTF-8.
-UNFINISHED = b"evensample: the input looks like an unfinished save, so rename it first\n"
+UNFINISHED = refusal(2, "the input looks like an unfinished save, so rename it first")
 for leftover, destination in itertools.product(
     [b".sample.csv.eca9e6b77ba866c5.saving~", b".\xff.saving~"],
     ["--out=sample.csv", "--out-dir=."],
@@ -106,12 +103,10 @@ for leftover, destination in itertools.product(
         stdin.write(GOOD)
 
         def save(name):
-            words = [os.environ["PROGRAM"], name, "-s1", *SAMPLE, destination]
-            result = subprocess.run(words, stdin=stdin, capture_output=True)
-            return result.returncode, result.stderr
+            return run(name, "-s1", *SAMPLE, destination, stdin=stdin)
 
-        assert save(leftover) == save("/dev/stdin") == (2, UNFINISHED), (leftover, destination)
+        assert save(leftover) == save("/dev/stdin") == UNFINISHED, (leftover, destination)
 
         # Once it has no name, there's nothing for a save to delete.
         os.remove(leftover)
-        assert save("/dev/stdin") == (0, b""), (leftover, destination)
+        assert save("/dev/stdin") == QUIET_SUCCESS, (leftover, destination)

@@ -8,8 +8,9 @@ import csv
 import io
 import os
 import random
-import subprocess
 from fractions import Fraction
+
+from program import finish, printed, refusal, run, start
 
 RECORDS = 250_000
 HEADER = ["id", "region", "note", "grant"]
@@ -95,15 +96,10 @@ def make_records():
     return records
 
 
-def command(by, size, reserves, seed, minimums=(), *more):
-    words = [os.environ["PROGRAM"], "in.csv", f"-n{size}", f"-r{reserves}", f"-s{seed}", "-v"]
+def command(by, size, reserves, seed, minimums=()):
+    words = ["in.csv", f"-n{size}", f"-r{reserves}", f"-s{seed}", "-v"]
     words += [f"--minimum={minimum}" for minimum in minimums]
-    return words + [f"--by={column}" for column in by] + list(more)
-
-
-def run(*request, cores=4, check=True):
-    environment = dict(os.environ, STET_CORES=str(cores))
-    return subprocess.run(command(*request), capture_output=True, check=check, env=environment)
+    return words + [f"--by={column}" for column in by]
 
 
 csv.field_size_limit(1 << 30)
@@ -121,30 +117,31 @@ for request in [
     (["grant", "region"], 100_000, 2, 1, ["40:region=", "9999999:region=Ynys Môn", "3:grant=g50"]),
     (["id"], 1000, 1, 5, ["1:id=0", "7:id=249999"]),
 ]:
-    output = run(*request).stdout
+    words = command(*request)
+    output = printed(*words, cores=4)
     rows = list(csv.reader(io.StringIO(output.decode(), newline="")))
     assert rows == plain_sample(records, *request), request
-    assert run(*request, cores=1).stdout == output, request
-    run(*request, "--out=out.csv")
+    assert printed(*words, cores=1) == output, request
+    printed(*words, "--out=out.csv", cores=4)
     assert open("out.csv", "rb").read() == output, request
-    assert run(*request, "--margin=0").stdout == output, request
+    assert printed(*words, "--margin=0", cores=4) == output, request
 
-assert b"pass 1 " in run(["region"], 100_000, 2, 1).stderr
-assert b"pass 1 " not in run(["region"], 100_000, 2, 1, [], "--margin=0").stderr
+for options, takes_one_pass in [([], True), (["--margin=0"], False)]:
+    result = run(*command(["region"], 100_000, 2, 1), *options, cores=4)
+    assert result.code == 0 and ("pass 1 " in result.messages) == takes_one_pass, result.messages
 
 # The full pipe holds the program up while it's printing, and one byte changes meanwhile. The time
 # of modification may then be put back, as `cp -p` or `touch -r` would.
-pipes = dict(stdout=subprocess.PIPE, stderr=subprocess.PIPE)
 for byte, keeps_time in [(b"I", False), (b"i", True)]:
     before = os.stat("in.csv")
-    with subprocess.Popen(command(["region"], RECORDS, 0, 1), **pipes) as program:
-        program.stdout.read(1)
+    with start(*command(["region"], RECORDS, 0, 1)) as process:
+        process.stdout.read(1)
         with open("in.csv", "r+b") as file:
             file.write(byte)
         if keeps_time:
             os.utime("in.csv", ns=(before.st_atime_ns, before.st_mtime_ns))
-        _, message = program.communicate()
-        assert program.returncode == 3 and b"it has changed" in message, (keeps_time, message)
+        code, _, messages = finish(process)
+        assert code == 3 and "it has changed" in messages, (keeps_time, messages)
 
 # Of two mistakes in different stretches, the first is reported, and nothing is printed.
 records[200_000].pop()
@@ -153,6 +150,5 @@ with open("in.csv", "w", newline="", encoding="utf-8") as file:
     csv.writer(file).writerows([HEADER] + records)
 line = 2 + sum(1 + "".join(cells).count("\n") for cells in records[:200_000])
 for cores in [1, 4]:
-    result = run(["region"], 10, 0, 1, cores=cores, check=False)
-    expected = f"evensample: line {line}: the record has fewer cells than the header\n"
-    assert (result.returncode, result.stdout, result.stderr.decode()) == (1, b"", expected), result
+    result = run(*command(["region"], 10, 0, 1), cores=cores)
+    assert result == refusal(1, f"line {line}: the record has fewer cells than the header"), result

@@ -1,7 +1,6 @@
 #!/usr/bin/env python3
 """Divides a sample among a million groups, with a minimum for each of 10,000 values."""
-import os
-import subprocess
+from program import printed
 
 SIZE = 1_100_000
 
@@ -23,10 +22,11 @@ while True:
     rounds += 1
 assert rounds > 2, rounds
 
-# It takes a few seconds. Comparing each group with each minimum would take minutes.
-words = [os.environ["PROGRAM"], "in.csv", f"-n{SIZE}", "-s1", "-bg", "--plan", "--minimum=1"]
+# It takes a few seconds. Comparing each group with each minimum would take minutes,
+# and so pass a run's time limit.
+words = ["in.csv", f"-n{SIZE}", "-s1", "-bg", "--plan", "--minimum=1"]
 words += [f"--minimum={count}:g={i:06}" for i, count in named.items()]
-output = subprocess.run(words, capture_output=True, check=True, text=True, timeout=60).stdout
+output = printed(*words).decode()
 
 plan = [row.split(",") for row in output.splitlines()[1:]]
 assert len(plan) == len(sizes) and sum(int(row[2]) for row in plan) == SIZE

@@ -4,9 +4,10 @@ import fcntl
 import itertools
 import os
 import shutil
-import subprocess
 import time
 from pathlib import Path
+
+from program import QUIET_SUCCESS, finish, printed, refusal, run, start
 
 TEXT = b"id,region\n1,north\n2,south\n"
 OPTIONS = ["-n2", "-s1", "-bregion"]
@@ -14,17 +15,13 @@ INPUT, AUDIT = Path("in"), Path("audit")
 SAMPLE, PLAN = AUDIT / "sample.csv", AUDIT / "plan.csv"
 
 
-def printed(*words):
-    return subprocess.check_output([os.environ["PROGRAM"], *words])
-
-
 def save(name=INPUT, folder=AUDIT, options=OPTIONS):
-    """Returns the exit code and the messages. A run prints nothing, and spares other files."""
+    """A run prints nothing, and spares other files."""
     others = {path: path.read_bytes() for path in [INPUT, AUDIT / "notes.txt"]}
-    words = [os.environ["PROGRAM"], name, *options, "--out-dir", folder]
-    result = subprocess.run(words, capture_output=True, timeout=60)
-    assert result.stdout == b"" and all(path.read_bytes() == others[path] for path in others), words
-    return result.returncode, result.stderr.decode()
+    words = [name, *options, "--out-dir", folder]
+    result = run(*words)
+    assert result.output == b"" and all(path.read_bytes() == others[path] for path in others), words
+    return result
 
 
 def reset():
@@ -51,18 +48,18 @@ def are_both_saved():
 for name, folder in itertools.product([INPUT, "audit/in"], [AUDIT, "shortcut", AUDIT.absolute()]):
     reset()
     os.symlink("../in", "audit/in")
-    assert save(name, folder) == (0, "") and are_both_saved(), (name, folder)
+    assert save(name, folder) == QUIET_SUCCESS and are_both_saved(), (name, folder)
 
 # A link in the folder can also be on the way to the input, or to the folder itself.
 os.symlink("audit/up/in", "back")
 for name, folder in itertools.product(["audit/up/in", "back"], ["audit/.", "audit/up/audit"]):
     reset()
     os.symlink("..", "audit/up")
-    assert save(name, folder) == (0, "") and are_both_saved(), (name, folder)
+    assert save(name, folder) == QUIET_SUCCESS and are_both_saved(), (name, folder)
 
 
 def launch(options):
-    return subprocess.Popen([os.environ["PROGRAM"], INPUT, *options, "--out-dir", AUDIT])
+    return start(INPUT, *options, "--out-dir", AUDIT)
 
 
 # A run saves nothing while the folder is locked, and carries on once it isn't.
@@ -73,13 +70,13 @@ waiting = launch(OPTIONS)
 time.sleep(0.5)
 assert waiting.poll() is None and SAMPLE.read_bytes() == PLAN.read_bytes() == b"old\n"
 os.close(holder)
-assert waiting.wait(60) == 0 and are_both_saved()
+assert finish(waiting) == QUIET_SUCCESS and are_both_saved()
 
 # Runs that start together leave the files of one of them, and no others.
 rivals = [[f"-n{size}", "-s1"] for size in range(3)]
 pairs = [(printed(INPUT, *options), printed(INPUT, *options, "--plan")) for options in rivals]
 for _ in range(100):
-    assert all(run.wait(60) == 0 for run in list(map(launch, rivals)))
+    assert all(finish(process).code == 0 for process in list(map(launch, rivals)))
     assert (SAMPLE.read_bytes(), PLAN.read_bytes()) in pairs
     assert sorted(os.listdir(AUDIT)) == ["notes.txt", "plan.csv", "sample.csv"]
 
@@ -87,21 +84,20 @@ for _ in range(100):
 reset()
 PLAN.unlink()
 os.link(SAMPLE, PLAN)
-assert save() == (0, "") and are_both_saved()
+assert save() == QUIET_SUCCESS and are_both_saved()
 
 # Neither file may be the input, by any link.
 for path, link in itertools.product([SAMPLE, PLAN], [os.link, os.symlink]):
     reset()
     path.unlink()
     link(INPUT.absolute(), path)
-    assert save() == (2, f"evensample: {path.name} in --out-dir is the input file\n"), (path, link)
+    assert save() == refusal(2, f"{path.name} in --out-dir is the input file"), (path, link)
     assert other_of(path).read_bytes() == b"old\n", (path, link)
 
 # Standard output isn't used, so it may be the input.
 reset()
 with open(INPUT, "ab") as stdout:
-    words = [os.environ["PROGRAM"], INPUT, *OPTIONS, "--out-dir", AUDIT]
-    subprocess.run(words, stdout=stdout, check=True)
+    assert run(INPUT, *OPTIONS, "--out-dir", AUDIT, stdout=stdout) == QUIET_SUCCESS
 assert INPUT.read_bytes() == TEXT and are_both_saved()
 
 # If either name isn't a plain file's, a run leaves both alone, and writes nothing through it.
@@ -113,7 +109,7 @@ for path in [SAMPLE, PLAN]:
         reset()
         path.unlink()
         make(path)
-        code, message = save()
+        code, _, message = save()
         assert code == 3 and f'"{path}"' in message and kind in message, (path, number, message)
         assert other_of(path).read_bytes() == b"old\n", (path, number)
         assert sorted(os.listdir(AUDIT)) == ["notes.txt", "plan.csv", "sample.csv"], (path, number)
@@ -132,11 +128,11 @@ LARGE.write_text("id,region\n" + "".join(f"{i},{i * i % 40_009}\n" for i in rang
 for more in [["--minimum=2"], ["--margin=0"]]:
     options = ["-n100000", "-s1", "-bregion", *more]
     reset()
-    start = bytes_read()
+    before = bytes_read()
     printed(LARGE, *options, "--out=alone")
     between = bytes_read()
-    assert save(LARGE, options=options) == (0, ""), more
-    extra = (bytes_read() - between) - (between - start)
+    assert save(LARGE, options=options) == QUIET_SUCCESS, more
+    extra = (bytes_read() - between) - (between - before)
     assert extra < LARGE.stat().st_size / 100, (more, extra)
     assert SAMPLE.read_bytes() == printed(LARGE, *options), more
     assert PLAN.read_bytes() == printed(LARGE, *options, "--plan"), more
