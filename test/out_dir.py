@@ -80,11 +80,17 @@ for _ in range(100):
     assert (SAMPLE.read_bytes(), PLAN.read_bytes()) in pairs
     assert sorted(os.listdir(AUDIT)) == ["notes.txt", "plan.csv", "sample.csv"]
 
-# Two hard links to one file become two files.
+# Two hard links to one file become two files. The runtime remarks on that, but only in the
+# development build that `stet test --scripts` makes without --thorough.
+RUNTIME_NOTE = (
+    "A saved file had other names (hard links), which still have the old contents."
+    " (said once an hour)\n"
+)
 reset()
 PLAN.unlink()
 os.link(SAMPLE, PLAN)
-assert save() == QUIET_SUCCESS and are_both_saved()
+result = save()
+assert result.code == 0 and result.messages in ["", RUNTIME_NOTE] and are_both_saved(), result
 
 # Neither file may be the input, by any link.
 for path, link in itertools.product([SAMPLE, PLAN], [os.link, os.symlink]):
