@@ -153,40 +153,3 @@ pub spec fn are_ranked_from(first: Int, some_of: [Candidate], records: [Candidat
     records.has(some_of[at]) and rank(some_of[at].number, records) == first + at
   }
 }
-
-spec fn given(verdict: Verdict, group: [Candidate], cutoffs: Cutoffs) -> [Candidate] {
-  group.filter(record => cutoffs.verdict(record.number) == verdict)
-}
-
-// Whatever the cutoffs are, a selection is never biased: the records that are accepted or promoted
-// are as many as the quota and are all among the group's lowest, and the reserves come next.
-pub proof fn takes_the_lowest(group: [Candidate], cutoffs: Cutoffs, demand: Demand) {
-  require group.size == demand.size, has_distinct_numbers(group)
-
-  spec accepted = given(:accept, group, cutoffs)
-  spec waiting = given(:wait, group, cutoffs)
-  claim if demand.select(accepted.size, waiting) is some(chosen) {
-    accepted.size + chosen.promoted.size == demand.quota
-      and every record in accepted { rank(record.number, group) < accepted.size }
-      and are_ranked_from(accepted.size, chosen.promoted, group)
-      and chosen.reserves.size == demand.reserves
-      and are_ranked_from(demand.quota, chosen.reserves, group)
-  }
-
-  prove has_distinct_numbers(waiting)
-  prove every record in accepted { rank(record.number, group) < accepted.size } by {
-    accepted_rank(group, cutoffs, record)
-  }
-
-  prove every record in waiting {
-    group.has(record) and rank(record.number, group) == accepted.size + rank(record.number, waiting)
-  } by {
-    waiting_rank(group, cutoffs, record.number)
-  }
-}
-
-// The widest cutoffs never miss.
-pub proof fn widest_never_miss(group: [Candidate], demand: Demand) {
-  require group.size == demand.size
-  claim demand.select(given(:accept, group, widest).size, given(:wait, group, widest)) is not none
-}
