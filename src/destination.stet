@@ -139,14 +139,17 @@ pub spec fn Destination.has_checked_names(self) -> Bool {
 }
 
 // Whether `out` may be saved now. A folder has to be locked first. Then nothing but the sample is
-// saved until the sample has been, and then only the plan.
+// saved until the sample has been, and then only the plan. The sample's rows are written after
+// the first save begins, and before the second does.
 pub spec fn Destination.may_save(self, out: Path?) -> Bool {
   if self is :both(folder) {
     io.Folder.lock returned _
       and if io.save_or_print called {
-        out == folder.plan and io.save_or_print(folder.sample) returned _
+        out == folder.plan
+          and io.save_or_print(folder.sample) returned _
+          and output.write_sample returned _
       } else {
-        out == folder.sample
+        out == folder.sample and output.write_sample never called
       }
   }
 }

@@ -3,7 +3,7 @@ import cli
 import csv
 import io
 import system
-import ./census { Census, Survey }
+import ./census { Census, Group, Survey }
 import ./damage
 import ./destination { Destination, OutFolder, Unsafe, standard_output }
 import ./draw { Drawn }
@@ -97,6 +97,10 @@ fn report(exit_code: u8, message: Str) -> u8 {
 }
 
 fn run(options: Options) {
+  // So what `sample_file` claims of its one result and its warnings is true of the whole run.
+  claim sample_file.calls.size <= 1
+  claim never uses damage.warn except [sample_file]
+
   least = Minimums(options.minimum.map(text => read_minimum(text, options.by)))
   input = Source.open(options.file.path())
   sample_file(input, options, least, destination_of(options)) catch Malformed(mistake) {
@@ -182,7 +186,7 @@ spec fn is_sample_for(asked: Request, drawn: Drawn) -> Bool {
     and drawn.demands == division.demands
 }
 
-spec fn is_plan_for(asked: Request, groups: [census.Group], division: Division) -> Bool {
+spec fn is_plan_for(asked: Request, groups: [Group], division: Division) -> Bool {
   plan.meets(asked, groups, division)
     and last plan.divide(counted, _) returned division
     and groups == counted.groups
